@@ -1,0 +1,20 @@
+// What servers say to each other.
+import ./record { CallId, Record, Reel, ServerId }
+
+pub type Request = ask_version | reserve(Size) | ask_record | store(Record)
+
+// An acknowledgment repeats what it acknowledges, so it can't be taken for another round's.
+pub type Reply = has_version(Size) | reserved(Size) | has_record(Record) | stored(Record)
+
+pub type Body = request(Request) | reply(Reply)
+
+// A request goes from the call's server to `peer`, and a reply comes back from `peer`.
+pub data Message { call: CallId, reel: Reel, peer: ServerId, body: Body }
+
+pub fn Message.sender(self) -> ServerId {
+  if @body is :request(_) { @call.server } else { @peer }
+}
+
+pub fn Message.receiver(self) -> ServerId {
+  if @body is :request(_) { @peer } else { @call.server }
+}
