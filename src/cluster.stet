@@ -1,0 +1,139 @@
+// The servers, and the messages in flight between them. Nothing happens here by itself: a driver
+// chooses each delivery, loss, repeat, timeout and crash, so it can play out any order of them.
+import ./history { Call, End, History, Outcome }
+import ./message { Message }
+import ./operation { Task }
+import ./record { CallId, ServerId }
+import ./server { Server }
+
+pub type ServerCount = Size where it >= 1
+
+// Messages in flight are numbered in the order that they were sent.
+pub type MessageId = Size
+
+pub type Event =
+  | began(CallId)
+  | ended(CallId)
+  | sent(MessageId)
+  | delivered(Message)
+  | lost(Message)
+  | repeated(Message)
+  | crashed(ServerId)
+  | restarted(ServerId)
+
+pub type Cluster {
+  pub readonly servers: List<Server>,
+  pub readonly is_up: List<Bool>,
+  pub readonly in_flight: Map<MessageId, Message> = Map(),
+  pub readonly history: History = Map(),
+  sent_count: Size = 0,
+  clock: Size = 0,  // Only the history uses this. The servers have no clocks.
+  events: List<Event> = [],
+}
+
+pub fn Cluster.new(server_count: ServerCount) -> Cluster {
+  Cluster {
+    servers: List.filled_by(server_count, id => Server.new(id, server_count)),
+    is_up: List.filled(server_count, true),
+  }
+}
+
+// Returns what has happened since the last call of this.
+pub fn Cluster.take_events(edit self) -> List<Event> { replace(edit @events, []) }
+
+pub fn Cluster.is_running(self, call: CallId) -> Bool { @servers[call.server].running.has(call) }
+
+pub fn Cluster.begin(edit self, server: ServerId, reel: Str, task: Task) -> ignorable CallId {
+  require server < @is_up.size and @is_up[server]
+
+  call = @servers[server].begin(reel, task)
+  @history[call] = Call { reel, task, began: @clock }
+  @clock += 1
+  @events.push(:began(call))
+  @send_requests(call)
+  call
+}
+
+// Sends a call's requests, or sends them again to the servers that haven't replied.
+pub fn Cluster.send_requests(edit self, call: CallId) {
+  @send_all(@servers[call.server].requests(call))
+}
+
+// A message that reaches a server while it's down is lost.
+pub fn Cluster.deliver(edit self, id: MessageId) {
+  message = @in_flight.swap_remove(id) else panic("only a message in flight can be delivered")
+  if not @is_up[message.receiver()] {
+    @events.push(:lost(message))
+    return
+  }
+
+  @events.push(:delivered(message))
+  match @servers[message.receiver()].receive(message) {
+    :send(messages) => @send_all(messages)
+    :confirm(record) => @end(message.call, :succeeded(record))
+  }
+}
+
+pub fn Cluster.lose(edit self, id: MessageId) {
+  message = @in_flight.swap_remove(id) else panic("only a message in flight can be lost")
+  @events.push(:lost(message))
+}
+
+// Puts a second copy of a message in flight.
+pub fn Cluster.repeat(edit self, id: MessageId) {
+  message = @in_flight.get(id) else panic("only a message in flight can be repeated")
+  @events.push(:repeated(message))
+  @send(message)
+}
+
+// This does nothing to a call that has already ended.
+pub fn Cluster.time_out(edit self, call: CallId) {
+  if not @is_running(call) { return }
+  @servers[call.server].give_up(call)
+  @end(call, :timed_out)
+}
+
+// The messages that the server has already sent stay in flight.
+pub fn Cluster.crash(edit self, server: ServerId) {
+  calls = @servers[server].running.keys()
+  @servers[server].crash()
+  @is_up[server] = false
+  @events.push(:crashed(server))
+  for call in calls { @end(call, :crashed) }
+}
+
+pub fn Cluster.restart(edit self, server: ServerId) {
+  @is_up[server] = true
+  @events.push(:restarted(server))
+}
+
+fn Cluster.send_all(edit self, messages: [Message]) {
+  for message in messages { @send(message) }
+}
+
+fn Cluster.send(edit self, message: Message) {
+  @in_flight[@sent_count] = message
+  @events.push(:sent(@sent_count))
+  @sent_count += 1
+}
+
+fn Cluster.end(edit self, id: CallId, outcome: Outcome) {
+  call = @history.get(id) else panic("every call is in the history")
+  @history[id] = Call { ..call, end: End { at: @clock, outcome } }
+  @clock += 1
+  @events.push(:ended(id))
+}
+
+// Returns the messages in flight that match, oldest first.
+pub fn Cluster.find_messages(self, matches: fn(Message) -> Bool) -> List<MessageId> {
+  @in_flight.filter_map((id, message) => if matches(message) { id } else { none }).sorted()
+}
+
+// Delivers the messages between these servers, and all that those lead to. The others are delayed.
+pub fn Cluster.settle(edit self, group: [ServerId]) {
+  loop {
+    ids = @find_messages(message => group.has(message.sender()) and group.has(message.receiver()))
+    if ids.is_empty() { return }
+    for id in ids { @deliver(id) }
+  }
+}

@@ -1,0 +1,58 @@
+fn Cluster.outcome(self, call: CallId) -> Outcome? { @history[call].end?.outcome }
+
+// Begins a call at the group's first server, and lets only the group talk.
+fn Cluster.run(edit self, group: [ServerId], reel: Str, task: Task) -> Text {
+  call = @begin(group[0], reel, task)
+  @settle(group)
+  record = @history[call].answer() else return "no answer"
+  "{record}"
+}
+
+test "a write to one majority is read from another, after every server has crashed" {
+  var cluster = Cluster.new(3)
+  expect cluster.run([0, 1], "R1", :release) == "released (v1 by s1#1)"
+  expect cluster.run([1, 2], "R1", :hold) == "on hold (v2 by s2#1)"
+  for server in 0..3 {
+    cluster.crash(server)
+    cluster.restart(server)
+  }
+
+  for id in cluster.in_flight.keys() { cluster.lose(id) }
+  expect cluster.run([0, 2], "R1", :read) == "on hold (v2 by s2#1)"
+  expect cluster.run([0, 2], "R2", :read) == "ungraded"
+}
+
+test "half of the servers can't succeed, even if every message is repeated" {
+  var cluster = Cluster.new(4)
+  cluster.crash(2)
+  cluster.crash(3)
+  call = cluster.begin(0, "R1", each(Task.all))
+  for _ in 0..3 {
+    for id in cluster.in_flight.keys() { cluster.repeat(id) }
+    cluster.settle([0, 1, 2, 3])
+    cluster.send_requests(call)
+  }
+
+  expect cluster.outcome(call) is none
+  cluster.time_out(call)
+  expect cluster.outcome(call) == :timed_out
+}
+
+test "a retry succeeds once a majority is back" {
+  var cluster = Cluster.new(2)
+  cluster.crash(1)
+  call = cluster.begin(0, "R1", :hold)
+  cluster.settle([0, 1])
+  cluster.restart(1)
+  cluster.send_requests(call)
+  cluster.settle([0, 1])
+  cluster.time_out(call)
+  expect cluster.outcome(call) is some(:succeeded(_))
+}
+
+test "a crash ends the calls of that server alone" {
+  var cluster = Cluster.new(3)
+  calls = [0, 0, 1].map(server => cluster.begin(server, "R1", :hold))
+  cluster.crash(0)
+  expect calls.map(call => cluster.outcome(call)) == [:crashed, :crashed, none]
+}
