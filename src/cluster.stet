@@ -6,7 +6,7 @@ import ./operation { Task }
 import ./record { CallId, ServerId }
 import ./server { Server }
 
-pub type ServerCount = Size where it >= 1
+pub type ServerCount = Int where it >= 1
 
 // Messages in flight are numbered in the order that they were sent.
 pub type MessageId = Size
@@ -132,7 +132,7 @@ pub fn Cluster.find_messages(self, matches: fn(Message) -> Bool) -> List<Message
 // Delivers the messages between these servers, and all that those lead to. The others are delayed.
 pub fn Cluster.settle(edit self, group: [ServerId]) {
   loop {
-    ids = @find_messages(message => group.has(message.sender()) and group.has(message.receiver()))
+    ids = @find_messages(message => message.is_within(group))
     if ids.is_empty() { return }
     for id in ids { @deliver(id) }
   }

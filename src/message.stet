@@ -18,3 +18,7 @@ pub fn Message.sender(self) -> ServerId {
 pub fn Message.receiver(self) -> ServerId {
   if @body is :request(_) { @peer } else { @call.server }
 }
+
+pub fn Message.is_within(self, group: [ServerId]) -> Bool {
+  group.has(@call.server) and group.has(@peer)
+}

@@ -1,0 +1,116 @@
+// These tests run the real main on a simulated machine.
+import server/scenarios { CommandResult, run_command }
+
+const half_written_hold: [u8] = embed "../examples/half-written-hold.txt"
+const abandoned_release: [u8] = embed "../examples/abandoned-release.txt"
+const no_majority: [u8] = embed "../examples/no-majority.txt"
+
+fn with_tool(scene: fn()) { scenarios.run(main, autostart: false, scene) }
+
+// Plays a script, and returns the lines that say more than that a call begins.
+fn played(script: [u8], options: Str = "") -> List<Text> {
+  result = run_command("play {options}".trim(), input: script.utf8_lossy())
+  expect result.exit_code == 0 and result.stderr == ""
+  result.stdout.lines().filter(line => not line.ends_with(": begins")).map(line => "{line}")
+}
+
+test "a hold that was seen stays, though its writer crashed halfway" with scenarios {
+  with_tool(() => {
+    expect played(half_written_hold) == [
+      "s1#1 release R7: ok, released (v1 by s1#1)",
+      "s1 crashes",
+      "s1#2 hold R7: unconfirmed, as its server crashed",
+      "s1 has R7 saved as released (v1 by s1#1)",
+      "s2 has R7 saved as on hold (v2 by s1#2)",
+      "s3 has R7 saved as released (v1 by s1#1)",
+      "s2#1 read R7: ok, on hold (v2 by s1#2)",
+      "s2 crashes",
+      "s1 restarts",
+      "s1#3 read R7: ok, on hold (v2 by s1#2)",
+    ]
+  })
+}
+
+test "a release whose writer crashed halfway doesn't overturn a later hold" with scenarios {
+  with_tool(() => {
+    expect played(abandoned_release) == [
+      "s3 crashes",
+      "s3#1 release R7: unconfirmed, as its server crashed",
+      "s1#1 hold R7: ok, on hold (v2 by s1#1)",
+      "s2#1 read R7: ok, on hold (v2 by s1#1)",
+      "s3 restarts",
+      "s1 has R7 saved as on hold (v2 by s1#1)",
+      "s2 has R7 saved as on hold (v2 by s1#1)",
+      "s3 has R7 saved as released (v1 by s3#1)",
+      "s3#2 read R7: ok, on hold (v2 by s1#1)",
+      "s1 has R7 saved as on hold (v2 by s1#1)",
+      "s2 has R7 saved as on hold (v2 by s1#1)",
+      "s3 has R7 saved as on hold (v2 by s1#1)",
+    ]
+  })
+}
+
+test "repeated replies don't make a majority" with scenarios {
+  with_tool(() => {
+    expect played(no_majority) == [
+      "s2 crashes",
+      "s3 crashes",
+      "s1#1 hold R7: unconfirmed, as no majority replied in time",
+      "s2 restarts",
+      "s1#2 hold R7: ok, on hold (v1 by s1#2)",
+    ]
+  })
+}
+
+test "concurrent writes settle on the hold everywhere" with scenarios {
+  writes = each("hold R at s1\nrelease R at s2", "release R at s2\nhold R at s1")
+  with_tool(() => {
+    expect played("{writes}\nsettle\nshow R", "--servers 2")[2..]
+      == ["s1 has R saved as on hold (v1 by s1#1)", "s2 has R saved as on hold (v1 by s1#1)"]
+  })
+}
+
+test "--messages prints what becomes of each message" with scenarios {
+  script = "hold R at s1\nsettle\nread R at s1\nround\nrepeat s1 to s1\nlose all to all"
+  with_tool(() => {
+    expect played(script, "--servers 1 --messages") == [
+      "  delivered s1 > s1 for s1#1 R: ask for version",
+      "  delivered s1 > s1 for s1#1 R: has v0",
+      "  delivered s1 > s1 for s1#1 R: reserve v1",
+      "  delivered s1 > s1 for s1#1 R: reserved v1",
+      "  delivered s1 > s1 for s1#1 R: store on hold (v1 by s1#1)",
+      "  delivered s1 > s1 for s1#1 R: stored on hold (v1 by s1#1)",
+      "s1#1 hold R: ok, on hold (v1 by s1#1)",
+      "  delivered s1 > s1 for s1#2 R: ask for record",
+      "  delivered s1 > s1 for s1#2 R: has on hold (v1 by s1#1)",
+      "  repeated  s1 > s1 for s1#2 R: store on hold (v1 by s1#1)",
+      "  lost      s1 > s1 for s1#2 R: store on hold (v1 by s1#1)",
+      "  lost      s1 > s1 for s1#2 R: store on hold (v1 by s1#1)",
+      "s1#2 read R: still waiting for a majority",
+    ]
+  })
+}
+
+test "a mistake in a script names its line, and exits with 2" with scenarios {
+  (script, problem) = each(
+    ("\n# note\nship R at s1", "line 3: can't understand 'ship R at s1'"),
+    ("read R at s4", "line 1: 's4' isn't a server from s1 to s3"),
+    ("crash s1\nread R at s1", "line 2: s1 is down"),
+    ("restart s2", "line 1: s2 is already up"),
+    ("deliver s1 to all", "line 1: no message is in flight from s1 to all"),
+    ("timeout s3", "line 1: s3 has no call waiting"),
+  )
+
+  with_tool(() => {
+    result = run_command("play", input: script)
+    expect result.exit_code == 2 and result.stderr == "reels: {problem}\n"
+  })
+}
+
+test "a missing script or a wrong option exits with 2" with scenarios {
+  with_tool(() => {
+    expect run_command("play x")
+      == CommandResult { exit_code: 2, stderr: "reels: \"x\": no such file or folder\n" }
+    expect run_command("play --servers 0").exit_code == 2
+  })
+}

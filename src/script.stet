@@ -1,0 +1,108 @@
+// Plays a script, in which a person chooses every call, delivery and fault. README.md lists the
+// commands.
+import ./cluster { Cluster, MessageId, ServerCount }
+import ./operation { Task }
+import ./record { CallId, ServerId, server_name }
+import ./transcript
+
+pub data Mistake { line_number: Int, problem: Text }
+
+// A mistake in a line, before its number is known.
+type Problem { text: Text }
+
+// Passes each line of the transcript to `print`, and returns the cluster as the script left it.
+pub fn play(script: Str, servers: ServerCount, with_messages: Bool, print: fn(Str)) -> Cluster {
+  var cluster = Cluster.new(servers)
+  for index, line in script.lines() {
+    words = line.words().list()
+    comment_start = words.find_where(word => word.starts_with("#")) else words.size
+    obey(edit cluster, words[..comment_start], print) catch problem {
+      fail Mistake { line_number: index + 1, problem: problem.text }
+    }
+
+    for event in cluster.take_events() {
+      if transcript.describe(cluster, event, with_messages) is some(text) { print(text) }
+    }
+  }
+
+  for id, call in cluster.history {
+    if call.end is none { print(transcript.describe_call(id, call)) }
+  }
+
+  cluster
+}
+
+fn obey(edit cluster: Cluster, words: [Str], print: fn(Str)) {
+  match words {
+    [] => {}
+    [verb, reel, "at", name] if Task.from_name(verb) is some(task) => {
+      cluster.begin(running_server(cluster, name), reel, task)
+    }
+    ["settle", ..] => cluster.settle(group(cluster, words[1..]))
+    ["round", ..] => deliver_round(edit cluster, group(cluster, words[1..]))
+    ["deliver", from, "to", to] => for id in messages(cluster, from, to) { cluster.deliver(id) }
+    ["lose", from, "to", to] => for id in messages(cluster, from, to) { cluster.lose(id) }
+    ["repeat", from, "to", to] => for id in messages(cluster, from, to) { cluster.repeat(id) }
+    ["retry", name] => for call in waiting_calls(cluster, name) { cluster.send_requests(call) }
+    ["timeout", name] => for call in waiting_calls(cluster, name) { cluster.time_out(call) }
+    ["crash", name] => cluster.crash(running_server(cluster, name))
+    ["restart", name] => {
+      server = find_server(cluster, name)
+      if cluster.is_up[server] { fail Problem { text: "{name} is already up" } }
+      cluster.restart(server)
+    }
+    ["show", reel] => for server in cluster.servers {
+      print("{server_name(server.id)} has {reel} saved as {server.disk.entry(reel).record}")
+    }
+    else => fail Problem { text: "can't understand '{words.join(" ")}'" }
+  }
+}
+
+// Delivers the requests between these servers, and then the replies.
+fn deliver_round(edit cluster: Cluster, group: [ServerId]) {
+  for wants_requests in [true, false] {
+    ids = cluster.find_messages(message => {
+      message.is_within(group) and (message.body is :request(_)) == wants_requests
+    })
+
+    for id in ids { cluster.deliver(id) }
+  }
+}
+
+fn find_server(cluster: Cluster, name: Str) -> ServerId {
+  server = cluster.servers.first_where(server => server_name(server.id) == name)
+    else fail Problem { text: "'{name}' isn't a server from s1 to s{cluster.servers.size}" }
+
+  server.id
+}
+
+fn running_server(cluster: Cluster, name: Str) -> ServerId {
+  server = find_server(cluster, name)
+  if not cluster.is_up[server] { fail Problem { text: "{name} is down" } }
+  server
+}
+
+fn group(cluster: Cluster, names: [Str]) -> List<ServerId> {
+  if names is [] | ["all"] { return cluster.servers.map(server => server.id) }
+  names.map(name => find_server(cluster, name))
+}
+
+fn messages(cluster: Cluster, from: Str, to: Str) -> List<MessageId> {
+  senders = group(cluster, [from])
+  receivers = group(cluster, [to])
+  ids = cluster.find_messages(message => {
+    senders.has(message.sender()) and receivers.has(message.receiver())
+  })
+
+  if ids.is_empty() {
+    fail Problem { text: "no message is in flight from {from} to {to}" }
+  }
+
+  ids
+}
+
+fn waiting_calls(cluster: Cluster, name: Str) -> List<CallId> {
+  calls = cluster.servers[running_server(cluster, name)].running.keys()
+  if calls.is_empty() { fail Problem { text: "{name} has no call waiting" } }
+  calls.sorted_by(call => call.number)
+}

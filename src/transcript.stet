@@ -1,0 +1,49 @@
+// Puts what happens in a cluster into words.
+import ./cluster { Cluster, Event }
+import ./history { Call }
+import ./message { Message }
+import ./record { CallId, server_name }
+
+// Returns the event's line, or none if it has none. Messages are left out unless they're asked for.
+pub fn describe(cluster: Cluster, event: Event, with_messages: Bool) -> Text? {
+  match event {
+    :began(id) => "{title(id, cluster.history[id])}: begins"
+    :ended(id) => describe_call(id, cluster.history[id])
+    :crashed(server) => "{server_name(server)} crashes"
+    :restarted(server) => "{server_name(server)} restarts"
+    :delivered(message) if with_messages => "  delivered {describe_message(message)}"
+    :lost(message) if with_messages => "  lost      {describe_message(message)}"
+    :repeated(message) if with_messages => "  repeated  {describe_message(message)}"
+    :sent(_) | :delivered(_) | :lost(_) | :repeated(_) => none
+  }
+}
+
+pub fn describe_call(id: CallId, call: Call) -> Text {
+  end = call.end else return "{title(id, call)}: still waiting for a majority"
+  doubt = if call.task == :read { "no answer" } else { "unconfirmed" }
+  outcome = match end.outcome {
+    :succeeded(record) => "ok, {record}"
+    :timed_out => "{doubt}, as no majority replied in time"
+    :crashed => "{doubt}, as its server crashed"
+  }
+
+  "{title(id, call)}: {outcome}"
+}
+
+fn title(id: CallId, call: Call) -> Text { "{id} {call.task.name} {call.reel}" }
+
+fn describe_message(message: Message) -> Text {
+  content = match message.body {
+    :request(:ask_version) => "ask for version"
+    :request(:reserve(version)) => "reserve v{version}"
+    :request(:ask_record) => "ask for record"
+    :request(:store(record)) => "store {record}"
+    :reply(:has_version(version)) => "has v{version}"
+    :reply(:reserved(version)) => "reserved v{version}"
+    :reply(:has_record(record)) => "has {record}"
+    :reply(:stored(record)) => "stored {record}"
+  }
+
+  route = "{server_name(message.sender())} > {server_name(message.receiver())}"
+  "{route} for {message.call} {message.reel}: {content}"
+}
