@@ -1,6 +1,7 @@
 import cli
 import io
 import system
+import ./audit
 import ./cluster { ServerCount }
 import ./script
 
@@ -23,8 +24,17 @@ fn play(options: Play) -> u8 {
   }
 
   text = bytes.utf8() else return io.report(2, "reels: the script isn't UTF-8")
-  _ = script.play(text, options.servers, options.messages, line => Console.print(line)) catch e {
+  played = script.play(
+    text,
+    options.servers,
+    options.messages,
+    line => Console.print(line),
+  ) catch e {
     return io.report(2, "reels: line {e.line_number}: {system.unquoted_line(e.problem)}")
+  }
+
+  audit.check(played.history) catch violation {
+    return io.report(1, "reels: a rule was broken: {system.unquoted_line("{violation}")}")
   }
 
   0

@@ -1,0 +1,79 @@
+// Checks a finished run from the outside, going only by what its callers were told.
+import ./history { Call, History }
+import ./record { CallId, Record, Reel, blank, newer_of }
+
+pub type Violation =
+  | not_written(call: CallId, answer: Record)
+  | went_back(call: CallId, answer: Record, earlier: Record)
+  | outranked(write: CallId, record: Record, earlier: Record)
+
+Violation is Shown {
+  fn text(self) -> Text {
+    match self {
+      :not_written(call, answer) => "{call} answered {answer}, which no write accounts for"
+      :went_back(call, answer, earlier) => "{call} answered {answer} after {earlier} had been seen"
+      :outranked(write, record, earlier) => {
+        "{write} wrote {record}, which isn't newer than the earlier {earlier}"
+      }
+    }
+  }
+}
+
+// Fails with the first Violation that it finds.
+pub fn check(history: History) {
+  written = records_written(history)
+
+  // For each reel, the newest record that a caller was told, and the newest that any ended call is
+  // known to have had. The second also covers writes that were never confirmed.
+  var seen = Map<Reel, Record>(), known = Map<Reel, Record>()
+  for (at, id) in timeline(history) {
+    call = history[id]
+    record = call.answer() else written.get(id) else continue
+    edit newest_seen = seen.get_or_insert(call.reel, blank)
+    edit newest_known = known.get_or_insert(call.reel, blank)
+    if at != call.began {
+      newest_known = newer_of(newest_known, record)
+      if call.answer() is not none { newest_seen = newer_of(newest_seen, record) }
+    } else if call.task == :read {
+      if record.is_older_than(newest_seen) { fail Violation.went_back(id, record, newest_seen) }
+    } else if not newest_known.is_older_than(record) {
+      fail Violation.outranked(id, record, newest_known)
+    }
+  }
+}
+
+// Returns the record of each write that was confirmed or read.
+fn records_written(history: History) -> Map<CallId, Record> {
+  var written = Map<CallId, Record>()
+  for id, call in history {
+    answer = call.answer() else continue
+    if call.task == :read and answer == blank { continue }
+
+    is_accounted_for = history.get(answer.write) is some(write)
+      and could_have_written(write, call, answer)
+      and (call.task == :read or answer.write == id)
+      and written.get_or_insert(answer.write, answer) == answer
+    if not is_accounted_for { fail Violation.not_written(id, answer) }
+  }
+
+  written
+}
+
+fn could_have_written(write: Call, call: Call, answer: Record) -> Bool {
+  write.reel == call.reel
+    and write.task.writes == answer.status
+    and call.end is some(end)
+    and write.began < end.at
+}
+
+// Returns each beginning and each end, in order.
+fn timeline(history: History) -> List<(Size, CallId)> {
+  var moments = List<(Size, CallId)>()
+  for id, call in history {
+    moments.push((call.began, id))
+    if call.end is some(end) { moments.push((end.at, id)) }
+  }
+
+  moments.sort_by_int(moment => moment.0)
+  moments
+}
