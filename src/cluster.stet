@@ -79,11 +79,11 @@ pub fn Cluster.lose(edit self, id: MessageId) {
   @events.push(:lost(message))
 }
 
-// Puts a second copy of a message in flight.
-pub fn Cluster.repeat(edit self, id: MessageId) {
+// Puts a second copy of a message in flight, and returns the copy's id.
+pub fn Cluster.repeat(edit self, id: MessageId) -> ignorable MessageId {
   message = @in_flight.get(id) else panic("only a message in flight can be repeated")
   @events.push(:repeated(message))
-  @send(message)
+  @put_in_flight(message)
 }
 
 // This does nothing to a call that has already ended.
@@ -108,13 +108,17 @@ pub fn Cluster.restart(edit self, server: ServerId) {
 }
 
 fn Cluster.send_all(edit self, messages: [Message]) {
-  for message in messages { @send(message) }
+  for message in messages {
+    id = @put_in_flight(message)
+    @events.push(:sent(id))
+  }
 }
 
-fn Cluster.send(edit self, message: Message) {
-  @in_flight[@sent_count] = message
-  @events.push(:sent(@sent_count))
+fn Cluster.put_in_flight(edit self, message: Message) -> MessageId {
+  id = @sent_count
   @sent_count += 1
+  @in_flight[id] = message
+  id
 }
 
 fn Cluster.end(edit self, id: CallId, outcome: Outcome) {
