@@ -3,11 +3,23 @@ import io
 import system
 import ./audit
 import ./cluster { ServerCount }
+import ./history { History }
 import ./script
+import ./simulation { Run, Settings }
 
 // Runs a simulated cluster of mill servers, which store reel quality records on a majority.
 type Command =
-  | play(Play)  // play a script of calls, deliveries and faults
+  | play(Play)                    // play a script of calls, deliveries and faults
+  | simulate(Simulate, Settings)  // make random calls under random faults, and check the rules
+
+type RunCount = Int where it >= 1
+
+data Simulate {
+  seed: u64 = 1,       // the first run's seed
+  runs: RunCount = 1,  // how many runs to make, each with the next seed
+  trace: Bool,         // print each call, crash and restart
+  messages: Bool,      // print those, and what becomes of each message
+}
 
 data Play {
   file: cli.File?,           // the script, or else standard input
@@ -33,16 +45,53 @@ fn play(options: Play) -> u8 {
     return io.report(2, "reels: line {e.line_number}: {system.unquoted_line(e.problem)}")
   }
 
-  audit.check(played.history) catch violation {
-    return io.report(1, "reels: a rule was broken: {system.unquoted_line("{violation}")}")
+  if passes_audit(played.history) { 0 } else { 1 }
+}
+
+fn simulate(options: Simulate, settings: Settings) -> u8 {
+  last_seed = options.seed.checked_add(u64(options.runs - 1))
+    else return cli.report(cli.invalid("reels", "--runs goes past the last seed"))
+
+  detail: simulation.Detail = if options.messages {
+    :messages
+  } else if options.trace {
+    :calls
+  } else {
+    :nothing
   }
 
+  for seed in options.seed..=last_seed {
+    run = simulation.run(settings, seed, detail, line => Console.print(line))
+    Console.print("seed {seed}: {summary(run)}")
+    if not passes_audit(run.history) { return 1 }
+  }
+
+  Console.print("No rule was broken in {options.runs.with_noun("run", "runs")}.")
   0
+}
+
+fn summary(run: Run) -> Text {
+  succeeded = run.history.count((_, call) => call.answer() is not none)
+  tally = run.tally
+  "{succeeded} of {run.history.size} calls succeeded; crashes {tally.crashes}; "
+    + "messages delivered {tally.delivered}, lost {tally.lost}, repeated {tally.repeated}; "
+    + "fingerprint {run.fingerprint.hex(16)}"
+}
+
+// Says what's wrong if it doesn't.
+fn passes_audit(history: History) -> Bool {
+  audit.check(history) catch violation {
+    io.print_error("reels: a rule was broken: {violation}")
+    return false
+  }
+
+  true
 }
 
 fn main() -> u8 {
   command = cli.read<Command>("reels") catch e { return cli.report(e) }
   match command {
     :play(options) => play(options)
+    :simulate(options, settings) => simulate(options, settings)
   }
 }

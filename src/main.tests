@@ -114,3 +114,44 @@ test "a missing script or a wrong option exits with 2" with scenarios {
     expect run_command("play --servers 0").exit_code == 2
   })
 }
+
+// The fingerprints pin the runs, so that a seed in a bug report still means the same run later.
+// Only a deliberate change to the rules, the simulation or the transcript should alter them.
+test "simulate sums up each run, and a run doesn't depend on those before it" with scenarios {
+  first = "seed 1: 166 of 200 calls succeeded; crashes 36; "
+    + "messages delivered 4803, lost 1191, repeated 475; fingerprint 4b2e4d13a7e50778\n"
+  second = "seed 2: 161 of 200 calls succeeded; crashes 38; "
+    + "messages delivered 4792, lost 1297, repeated 491; fingerprint 9e8163405df86f13\n"
+  with_tool(() => {
+    expect run_command("simulate --runs 2")
+      == CommandResult { stdout: "{first}{second}No rule was broken in 2 runs.\n" }
+    expect run_command("simulate --seed 2")
+      == CommandResult { stdout: "{second}No rule was broken in 1 run.\n" }
+  })
+}
+
+test "--trace prints the calls, and --messages adds the messages" with scenarios {
+  with_tool(() => {
+    traced = run_command("simulate --calls 8 --trace").stdout
+    expect traced.lines()[..3] == [
+      "      0 ms  s4#1 hold R2: begins",
+      "    118 ms  s5#1 read R2: begins",
+      "    197 ms  s4#1 hold R2: ok, on hold (v1 by s4#1)",
+    ]
+
+    detailed = run_command("simulate --calls 8 --messages").stdout
+    expect detailed.lines().filter(line => not line.contains(" > ")) == traced.lines()
+    expect detailed.count(" > ") == 242 + 36 + 24
+  })
+}
+
+test "simulate refuses numbers that are out of range" with scenarios {
+  with_tool(() => {
+    last_seed = "--seed 18446744073709551615"
+    expect run_command("simulate --calls 0 {last_seed}").exit_code == 0
+    for options in ["--servers 0", "--reels 0", "--runs 0", "--loss 101", "{last_seed} --runs 2"] {
+      result = run_command("simulate {options}")
+      expect result.exit_code == 2 and result.stdout == ""
+    }
+  })
+}

@@ -1,5 +1,6 @@
 // Drives a cluster with random calls and faults on a simulated clock. All of the randomness comes
 // from the seed, so a run can be repeated exactly.
+import cli
 import fnv
 import random
 import ./cluster { Cluster, Event, MessageId, ServerCount }
@@ -12,14 +13,16 @@ pub type Percent = Int where 0 <= it <= 100
 pub type ReelCount = Int where it >= 1
 
 pub data Settings {
-  servers: ServerCount = 5,
-  reels: ReelCount = 2,
-  calls: Size = 200,
-  loss: Percent = 15,
-  repeats: Percent = 10,
-  late: Percent = 5,
-  crashes: Percent = 20,
+  servers: ServerCount = 5,  // how many servers there are
+  reels: ReelCount = 2,      // how many reels the calls are spread over
+  calls: Size = 200,         // how many reads and writes a run makes
+  loss: Percent = 15,        // percent of messages that are lost
+  repeats: Percent = 10,     // percent of delivered messages that arrive again
+  late: Percent = 5,         // percent of messages that take up to 2 s, and not 50 ms
+  crashes: Percent = 20,     // percent of calls whose server crashes soon after they begin
 }
+
+pub Settings is cli.Cli
 
 // These are in simulated milliseconds. Each delay is drawn from 1 up to its limit.
 const usual_delay = 50
