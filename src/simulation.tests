@@ -1,4 +1,6 @@
 import ./audit
+import ./history { Call, End }
+import ./record { Record, blank }
 
 type FewServers = Int where 1 <= it <= 7
 
@@ -48,4 +50,59 @@ test "a seed repeats its run, and the fingerprint is that of the transcript" (se
   expect first.fingerprint == fnv.hash_64(printed)
   expect quiet_run(settings, seed) == first
   expect quiet_run(settings, seed +% 1).fingerprint != first.fingerprint
+}
+
+// A slow model that knows nothing of versions: the cluster has to look like a single card in a
+// single drawer. It tries every order of the calls that's left, given the write that's on the card.
+fn fits_one_card(history: History, left: [CallId], on_card: CallId?) -> Bool {
+  // Calls that didn't succeed may never have taken effect.
+  if left.all(id => history[id].answer() is none) { return true }
+
+  for id in left {
+    call = history[id]
+    if left.any(other => must_come_first(history[other], call)) { continue }
+
+    // An unconfirmed write that ended before this one began has now lost its chance.
+    rest = left.filter(other => {
+      other != id and not (call.task != :read and ended_before(history[other], call))
+    })
+
+    if call.task != :read {
+      if fits_one_card(history, rest, id) { return true }
+    } else if call.answer() is some(answer) and shows(history, on_card, answer) {
+      if fits_one_card(history, rest, on_card) { return true }
+    }
+  }
+
+  false
+}
+
+fn ended_before(first: Call, second: Call) -> Bool {
+  first.end is some(end) and end.at < second.began
+}
+
+fn must_come_first(first: Call, second: Call) -> Bool {
+  first.answer() is not none and ended_before(first, second)
+}
+
+fn shows(history: History, on_card: CallId?, answer: Record) -> Bool {
+  write = on_card else return answer.status == :ungraded
+  answer.write == write
+    and answer.status == if history[write].task == :hold { :on_hold } else { :released }
+}
+
+test "the cluster looks like a single card" {
+  settings = Settings { servers: each(3, 4), reels: 1, calls: 10, loss: 40, crashes: 40 }
+  for seed in 0..300 {
+    history = quiet_run(settings, u64(seed)).history
+    expect fits_one_card(history, history.keys(), none)
+  }
+}
+
+test "the single card refuses a read that has gone back" {
+  var history = quiet_run(Settings { reels: 1, calls: 10, crashes: 0 }, 1).history
+  expect fits_one_card(history, history.keys(), none)
+  end = End { at: 101, outcome: :succeeded(blank) }
+  history[CallId { server: 0, number: 99 }] = Call { reel: "R1", task: :read, began: 100, end }
+  expect not fits_one_card(history, history.keys(), none)
 }
