@@ -91,11 +91,20 @@ fn shows(history: History, on_card: CallId?, answer: Record) -> Bool {
     and answer.status == if history[write].task == :hold { :on_hold } else { :released }
 }
 
+// A call that didn't succeed, and that nobody read, may as well never have taken effect.
+fn calls_with_effect(history: History) -> List<CallId> {
+  history.keys().filter(id => {
+    history.any(
+      (other, call) => call.answer() is some(answer) and (other == id or answer.write == id)
+    )
+  })
+}
+
 test "the cluster looks like a single card" {
-  settings = Settings { servers: each(3, 4), reels: 1, calls: 10, loss: 40, crashes: 40 }
+  settings = Settings { servers: each(3, 4), reels: 1, calls: 60, loss: 30, crashes: 40 }
   for seed in 0..300 {
     history = quiet_run(settings, u64(seed)).history
-    expect fits_one_card(history, history.keys(), none)
+    expect fits_one_card(history, calls_with_effect(history), none)
   }
 }
 
