@@ -1,10 +1,13 @@
 // The servers, and the messages in flight between them. Nothing happens here by itself: a driver
 // chooses each delivery, loss, repeat, timeout and crash, so it can play out any order of them.
-import ./history { Call, End, History, Outcome }
-import ./message { Message }
-import ./operation { Task }
-import ./record { CallId, ServerId }
-import ./server { Server }
+part invariants, lemmas
+
+import ./disk { Entry }
+import ./history { Call, End, Evidence, History, Outcome }
+import ./message { Message, Reply }
+import ./operation { Operation, Task, is_majority }
+import ./record { CallId, Record, Reel, ServerId, blank }
+import ./server { Reaction, Server }
 
 pub type ServerCount = Int where it >= 1
 
@@ -30,6 +33,9 @@ pub type Cluster {
   clock: Size = 0,  // Only the history uses this. The servers have no clocks.
   events: List<Event> = [],
 }
+  claim servers_are_sound(@servers, @history)
+  claim history_is_sound(@servers, @history, @clock)
+  claim every _, message in @in_flight { message_is_sound(@servers, @history, message) }
 
 pub fn Cluster.new(server_count: ServerCount) -> Cluster {
   Cluster {
@@ -47,7 +53,9 @@ pub fn Cluster.begin(edit self, server: ServerId, reel: Str, task: Task) -> igno
   require server < @is_up.size and @is_up[server]
 
   call = @servers[server].begin(reel, task)
-  @history[call] = Call { reel, task, began: @clock }
+  spec now = entries(@servers, reel)
+  spec evidence = Evidence { before: now, after: now, storing: none }
+  @history[call] = Call { reel, task, began: @clock, evidence: proof_only(evidence) }
   @clock += 1
   @events.push(:began(call))
   @send_requests(call)
@@ -68,7 +76,7 @@ pub fn Cluster.deliver(edit self, id: MessageId) {
   }
 
   @events.push(:delivered(message))
-  match @servers[message.receiver()].receive(message) {
+  match @hand_over(message) {
     :send(messages) => @send_all(messages)
     :confirm(record) => @end(message.call, :succeeded(record))
   }
@@ -99,7 +107,11 @@ pub fn Cluster.crash(edit self, server: ServerId) {
   @servers[server].crash()
   @is_up[server] = false
   @events.push(:crashed(server))
-  for call in calls { @end(call, :crashed) }
+  for at, call in calls {
+    invariant every i in at..calls.size { may_end(@servers, @history, calls[i], :crashed) }
+
+    @end(call, :crashed)
+  }
 }
 
 pub fn Cluster.restart(edit self, server: ServerId) {
@@ -107,7 +119,24 @@ pub fn Cluster.restart(edit self, server: ServerId) {
   @events.push(:restarted(server))
 }
 
+// Gives a message to its receiver, and notes the evidence if that starts a store round.
+fn Cluster.hand_over(edit self, message: Message) -> Reaction {
+  proved require message_is_sound(@servers, @history, message)
+  claim reaction_is_sound(@servers, @history, message.call, result)
+
+  spec before = State { servers: @servers, history: @history, clock: @clock }
+  reaction = @servers[message.receiver()].receive(message)
+  call = @history[message.call]
+  spec evidence = evidence_now(@servers, message.call, call)
+  @history[message.call] = Call { ..call, evidence: proof_only(evidence) }
+  spec after = State { servers: @servers, history: @history, clock: @clock }
+  proof after_receiving(before, message, reaction, after)
+  reaction
+}
+
 fn Cluster.send_all(edit self, messages: [Message]) {
+  proved require every message in messages { message_is_sound(@servers, @history, message) }
+
   for message in messages {
     id = @put_in_flight(message)
     @events.push(:sent(id))
@@ -115,6 +144,8 @@ fn Cluster.send_all(edit self, messages: [Message]) {
 }
 
 fn Cluster.put_in_flight(edit self, message: Message) -> MessageId {
+  proved require message_is_sound(@servers, @history, message)
+
   id = @sent_count
   @sent_count += 1
   @in_flight[id] = message
@@ -122,8 +153,21 @@ fn Cluster.put_in_flight(edit self, message: Message) -> MessageId {
 }
 
 fn Cluster.end(edit self, id: CallId, outcome: Outcome) {
-  call = @history.get(id) else panic("every call is in the history")
-  @history[id] = Call { ..call, end: End { at: @clock, outcome } }
+  proved require may_end(@servers, @history, id, outcome)
+  claim identical(@servers, old @servers)
+  claim every other: CallId {
+    other == id or identical(@history.get(other), (old @history).get(other))
+  }
+
+  call = @history[id]
+  spec after = if outcome is :succeeded(_) {
+    entries(@servers, call.reel)
+  } else {
+    call.evidence.after
+  }
+
+  spec evidence = Evidence { ..call.evidence, after }
+  @history[id] = Call { ..call, end: End { at: @clock, outcome }, evidence: proof_only(evidence) }
   @clock += 1
   @events.push(:ended(id))
 }

@@ -17,23 +17,26 @@ pub spec fn Entry.has_reached(self, other: Entry) -> Bool {
   not @record.is_older_than(other.record) and @highest >= other.highest
 }
 
+pub spec fn Disk.serves(self, reel: Reel, request: Request, reply: Reply, next: Disk) -> Bool {
+  before = @entry(reel)
+  after = next.entry(reel)
+  record = if request is :store(given) { newer_of(before.record, given) } else { before.record }
+
+  // No request, however late or often it comes, takes a reel back or touches another reel.
+  after.has_reached(before)
+    and (every other: Reel { other == reel or next.entry(other) == @entry(other) })
+    and after.record == record
+    and match request {
+      :ask_version => reply == :has_version(after.highest)
+      :reserve(version) => reply == :reserved(version) and after.highest >= version
+      :ask_record => reply == :has_record(after.record)
+      :store(given) => reply == :stored(given)
+    }
+}
+
 // Saves what the request asks for, and only then gives the reply.
 pub fn Disk.serve(edit self, reel: Str, request: Request) -> Reply {
-  // No request, however late or often it comes, takes a reel back or touches another reel.
-  claim @entry(reel).has_reached((old self).entry(reel))
-  claim every other: Reel { other == reel or @entry(other) == (old self).entry(other) }
-
-  claim @entry(reel).record == match request {
-    :store(record) => newer_of((old self).entry(reel).record, record)
-    else => (old self).entry(reel).record
-  }
-
-  claim match request {
-    :ask_version => result == :has_version(@entry(reel).highest)
-    :reserve(version) => result == :reserved(version) and @entry(reel).highest >= version
-    :ask_record => result == :has_record(@entry(reel).record)
-    :store(record) => result == :stored(record)
-  }
+  claim (old self).serves(reel, request, result, self)
 
   entry = @entry(reel)
   match request {

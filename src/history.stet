@@ -1,4 +1,5 @@
 // Every read and write of a run, with when it began and how it ended.
+import ./disk { Entry }
 import ./operation { Task }
 import ./record { CallId, Record, Reel }
 
@@ -6,12 +7,30 @@ import ./record { CallId, Record, Reel }
 pub type Outcome = succeeded(Record) | timed_out | crashed
 
 // `began` and `at` are positions in one sequence of all the beginnings and ends.
-pub data Call { reel: Reel, task: Task, began: Size, end: End? = none }
+pub data Call {
+  reel: Reel,
+  task: Task,
+  began: Size,
+  end: End? = none,
+  evidence: ProofOnly<Evidence> = proof_only(Evidence { before: [], after: [], storing: none }),
+}
+
 pub data End { at: Size, outcome: Outcome }
+
+// What the proof remembers of a call. Each list has every server's entry for the call's reel.
+pub spec data Evidence {
+  before: [Entry],   // When the call began.
+  after: [Entry],    // When it began its store round, and then when it succeeded.
+  storing: Record?,  // What it sent out in its store round, if it got that far.
+}
 
 pub type History = Map<CallId, Call>
 
 // Returns the record that the caller was told was read or written, if the call succeeded.
 pub fn Call.answer(self) -> Record? {
   if @end is some(End { outcome: :succeeded(record), .. }) { record } else { none }
+}
+
+pub spec fn Call.ended_before(self, other: Call) -> Bool {
+  @end is some(end) and end.at < other.began
 }

@@ -72,6 +72,11 @@ pub fn Operation.hear(edit self, peer: ServerId, reply: Reply) -> Progress {
   // Only the store round ends in success, for a read as for a write.
   claim if result is :succeeded(record) { old @round == :store and reply == :stored(record) }
 
+  claim match result {
+    :waiting | :next_round => (old self).continues_as(self, peer, reply)
+    :succeeded(record) => (old self).succeeds_with(record, peer, reply)
+  }
+
   if @heard[peer] { return :waiting }
   @record = @record_after(reply) else return :waiting
   @heard[peer] = true
@@ -85,4 +90,44 @@ pub fn Operation.hear(edit self, peer: ServerId, reply: Reply) -> Progress {
 
   @heard = List.filled(@heard.size, false)
   :next_round
+}
+
+pub spec fn is_majority(heard: [Bool]) -> Bool {
+  2 * heard.count(has_replied => has_replied) > heard.size
+}
+
+// The reply is for this round, and `record` takes it into account.
+pub spec fn Operation.accepts(self, reply: Reply, record: Record) -> Bool {
+  match (@round, reply) {
+    (:ask_version, :has_version(version)) => {
+      record.version == max(@record.version, version + 1)
+        and record.status == @record.status
+        and record.write == @record.write
+    }
+    (:reserve, :reserved(version)) => version == @record.version and record == @record
+    (:ask_record, :has_record(other)) => record == newer_of(@record, other)
+    (:store, :stored(other)) => other == @record and record == @record
+    else => false
+  }
+}
+
+// The reply is ignored, or it's counted, and then it may complete a majority and end the round.
+pub spec fn Operation.continues_as(self, next: Operation, peer: ServerId, reply: Reply) -> Bool {
+  if next == self { return true }
+  if peer >= @heard.size or next.reel != @reel or not @accepts(reply, next.record) { return false }
+  heard = @heard.with_item_at(peer, true)
+  if next.round == @round { return next.heard == heard }
+  is_majority(heard)
+    and (@round, next.round) is (:ask_version, :reserve)
+      | (:reserve, :store)
+      | (:ask_record, :store)
+    and next.heard.size == heard.size
+    and every has_replied in next.heard { not has_replied }
+}
+
+pub spec fn Operation.succeeds_with(self, record: Record, peer: ServerId, reply: Reply) -> Bool {
+  @round == :store
+    and @accepts(reply, record)
+    and peer < @heard.size
+    and is_majority(@heard.with_item_at(peer, true))
 }

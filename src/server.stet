@@ -1,6 +1,6 @@
 // The rules that one server follows. It sees only its own state and the messages that reach it.
 import ./disk { Disk }
-import ./message { Message }
+import ./message { Message, Reply, Request }
 import ./operation { Operation, Task }
 import ./record { CallId, Record, ServerId }
 
@@ -32,8 +32,19 @@ pub fn Server.begin(edit self, reel: Str, task: Task) -> CallId {
   call
 }
 
+pub spec fn is_request_of(operation: Operation, call: CallId, message: Message) -> Bool {
+  message.call == call
+    and message.reel == operation.reel
+    and message.peer < operation.heard.size
+    and message.body == :request(operation.request())
+}
+
 // Returns this round's request for each server that hasn't replied yet, this one included.
 pub fn Server.requests(self, call: CallId) -> List<Message> {
+  claim every message in result {
+    @running.get(call) is some(running) and is_request_of(running, call, message)
+  }
+
   operation = @running.get(call) else return []
   var messages = List<Message>()
   for peer, has_replied in operation.heard {
@@ -45,6 +56,8 @@ pub fn Server.requests(self, call: CallId) -> List<Message> {
 }
 
 pub fn Server.receive(edit self, message: Message) -> Reaction {
+  claim (old self).reacts(message, result, self)
+
   match message.body {
     :request(request) => {
       reply = @disk.serve(message.reel, request)
@@ -71,4 +84,52 @@ pub fn Server.crash(edit self) {
   claim identical(@disk, old @disk) and @calls_begun == old @calls_begun
 
   @running = Map()
+}
+
+pub spec fn Server.reacts(self, message: Message, reaction: Reaction, next: Server) -> Bool {
+  next.id == @id
+    and next.server_count == @server_count
+    and next.calls_begun == @calls_begun
+    and match message.body {
+      :request(request) => @reacts_to_request(message, request, reaction, next)
+      :reply(reply) => @reacts_to_reply(message, reply, reaction, next)
+    }
+}
+
+pub spec fn Server.reacts_to_request(
+  self,
+  message: Message,
+  request: Request,
+  reaction: Reaction,
+  next: Server,
+) -> Bool {
+  :send([sent]) = reaction else return false
+  :reply(reply) = sent.body else return false
+  identical(next.running, @running)
+    and sent.call == message.call
+    and sent.reel == message.reel
+    and sent.peer == message.peer
+    and @disk.serves(message.reel, request, reply, next.disk)
+}
+
+pub spec fn Server.reacts_to_reply(
+  self,
+  message: Message,
+  reply: Reply,
+  reaction: Reaction,
+  next: Server,
+) -> Bool {
+  call = message.call
+  before = @running.get(call) else return identical(next, self) and reaction is :send([])
+  identical(next.disk, @disk)
+    and (every other: CallId {
+      other == call or identical(next.running.get(other), @running.get(other))
+    })
+    and match reaction {
+      :send(messages) => next.running.get(call) is some(after)
+        and before.continues_as(after, message.peer, reply)
+        and every sent in messages { is_request_of(after, call, sent) }
+      :confirm(record) =>
+        not next.running.has(call) and before.succeeds_with(record, message.peer, reply)
+    }
 }

@@ -43,12 +43,19 @@ test "no call succeeds if every message is lost" {
   expect success_count(quiet_run(Settings { loss: 100 }, 1).history) == 0
 }
 
+fn visible_calls(history: History) -> List<(CallId, Text, Task, Size, End?)> {
+  history.map((id, call) => (id, call.reel, call.task, call.began, call.end))
+}
+
 test "a seed repeats its run, and the fingerprint is that of the transcript" (seed: u64) {
   settings = Settings { calls: 10 }
   var printed = ""
   first = run(settings, seed, :messages, line => printed.add(line))
   expect first.fingerprint == fnv.hash_64(printed)
-  expect quiet_run(settings, seed) == first
+
+  again = quiet_run(settings, seed)
+  expect again.fingerprint == first.fingerprint and again.tally == first.tally
+  expect visible_calls(again.history) == visible_calls(first.history)
   expect quiet_run(settings, seed +% 1).fingerprint != first.fingerprint
 }
 

@@ -1,0 +1,178 @@
+// What's true of a cluster between any two steps. Together, these facts give its guarantees.
+part of cluster
+
+spec fn entries(servers: [Server], reel: Reel) -> [Entry] {
+  servers.map(server => server.disk.entry(reel))
+}
+
+spec fn all_reached(later: [Entry], earlier: [Entry]) -> Bool {
+  later.size == earlier.size and every i in 0..later.size { later[i].has_reached(earlier[i]) }
+}
+
+// What one server's entry can say about a record.
+type Fact = had_lower_version | has_reserved | had_nothing_newer | has_stored
+
+spec fn shows(entry: Entry, fact: Fact, record: Record) -> Bool {
+  match fact {
+    :had_lower_version => entry.highest < record.version
+    :has_reserved => entry.highest >= record.version
+    :had_nothing_newer => not record.is_older_than(entry.record)
+    :has_stored => not entry.record.is_older_than(record)
+  }
+}
+
+spec fn majority_shows(copies: [Entry], fact: Fact, record: Record) -> Bool {
+  opaque
+  2 * copies.count(entry => shows(entry, fact, record)) > copies.size
+}
+
+spec fn heard_show(heard: [Bool], copies: [Entry], fact: Fact, record: Record) -> Bool {
+  heard.size == copies.size and every i in 0..heard.size {
+    if heard[i] { shows(copies[i], fact, record) }
+  }
+}
+
+// The record is blank, or it's the one that a write to this reel sent out.
+spec fn was_written(history: History, reel: Reel, record: Record) -> Bool {
+  record == blank
+    or (history.get(record.write) is some(write)
+      and write.reel == reel
+      and write.task != :read
+      and write.evidence.storing == record)
+}
+
+spec fn is_own_record(id: CallId, call: Call, record: Record) -> Bool {
+  record.write == id and call.task.writes == record.status
+}
+
+spec fn operation_is_sound(
+  now: [Entry],
+  history: History,
+  id: CallId,
+  operation: Operation,
+) -> Bool {
+  call = history.get(id) else return false
+  Operation { record, heard, .. } = operation
+  Evidence { before, storing, .. } = call.evidence
+  call.end is none
+    and call.reel == operation.reel
+    and heard.size == now.size
+    and match operation.round {
+      :ask_version => storing is none
+        and is_own_record(id, call, record)
+        and heard_show(heard, before, :had_lower_version, record)
+      :reserve => storing is none
+        and is_own_record(id, call, record)
+        and majority_shows(before, :had_lower_version, record)
+        and heard_show(heard, now, :has_reserved, record)
+      :ask_record => storing is none
+        and call.task == :read
+        and was_written(history, call.reel, record)
+        and heard_show(heard, before, :had_nothing_newer, record)
+      :store => storing == record and heard_show(heard, now, :has_stored, record)
+    }
+}
+
+spec fn servers_are_sound(servers: [Server], history: History) -> Bool {
+  every i, server in servers {
+    server.id == i
+      and server.server_count == servers.size
+      and (every reel: Reel { was_written(history, reel, server.disk.entry(reel).record) })
+      and every id, operation in server.running {
+        id.server == i
+          and operation_is_sound(entries(servers, operation.reel), history, id, operation)
+      }
+  }
+}
+
+spec fn message_is_sound(servers: [Server], history: History, message: Message) -> Bool {
+  call = history.get(message.call) else return false
+  if call.reel != message.reel
+      or message.peer >= servers.size
+      or message.peer >= call.evidence.before.size {
+    return false
+  }
+
+  before = call.evidence.before[message.peer]
+  now = servers[message.peer].disk.entry(message.reel)
+  match message.body {
+    :request(:store(record)) => was_written(history, message.reel, record)
+    :request(_) => true
+    :reply(:has_version(version)) => before.highest <= version
+    :reply(:reserved(version)) => now.highest >= version
+    :reply(:has_record(record)) =>
+      shows(before, :had_nothing_newer, record) and was_written(history, message.reel, record)
+    :reply(:stored(record)) => shows(now, :has_stored, record)
+  }
+}
+
+spec fn call_is_sound(history: History, id: CallId, call: Call) -> Bool {
+  Evidence { before, after, storing } = call.evidence
+  record = storing else return call.answer() is none
+  was_written(history, call.reel, record)
+    and (call.answer() is none
+      or (call.answer() == record and majority_shows(after, :has_stored, record)))
+    and if call.task == :read {
+      majority_shows(before, :had_nothing_newer, record)
+    } else {
+      is_own_record(id, call, record)
+        and majority_shows(before, :had_lower_version, record)
+        and majority_shows(after, :has_reserved, record)
+    }
+}
+
+spec fn history_is_sound(servers: [Server], history: History, clock: Int) -> Bool {
+  every id, call in history {
+    id.server < servers.size
+      and id.number <= servers[id.server].calls_begun
+      and call.began < clock
+      and all_reached(entries(servers, call.reel), call.evidence.before)
+      and all_reached(entries(servers, call.reel), call.evidence.after)
+      and call_is_sound(history, id, call)
+      and every _, earlier in history {
+        if earlier.reel == call.reel and earlier.ended_before(call) {
+          all_reached(call.evidence.before, earlier.evidence.after)
+        }
+      }
+  }
+}
+
+spec fn evidence_now(servers: [Server], id: CallId, call: Call) -> Evidence {
+  if id.server < servers.size
+      and servers[id.server].running.get(id) is some(operation)
+      and operation.round == :store
+      and call.evidence.storing is none {
+    return Evidence {
+      ..call.evidence,
+      after: entries(servers, call.reel),
+      storing: operation.record,
+    }
+  }
+
+  call.evidence
+}
+
+spec fn may_end(servers: [Server], history: History, id: CallId, outcome: Outcome) -> Bool {
+  call = history.get(id) else return false
+  call.end is none
+    and id.server < servers.size
+    and not servers[id.server].running.has(id)
+    and if outcome is :succeeded(record) {
+      call.evidence.storing == record
+        and majority_shows(entries(servers, call.reel), :has_stored, record)
+    } else {
+      true
+    }
+}
+
+spec fn reaction_is_sound(
+  servers: [Server],
+  history: History,
+  id: CallId,
+  reaction: Reaction,
+) -> Bool {
+  match reaction {
+    :send(messages) => every sent in messages { message_is_sound(servers, history, sent) }
+    :confirm(record) => may_end(servers, history, id, :succeeded(record))
+  }
+}

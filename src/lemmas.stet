@@ -1,0 +1,216 @@
+// Why each step of a cluster keeps its invariants.
+part of cluster
+
+proof fn heard_count_is_a_lower_bound(heard: [Bool], copies: [Entry], fact: Fact, record: Record) {
+  require heard_show(heard, copies, fact, record)
+  claim heard.count(has_replied => has_replied) <= copies.count(entry => shows(entry, fact, record))
+
+  if heard.size > 0 {
+    heard_count_is_a_lower_bound(heard[..heard.size - 1], copies[..heard.size - 1], fact, record)
+  }
+}
+
+proof fn majority_was_heard(heard: [Bool], copies: [Entry], fact: Fact, record: Record) {
+  claim if is_majority(heard) and heard_show(heard, copies, fact, record) {
+    majority_shows(copies, fact, record)
+  }
+
+  if heard_show(heard, copies, fact, record) {
+    heard_count_is_a_lower_bound(heard, copies, fact, record)
+  }
+}
+
+// Everything about a cluster that the invariants read, apart from the messages in flight.
+spec data State { servers: [Server], history: History, clock: Int }
+
+spec fn State.is_sound(self) -> Bool {
+  servers_are_sound(@servers, @history) and history_is_sound(@servers, @history, @clock)
+}
+
+// One server has reacted to a sound message, and the call's evidence has been brought up to date.
+spec fn State.receives(self, message: Message, reaction: Reaction, next: State) -> Bool {
+  receiver = message.receiver()
+  call = @history.get(message.call) else return false
+  next_call = next.history.get(message.call) else return false
+  @is_sound()
+    and message_is_sound(@servers, @history, message)
+    and receiver < @servers.size
+    and next.servers.size == @servers.size
+    and next.clock == @clock
+    and (every i in 0..@servers.size { i == receiver or identical(next.servers[i], @servers[i]) })
+    and @servers[receiver].reacts(message, reaction, next.servers[receiver])
+    and (every id: CallId {
+      id == message.call or identical(next.history.get(id), @history.get(id))
+    })
+    and (next_call.reel, next_call.task, next_call.began, next_call.end)
+      == (call.reel, call.task, call.began, call.end)
+    and next_call.evidence == evidence_now(next.servers, message.call, call)
+}
+
+// No disk goes back, and no write is forgotten.
+spec fn State.leads_to(self, next: State) -> Bool {
+  (every reel: Reel {
+    all_reached(entries(next.servers, reel), entries(@servers, reel))
+  })
+    and every reel: Reel {
+      every record: Record {
+        if was_written(@history, reel, record) { was_written(next.history, reel, record) }
+      }
+    }
+}
+
+proof fn nothing_goes_back(state: State, message: Message, reaction: Reaction, next: State) {
+  require state.receives(message, reaction, next)
+  claim state.leads_to(next)
+}
+
+// A reply that's counted keeps its operation sound, in the same round or the next.
+proof fn reply_is_counted(
+  state: State,
+  message: Message,
+  reaction: Reaction,
+  next: State,
+  reply: Reply,
+  operation: Operation,
+  continued: Operation,
+  next_call: Call,
+) {
+  require state.receives(message, reaction, next), message.body == :reply(reply)
+  require state.servers[message.call.server].running.get(message.call) == operation
+  require next.servers[message.call.server].running.get(message.call) == continued
+  require identical(next.history.get(message.call), some(next_call))
+  claim operation_is_sound(
+    entries(next.servers, continued.reel),
+    next.history,
+    message.call,
+    continued,
+  )
+  claim call_is_sound(next.history, message.call, next_call)
+
+  nothing_goes_back(state, message, reaction, next)
+  heard = operation.heard.with_item_at(message.peer, true)
+  now = entries(state.servers, message.reel)
+  before = next_call.evidence.before
+  prove operation_is_sound(now, state.history, message.call, operation)
+  prove operation.continues_as(continued, message.peer, reply)
+  prove entries(next.servers, message.reel) == now
+  if continued != operation {
+    match operation.round {
+      :ask_version => {
+        prove heard_show(heard, before, :had_lower_version, continued.record)
+        majority_was_heard(heard, before, :had_lower_version, continued.record)
+      }
+      :reserve => {
+        prove heard_show(heard, now, :has_reserved, continued.record)
+        majority_was_heard(heard, now, :has_reserved, continued.record)
+      }
+      :ask_record => {
+        prove heard_show(heard, before, :had_nothing_newer, continued.record)
+        majority_was_heard(heard, before, :had_nothing_newer, continued.record)
+      }
+      :store => prove heard_show(heard, now, :has_stored, continued.record)
+    }
+  }
+}
+
+// The call's own operation and evidence stay sound, whatever the message is.
+proof fn own_call_stays_sound(state: State, message: Message, reaction: Reaction, next: State) {
+  require state.receives(message, reaction, next)
+  claim next.history.get(message.call) is some(call)
+    and call_is_sound(next.history, message.call, call)
+  claim if next.servers[message.call.server].running.get(message.call) is some(operation) {
+    operation_is_sound(entries(next.servers, operation.reel), next.history, message.call, operation)
+  }
+
+  nothing_goes_back(state, message, reaction, next)
+  id = message.call
+  call = state.history.get(id) else return
+  next_call = next.history.get(id) else return
+  prove call_is_sound(state.history, id, call)
+  if state.servers[id.server].running.get(id) is some(operation)
+      and next.servers[id.server].running.get(id) is some(continued) {
+    if message.body is :reply(reply) {
+      reply_is_counted(state, message, reaction, next, reply, operation, continued, next_call)
+    } else {
+      prove operation_is_sound(entries(state.servers, operation.reel), state.history, id, operation)
+      prove identical(next_call, call)
+      operation_stays_sound(state, next, id, operation)
+    }
+  } else {
+    prove next_call.evidence == call.evidence
+  }
+}
+
+proof fn operation_stays_sound(state: State, next: State, id: CallId, operation: Operation) {
+  require state.leads_to(next), identical(next.history.get(id), state.history.get(id))
+  require operation_is_sound(entries(state.servers, operation.reel), state.history, id, operation)
+  claim operation_is_sound(entries(next.servers, operation.reel), next.history, id, operation)
+}
+
+proof fn servers_stay_sound(state: State, message: Message, reaction: Reaction, next: State) {
+  require state.receives(message, reaction, next)
+  claim servers_are_sound(next.servers, next.history)
+
+  nothing_goes_back(state, message, reaction, next)
+  own_call_stays_sound(state, message, reaction, next)
+  prove every i, server in next.servers {
+    every id, operation in server.running {
+      if id != message.call {
+        id.server == i
+          and operation_is_sound(entries(next.servers, operation.reel), next.history, id, operation)
+      }
+    }
+  } by {
+    prove identical(state.servers[i].running.get(id), some(operation))
+    operation_stays_sound(state, next, id, operation)
+  }
+}
+
+proof fn history_stays_sound(state: State, message: Message, reaction: Reaction, next: State) {
+  require state.receives(message, reaction, next)
+  claim history_is_sound(next.servers, next.history, next.clock)
+
+  nothing_goes_back(state, message, reaction, next)
+  own_call_stays_sound(state, message, reaction, next)
+  prove every id, call in next.history {
+    state.history.get(id) is some(was)
+      and (was.reel, was.began, was.end) == (call.reel, call.began, call.end)
+      and was.evidence.before == call.evidence.before
+      and (was.evidence.after == call.evidence.after
+        or (call.end is none and call.evidence.after == entries(next.servers, call.reel)))
+  }
+
+  prove every id, call in next.history { call_is_sound(next.history, id, call) }
+}
+
+proof fn reaction_follows(state: State, message: Message, reaction: Reaction, next: State) {
+  require state.receives(message, reaction, next)
+  claim reaction_is_sound(next.servers, next.history, message.call, reaction)
+
+  nothing_goes_back(state, message, reaction, next)
+  own_call_stays_sound(state, message, reaction, next)
+  if reaction is :confirm(record)
+      and state.servers[message.call.server].running.get(message.call) is some(operation) {
+    heard = operation.heard.with_item_at(message.peer, true)
+    now = entries(next.servers, message.reel)
+    prove now == entries(state.servers, message.reel)
+    prove operation_is_sound(now, state.history, message.call, operation)
+    prove heard_show(heard, now, :has_stored, record)
+    majority_was_heard(heard, now, :has_stored, record)
+  }
+}
+
+proof fn after_receiving(state: State, message: Message, reaction: Reaction, next: State) {
+  require state.receives(message, reaction, next)
+  claim next.is_sound()
+  claim reaction_is_sound(next.servers, next.history, message.call, reaction)
+  claim every other: Message {
+    if message_is_sound(state.servers, state.history, other) {
+      message_is_sound(next.servers, next.history, other)
+    }
+  }
+
+  servers_stay_sound(state, message, reaction, next)
+  history_stays_sound(state, message, reaction, next)
+  reaction_follows(state, message, reaction, next)
+}
