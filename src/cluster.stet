@@ -1,6 +1,6 @@
 // The servers, and the messages in flight between them. Nothing happens here by itself: a driver
 // chooses each delivery, loss, repeat, timeout and crash, so it can play out any order of them.
-part invariants, lemmas
+part guarantees, invariants, lemmas
 
 import ./disk { Entry }
 import ./history { Call, End, Evidence, History, Outcome }

@@ -214,3 +214,64 @@ proof fn after_receiving(state: State, message: Message, reaction: Reaction, nex
   history_stays_sound(state, message, reaction, next)
   reaction_follows(state, message, reaction, next)
 }
+
+proof fn majority_lasts(earlier: [Entry], later: [Entry], fact: Fact, record: Record) {
+  require fact is :has_reserved | :has_stored
+  require majority_shows(earlier, fact, record), all_reached(later, earlier)
+  claim majority_shows(later, fact, record)
+
+  majority_was_heard(earlier.map(entry => shows(entry, fact, record)), later, fact, record)
+}
+
+// Two majorities have a server in common, and its entry lies between the two records.
+proof fn majorities_overlap(copies: [Entry], earlier: Record, later: Record) {
+  claim if majority_shows(copies, :has_stored, earlier)
+      and majority_shows(copies, :had_nothing_newer, later) {
+    not later.is_older_than(earlier)
+  }
+
+  claim if (majority_shows(copies, :has_stored, earlier)
+        or majority_shows(copies, :has_reserved, earlier))
+      and majority_shows(copies, :had_lower_version, later) {
+    earlier.version < later.version
+  }
+
+  counts_overlap(
+    copies,
+    entry => shows(entry, :has_stored, earlier),
+    entry => shows(entry, :had_nothing_newer, later),
+  )
+  counts_overlap(
+    copies,
+    entry => shows(entry, :has_stored, earlier),
+    entry => shows(entry, :had_lower_version, later),
+  )
+  counts_overlap(
+    copies,
+    entry => shows(entry, :has_reserved, earlier),
+    entry => shows(entry, :had_lower_version, later),
+  )
+}
+
+// A write's version is above that of any record which an earlier call wrote or answered with.
+proof fn a_later_write_is_newer(
+  cluster: Cluster,
+  reel: Reel,
+  first: CallId,
+  earlier: Record,
+  later: Record,
+) {
+  require cluster.answered(first, reel, earlier)
+    or (first == earlier.write and earlier != blank and was_written(cluster.history, reel, earlier))
+  require later != blank,
+    was_written(cluster.history, reel, later),
+    cluster.came_before(first, later.write)
+  claim earlier.version < later.version
+
+  a = cluster.history[first]
+  b = cluster.history[later.write]
+  prove call_is_sound(cluster.history, first, a) and call_is_sound(cluster.history, later.write, b)
+  fact: Fact = if a.task == :read { :has_stored } else { :has_reserved }
+  majority_lasts(a.evidence.after, b.evidence.before, fact, earlier)
+  majorities_overlap(b.evidence.before, earlier, later)
+}

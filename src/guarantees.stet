@@ -1,0 +1,100 @@
+// What callers can rely on. These hold of every Cluster, and so after any calls, deliveries,
+// losses, repeats, timeouts and crashes, in any order and with any number of servers.
+part of cluster
+
+// The call is about this reel, and its caller was told that it succeeded with this record.
+pub spec fn Cluster.answered(self, id: CallId, reel: Reel, record: Record) -> Bool {
+  @history.get(id) is some(call) and call.reel == reel and call.answer() == record
+}
+
+// The first call had ended, in success or not, when the second began.
+pub spec fn Cluster.came_before(self, first: CallId, second: CallId) -> Bool {
+  @history.get(first) is some(a) and @history.get(second) is some(b) and a.ended_before(b)
+}
+
+// Once a record has been read or confirmed, no later call answers with an older one.
+pub proof fn answers_never_go_back(
+  cluster: Cluster,
+  reel: Reel,
+  first: CallId,
+  seen: Record,
+  later: CallId,
+  answer: Record,
+) {
+  require cluster.answered(first, reel, seen), cluster.answered(later, reel, answer)
+  require cluster.came_before(first, later)
+  claim not answer.is_older_than(seen)
+
+  a = cluster.history[first]
+  b = cluster.history[later]
+  prove call_is_sound(cluster.history, first, a) and call_is_sound(cluster.history, later, b)
+  majority_lasts(a.evidence.after, b.evidence.before, :has_stored, seen)
+  majorities_overlap(b.evidence.before, seen, answer)
+}
+
+// Once anyone has seen a hold, a later call can only answer with a release that isn't an earlier
+// one. This says nothing of versions, and the writer of either record may have crashed halfway.
+pub proof fn a_seen_hold_never_reverts(
+  cluster: Cluster,
+  reel: Reel,
+  first: CallId,
+  hold: Record,
+  later: CallId,
+  answer: Record,
+) {
+  require cluster.answered(first, reel, hold), hold.status == :on_hold
+  require cluster.answered(later, reel, answer), cluster.came_before(first, later)
+  claim answer.status != :ungraded
+
+  // The release's write hadn't ended when the hold's write began.
+  claim if answer.status == :released { not cluster.came_before(answer.write, hold.write) }
+
+  // Nor had anyone seen that release by then, or before the call that saw the hold.
+  claim every witness: CallId {
+    if answer.status == :released and cluster.answered(witness, reel, answer) {
+      not cluster.came_before(witness, hold.write) and not cluster.came_before(witness, first)
+    }
+  } by {
+    if cluster.came_before(witness, first) {
+      answers_never_go_back(cluster, reel, witness, answer, first, hold)
+    }
+
+    if cluster.came_before(witness, hold.write) {
+      a_later_write_is_newer(cluster, reel, witness, answer, hold)
+    }
+  }
+
+  answers_never_go_back(cluster, reel, first, hold, later, answer)
+  answers_were_written(cluster, reel, first, hold)
+  answers_were_written(cluster, reel, later, answer)
+  prove was_written(cluster.history, reel, hold) and was_written(cluster.history, reel, answer)
+  if answer.status == :released and cluster.came_before(answer.write, hold.write) {
+    a_later_write_is_newer(cluster, reel, answer.write, answer, hold)
+  }
+}
+
+// An answer is the blank record, or has the status that a write to the same reel asked for. A write
+// is only ever confirmed with its own record.
+pub proof fn answers_were_written(cluster: Cluster, reel: Reel, id: CallId, answer: Record) {
+  require cluster.answered(id, reel, answer)
+  claim answer == blank
+    or (cluster.history.get(answer.write) is some(write)
+      and write.reel == reel
+      and write.task.writes == answer.status)
+  claim if cluster.history[id].task != :read { answer.write == id and answer != blank }
+}
+
+// After a success, more than half of the servers have that record or a newer one saved, for good.
+pub proof fn success_means_a_majority(cluster: Cluster, reel: Reel, id: CallId, answer: Record) {
+  require cluster.answered(id, reel, answer)
+  claim 2
+      * cluster.servers.count(server => not server.disk.entry(reel).record.is_older_than(answer))
+    > cluster.servers.size
+
+  majority_lasts(
+    cluster.history[id].evidence.after,
+    entries(cluster.servers, reel),
+    :has_stored,
+    answer,
+  )
+}
