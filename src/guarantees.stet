@@ -27,7 +27,6 @@ pub proof fn answers_never_go_back(
 
   a = cluster.history[first]
   b = cluster.history[later]
-  prove call_is_sound(cluster.history, first, a) and call_is_sound(cluster.history, later, b)
   majority_lasts(a.evidence.after, b.evidence.before, :has_stored, seen)
   majorities_overlap(b.evidence.before, seen, answer)
 }
@@ -65,9 +64,7 @@ pub proof fn a_seen_hold_never_reverts(
   }
 
   answers_never_go_back(cluster, reel, first, hold, later, answer)
-  answers_were_written(cluster, reel, first, hold)
   answers_were_written(cluster, reel, later, answer)
-  prove was_written(cluster.history, reel, hold) and was_written(cluster.history, reel, answer)
   if answer.status == :released and cluster.came_before(answer.write, hold.write) {
     a_later_write_is_newer(cluster, reel, answer.write, answer, hold)
   }
@@ -84,12 +81,15 @@ pub proof fn answers_were_written(cluster: Cluster, reel: Reel, id: CallId, answ
   claim if cluster.history[id].task != :read { answer.write == id and answer != blank }
 }
 
-// After a success, more than half of the servers have that record or a newer one saved, for good.
+// How many servers have this record or a newer one saved.
+pub spec fn Cluster.holder_count(self, reel: Reel, record: Record) -> Int {
+  @servers.count(server => not server.disk.entry(reel).record.is_older_than(record))
+}
+
+// After a success, more than half of the servers hold that record, for good.
 pub proof fn success_means_a_majority(cluster: Cluster, reel: Reel, id: CallId, answer: Record) {
   require cluster.answered(id, reel, answer)
-  claim 2
-      * cluster.servers.count(server => not server.disk.entry(reel).record.is_older_than(answer))
-    > cluster.servers.size
+  claim 2 * cluster.holder_count(reel, answer) > cluster.servers.size
 
   majority_lasts(
     cluster.history[id].evidence.after,

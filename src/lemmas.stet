@@ -96,14 +96,8 @@ proof fn reply_is_counted(
   prove entries(next.servers, message.reel) == now
   if continued != operation {
     match operation.round {
-      :ask_version => {
-        prove heard_show(heard, before, :had_lower_version, continued.record)
-        majority_was_heard(heard, before, :had_lower_version, continued.record)
-      }
-      :reserve => {
-        prove heard_show(heard, now, :has_reserved, continued.record)
-        majority_was_heard(heard, now, :has_reserved, continued.record)
-      }
+      :ask_version => majority_was_heard(heard, before, :had_lower_version, continued.record)
+      :reserve => majority_was_heard(heard, now, :has_reserved, continued.record)
       :ask_record => {
         prove heard_show(heard, before, :had_nothing_newer, continued.record)
         majority_was_heard(heard, before, :had_nothing_newer, continued.record)
@@ -124,20 +118,14 @@ proof fn own_call_stays_sound(state: State, message: Message, reaction: Reaction
 
   nothing_goes_back(state, message, reaction, next)
   id = message.call
-  call = state.history.get(id) else return
   next_call = next.history.get(id) else return
-  prove call_is_sound(state.history, id, call)
   if state.servers[id.server].running.get(id) is some(operation)
       and next.servers[id.server].running.get(id) is some(continued) {
     if message.body is :reply(reply) {
       reply_is_counted(state, message, reaction, next, reply, operation, continued, next_call)
     } else {
-      prove operation_is_sound(entries(state.servers, operation.reel), state.history, id, operation)
-      prove identical(next_call, call)
       operation_stays_sound(state, next, id, operation)
     }
-  } else {
-    prove next_call.evidence == call.evidence
   }
 }
 
@@ -193,9 +181,7 @@ proof fn reaction_follows(state: State, message: Message, reaction: Reaction, ne
       and state.servers[message.call.server].running.get(message.call) is some(operation) {
     heard = operation.heard.with_item_at(message.peer, true)
     now = entries(next.servers, message.reel)
-    prove now == entries(state.servers, message.reel)
     prove operation_is_sound(now, state.history, message.call, operation)
-    prove heard_show(heard, now, :has_stored, record)
     majority_was_heard(heard, now, :has_stored, record)
   }
 }
@@ -219,8 +205,6 @@ proof fn majority_lasts(earlier: [Entry], later: [Entry], fact: Fact, record: Re
   require fact is :has_reserved | :has_stored
   require majority_shows(earlier, fact, record), all_reached(later, earlier)
   claim majority_shows(later, fact, record)
-
-  majority_was_heard(earlier.map(entry => shows(entry, fact, record)), later, fact, record)
 }
 
 // Two majorities have a server in common, and its entry lies between the two records.
@@ -239,16 +223,6 @@ proof fn majorities_overlap(copies: [Entry], earlier: Record, later: Record) {
   counts_overlap(
     copies,
     entry => shows(entry, :has_stored, earlier),
-    entry => shows(entry, :had_nothing_newer, later),
-  )
-  counts_overlap(
-    copies,
-    entry => shows(entry, :has_stored, earlier),
-    entry => shows(entry, :had_lower_version, later),
-  )
-  counts_overlap(
-    copies,
-    entry => shows(entry, :has_reserved, earlier),
     entry => shows(entry, :had_lower_version, later),
   )
 }
@@ -270,7 +244,6 @@ proof fn a_later_write_is_newer(
 
   a = cluster.history[first]
   b = cluster.history[later.write]
-  prove call_is_sound(cluster.history, first, a) and call_is_sound(cluster.history, later.write, b)
   fact: Fact = if a.task == :read { :has_stored } else { :has_reserved }
   majority_lasts(a.evidence.after, b.evidence.before, fact, earlier)
   majorities_overlap(b.evidence.before, earlier, later)
