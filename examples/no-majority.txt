@@ -1,4 +1,4 @@
-# Two of the three servers are down. Hearing its own reply four times doesn't help the third.
+# Two of the three servers are down. Hearing its own reply three times doesn't help the third.
 crash s2
 crash s3
 hold R7 at s1

@@ -1,6 +1,7 @@
 // Plays a script, in which a person chooses every call, delivery and fault. README.md lists the
 // commands.
 import ./cluster { Cluster, MessageId, ServerCount }
+import ./message { Message }
 import ./operation { Task }
 import ./record { CallId, ServerId, server_name }
 import ./transcript
@@ -42,7 +43,7 @@ fn obey(edit cluster: Cluster, words: [Str], print: fn(Str)) {
     ["round", ..] => deliver_round(edit cluster, group(cluster, words[1..]))
     ["deliver", from, "to", to] => for id in messages(cluster, from, to) { cluster.deliver(id) }
     ["lose", from, "to", to] => for id in messages(cluster, from, to) { cluster.lose(id) }
-    ["repeat", from, "to", to] => for id in messages(cluster, from, to) { cluster.repeat(id) }
+    ["repeat", from, "to", to] => repeat_once_each(edit cluster, messages(cluster, from, to))
     ["retry", name] => for call in waiting_calls(cluster, name) { cluster.send_requests(call) }
     ["timeout", name] => for call in waiting_calls(cluster, name) { cluster.time_out(call) }
     ["crash", name] => cluster.crash(running_server(cluster, name))
@@ -66,6 +67,14 @@ fn deliver_round(edit cluster: Cluster, group: [ServerId]) {
     })
 
     for id in ids { cluster.deliver(id) }
+  }
+}
+
+// Copies that are already in flight aren't copied again, or each `repeat` would double them.
+fn repeat_once_each(edit cluster: Cluster, ids: [MessageId]) {
+  var repeated = Set<Message>()
+  for id in ids {
+    if repeated.add(cluster.in_flight[id]) { cluster.repeat(id) }
   }
 }
 

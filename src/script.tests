@@ -1,0 +1,62 @@
+import ./audit
+
+type Name = s1 | s2 | s3
+
+type Line =
+  | call(Task, Name)
+  | round(Name, Name)
+  | settle(Name, Name)
+  | deliver(Name, Name)
+  | lose(Name, Name)
+  | repeat(Name, Name)
+  | retry(Name)
+  | timeout(Name)
+  | crash(Name)
+  | restart(Name)
+
+fn text_of(line: Line) -> Text {
+  match line {
+    :call(task, server) => "{task.name} R1 at {server.name}"
+    :round(a, b) => "round {a.name} {b.name}"
+    :settle(a, b) => "settle {a.name} {b.name}"
+    :deliver(from, to) => "deliver {from.name} to {to.name}"
+    :lose(from, to) => "lose {from.name} to {to.name}"
+    :repeat(from, to) => "repeat {from.name} to {to.name}"
+    :retry(server) => "retry {server.name}"
+    :timeout(server) => "timeout {server.name}"
+    :crash(server) => "crash {server.name}"
+    :restart(server) => "restart {server.name}"
+  }
+}
+
+test "after any script, a majority that can talk finishes its calls and agrees" (
+  lines: List<Line>,
+  last_task: Task,
+) {
+  var cluster = Cluster.new(3)
+  for line in lines {
+    // A line that's refused, such as one that crashes a server that's down, changes nothing.
+    text = text_of(line)
+    obey(edit cluster, text.words().list(), _ => {}) catch _ { expect cluster.take_events() == [] }
+    _ = cluster.take_events()
+  }
+
+  majority: List<ServerId> = [0, 2]
+  for server in majority { cluster.restart(server) }
+  waiting = majority.flat_map(server => cluster.servers[server].running.keys())
+  for call in waiting { cluster.send_requests(call) }
+  last = cluster.begin(0, "R1", last_task)
+  cluster.settle(majority)
+  expect (waiting + [last]).all(call => cluster.history[call].answer() is not none)
+
+  reads = majority.map(server => cluster.begin(server, "R1", :read))
+  cluster.settle(majority)
+  answer = cluster.history[reads[0]].answer()
+  expect answer is not none and cluster.history[reads[1]].answer() == answer
+  audit.check(cluster.history)
+}
+
+test "each repeat adds one copy of a message" {
+  script = "hold R1 at s1\nread R1 at s1\n" + "repeat s1 to s1\n".repeat(100)
+  expect play(script, 1, false, _ => {}).in_flight.size == 2 * 101
+}
