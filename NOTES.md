@@ -27,3 +27,12 @@ the same version number, the hold wins.
 - A server saves a change before it replies. A crash loses the reads and writes that it was running,
   and nothing that it saved.
 - A write that times out or is cut short by a crash may still take effect, when a read finds it.
+- A read of an ungraded reel, or one whose majority already agrees, still writes back.
+- A server's messages to itself cross the network too, and can be lost. A message is lost if its
+  server is down when it arrives.
+- In `simulate`, a server resends its unanswered requests every 150 ms, and gives up after 10
+  retries. A crashed server returns within a second. Half of the calls are reads, and calls only go
+  to servers that are up. `simulate` stops at the first run that breaks a rule.
+- In a script, it's a mistake to name a route with no message in flight, to use a server that's
+  down, to restart one that's up, or to retry or time out one with no call waiting. `repeat` adds
+  one copy of each different message. Calls that are still waiting at the end are listed.

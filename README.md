@@ -1,4 +1,69 @@
 # reels
 
-A simulated cluster of paper mill servers, which store each reel's quality record through majority
-reads and writes. SPEC.md describes it, and NOTES.md has its rules.
+A simulated cluster of paper mill servers. They keep each reel's quality record, *released* or *on
+hold*, through majority reads and writes, so a hold that anyone has seen never reverts to an earlier
+release. The network loses, delays and repeats messages, and servers crash and return with their
+saved data.
+
+    stet build -o tmp/reels
+
+    tmp/reels play examples/half-written-hold.txt    # follow a script
+    tmp/reels simulate --runs 100                    # random calls and faults, from seeds 1 to 100
+    tmp/reels simulate --seed 7 --calls 10 --trace   # watch one run
+
+Add `--messages` to either command to see each message, or `--help` for the other options. The same
+seed and options repeat a run exactly, and each run prints a fingerprint of its whole transcript to
+compare. Every run is audited when it ends. The exit code is 1 if a rule was broken, 2 for a mistake
+in the options or the script, and 102 if a run is too large for memory.
+
+## The rules that a server follows
+Any server can run a call. Each round goes to all the servers, and needs replies from a majority.
+
+- A **write** asks for version numbers, reserves a higher one, and then stores its record.
+- A **read** asks for records, stores the newest back, and then answers with it.
+- A server keeps the newer of two records: the higher version, then a hold over a release, and then
+  the higher server and call number.
+
+So `on hold (v2 by s1#3)` is version 2, written by server s1's third call. NOTES.md says why a write
+reserves its version. The rules are in src/server.stet, src/operation.stet and src/disk.stet.
+
+## Scripts
+A script has a command on each line, and `#` starts a comment. There are three servers, s1 to s3,
+unless `--servers` says otherwise. A message stays in flight until a command delivers or loses it.
+
+| Command | What it does |
+|-|-|
+| `hold R7 at s1`, `release R7 at s1`, `read R7 at s1` | Begins a call about reel R7 at that server. |
+| `settle`, `settle s1 s2` | Delivers messages until none is left, or only those among these servers. |
+| `round`, `round s1 s2` | The same for one round: the requests in flight, and then the replies. |
+| `deliver s1 to s2`, `lose s1 to s2`, `repeat s1 to s2` | Does that to the messages in flight on that route. Either end can be `all`. |
+| `retry s1`, `timeout s1` | The server sends its unanswered requests again, or gives up on its calls. |
+| `crash s1`, `restart s1` | The server goes down, or comes back with its saved data. |
+| `show R7` | Prints what each server has saved. |
+
+## What's proved
+These hold for any number of servers, and any order of calls, deliveries, losses, repeats, timeouts
+and crashes. They're about the code that both commands run. The first four are in
+src/guarantees.stet.
+
+- Once a call has answered with a hold, no call that begins later answers "ungraded", or with an
+  earlier release. A release is earlier if its write had ended, even in a crash, before the hold's
+  write began, or if someone had seen it by then or before the call that saw the hold.
+- Once a record has been read or confirmed, no call that begins later answers with an older one.
+- An answer is "ungraded", or a status that some write asked for on that reel.
+- After a success, more than half of the servers have that record or a newer one saved.
+- A round ends only when more than half of the servers have replied in it, and a repeated reply
+  changes nothing.
+- A server keeps the newer of two records, and which is newest doesn't depend on the order that they
+  arrive in.
+
+The proofs take it that a save is all or nothing and survives a crash, and that no message is
+corrupted or forged.
+
+## What's only tested
+- That calls do succeed while a majority is up and can talk. The proofs only rule out wrong answers.
+- That the history which the proofs speak of has each call as it was made, and when it began and
+  ended, and that the transcript prints it faithfully.
+- That a run looks like a single copy of each record, to a model that knows nothing of versions.
+- That a seed repeats its run, and that the simulation's faults occur.
+- The script language, the options and the audit.
