@@ -26,6 +26,7 @@ the same version number, the hold wins.
 - A reel that nobody has written reads as "ungraded", and never as released.
 - A server saves a change before it replies. A crash loses the reads and writes that it was running,
   and nothing that it saved.
+- When a crash or a `timeout` ends several calls, they're listed in the order of their numbers.
 - A write that times out or is cut short by a crash may still take effect, when a read finds it.
 - A read of an ungraded reel, or one whose majority already agrees, still writes back.
 - A server's messages to itself cross the network too, and can be lost. A message is lost if its

@@ -103,7 +103,7 @@ pub fn Cluster.time_out(edit self, call: CallId) {
 
 // The messages that the server has already sent stay in flight.
 pub fn Cluster.crash(edit self, server: ServerId) {
-  calls = @servers[server].running.keys()
+  calls = @servers[server].waiting_calls()
   @servers[server].crash()
   @is_up[server] = false
   @events.push(:crashed(server))

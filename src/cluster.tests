@@ -56,3 +56,12 @@ test "a crash ends the calls of that server alone" {
   cluster.crash(0)
   expect calls.map(call => cluster.outcome(call)) == [:crashed, :crashed, none]
 }
+
+test "a crash ends its calls in the order of their numbers, whichever has left before" {
+  var cluster = Cluster.new(3)
+  var calls = List.filled_by(4, _ => cluster.begin(0, "R1", :read))
+  cluster.time_out(calls.remove(each(0..4)))
+  _ = cluster.take_events()
+  cluster.crash(0)
+  expect cluster.take_events() == [Event.crashed(0)] + calls.map(call => Event.ended(call))
+}

@@ -70,6 +70,17 @@ test "concurrent writes settle on the hold everywhere" with scenarios {
   })
 }
 
+test "a crash and a timeout both list their calls in the order of their numbers" with scenarios {
+  (command, why) = each(("crash", "its server crashed"), ("timeout", "no majority replied in time"))
+
+  // The first call succeeds, and leaves the three writes after it still waiting.
+  script = "read R at s1\n" + "hold R at s1\n".repeat(3) + "round\nround\n{command} s1"
+  with_tool(() => {
+    expect played(script).filter(line => line.contains(" hold R: "))
+      == List.filled_by(3, i => "s1#{i + 2} hold R: unconfirmed, as {why}")
+  })
+}
+
 test "--messages prints what becomes of each message" with scenarios {
   script = "hold R at s1\nsettle\nread R at s1\nround\nrepeat s1 to s1\nlose all to all"
   with_tool(() => {

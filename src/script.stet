@@ -111,7 +111,7 @@ fn messages(cluster: Cluster, from: Str, to: Str) -> List<MessageId> {
 }
 
 fn waiting_calls(cluster: Cluster, name: Str) -> List<CallId> {
-  calls = cluster.servers[running_server(cluster, name)].running.keys()
+  calls = cluster.servers[running_server(cluster, name)].waiting_calls()
   if calls.is_empty() { fail Problem { text: "{name} has no call waiting" } }
-  calls.sorted_by(call => call.number)
+  calls
 }

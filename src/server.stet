@@ -77,6 +77,14 @@ pub fn Server.receive(edit self, message: Message) -> Reaction {
   }
 }
 
+// Returns the running calls by number, since the map's own order changes whenever one ends.
+pub fn Server.waiting_calls(self) -> List<CallId> {
+  claim is_permutation(result, @running.keys())
+  claim every i in 1..result.size { result[i - 1].number <= result[i].number }
+
+  @running.keys().sorted_by(call => call.number)
+}
+
 // Stops waiting for a call, so that later replies to it are ignored.
 pub fn Server.give_up(edit self, call: CallId) { _ = @running.swap_remove(call) }
 
