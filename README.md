@@ -41,6 +41,20 @@ unless `--servers` says otherwise. A message stays in flight until a command del
 | `crash s1`, `restart s1` | The server goes down, or comes back with its saved data. |
 | `show R7` | Prints what each server has saved. |
 
+## The audit
+"No rule was broken", and `play`'s exit code 0, mean that the run passed these checks. The numbers
+are those of the rules in NOTES.md.
+
+- No read answered with a record older than one that had been read or confirmed before it began.
+  Each write's record is newer than that of every call that had ended before it began (1 and 2).
+- Every answer is "ungraded", or comes from a write of that status to that reel (3).
+- At the moment of each success, more than half of the servers had acknowledged its record, counting
+  each once, and more than half had it or a newer one saved (5). Earlier rounds aren't counted.
+
+The audit only knows a write's record if it was confirmed or read. It doesn't check that the servers
+settle alike (4), that calls succeed (6) or that a run repeats (7), so a run in which every call
+times out passes.
+
 ## What's proved
 These hold for any number of servers, and any order of calls, deliveries, losses, repeats, timeouts
 and crashes. They're about the code that both commands run. The first four are in

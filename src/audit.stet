@@ -1,11 +1,13 @@
-// Checks a finished run from the outside, going only by what its callers were told.
-import ./history { Call, History }
+// Checks a finished run from the outside, going by what its callers were told, and by how many
+// servers stood behind each success. README.md says which rules that covers.
+import ./history { Call, End, History, Support }
 import ./record { CallId, Record, Reel, blank, newer_of }
 
 pub type Violation =
   | not_written(call: CallId, answer: Record)
   | went_back(call: CallId, answer: Record, earlier: Record)
   | outranked(write: CallId, record: Record, earlier: Record)
+  | no_majority(call: CallId, Support, server_count: Size)
 
 Violation is Shown {
   fn text(self) -> Text {
@@ -15,12 +17,36 @@ Violation is Shown {
       :outranked(write, record, earlier) => {
         "{write} wrote {record}, which isn't newer than the earlier {earlier}"
       }
+      :no_majority(call, support, server_count) => {
+        "{call} succeeded without a majority: {support.acknowledged} of {server_count} servers "
+          + "had acknowledged its record, and {support.saved} had it saved"
+      }
     }
   }
 }
 
 // Fails with the first Violation that it finds.
-pub fn check(history: History) {
+pub fn check(history: History, server_count: Size) {
+  check_majorities(history, server_count)
+  check_answers(history)
+}
+
+fn check_majorities(history: History, server_count: Size) {
+  claim succeeds == every _, call in history {
+    if call.end is some(End { outcome: :succeeded(_), support, .. }) {
+      2 * support.acknowledged > server_count and 2 * support.saved > server_count
+    }
+  }
+
+  for id, call in history {
+    some(End { outcome: :succeeded(_), support, .. }) = call.end else continue
+    if min(support.acknowledged, support.saved) <= server_count / 2 {
+      fail Violation.no_majority(id, support, server_count)
+    }
+  }
+}
+
+fn check_answers(history: History) {
   written = records_written(history)
 
   // For each reel, the newest record that a caller was told, and the newest that any ended call is

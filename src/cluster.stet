@@ -3,7 +3,7 @@
 part guarantees, invariants, lemmas
 
 import ./disk { Entry }
-import ./history { Call, End, Evidence, History, Outcome }
+import ./history { Call, End, Evidence, History, Outcome, Support }
 import ./message { Message, Reply }
 import ./operation { Operation, Task, is_majority }
 import ./record { CallId, Record, Reel, ServerId, blank }
@@ -32,6 +32,7 @@ pub type Cluster {
   sent_count: Size = 0,
   clock: Size = 0,  // Only the history uses this. The servers have no clocks.
   events: List<Event> = [],
+  acknowledgers: Map<CallId, Set<ServerId>> = Map(),  // For the Support of each running call.
 }
   claim servers_are_sound(@servers, @history)
   claim history_is_sound(@servers, @history, @clock)
@@ -76,6 +77,10 @@ pub fn Cluster.deliver(edit self, id: MessageId) {
   }
 
   @events.push(:delivered(message))
+  if message.body is :reply(:stored(_)) and @is_running(message.call) {
+    @acknowledgers.get_or_insert(message.call, Set()).add(message.peer)
+  }
+
   match @hand_over(message) {
     :send(messages) => @send_all(messages)
     :confirm(record) => @end(message.call, :succeeded(record))
@@ -167,9 +172,19 @@ fn Cluster.end(edit self, id: CallId, outcome: Outcome) {
   }
 
   spec evidence = Evidence { ..call.evidence, after }
-  @history[id] = Call { ..call, end: End { at: @clock, outcome }, evidence: proof_only(evidence) }
+  end = End { at: @clock, outcome, support: @support(id, call.reel, outcome) }
+  @history[id] = Call { ..call, end, evidence: proof_only(evidence) }
   @clock += 1
+  _ = @acknowledgers.swap_remove(id)
   @events.push(:ended(id))
+}
+
+fn Cluster.support(self, id: CallId, reel: Str, outcome: Outcome) -> Support {
+  :succeeded(record) = outcome else return Support {}
+  Support {
+    acknowledged: @acknowledgers.get(id)?.size else 0,
+    saved: @servers.count(server => not server.disk.entry(reel).record.is_older_than(record)),
+  }
 }
 
 // Returns the messages in flight that match, oldest first.

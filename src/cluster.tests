@@ -65,3 +65,35 @@ test "a crash ends its calls in the order of their numbers, whichever has left b
   cluster.crash(0)
   expect cluster.take_events() == [Event.crashed(0)] + calls.map(call => Event.ended(call))
 }
+
+test "a success's support counts each acknowledgment once, and the disks at that moment" {
+  var cluster = Cluster.new(5)
+  write = cluster.begin(0, "R1", :hold)
+
+  // Every reply arrives twice. s5 hears nothing, and s4 saves the hold but its reply is delayed.
+  while cluster.is_running(write) {
+    ids = cluster.find_messages(message => {
+      message.peer != 4 and not (message.peer == 3 and message.body is :reply(:stored(_)))
+    })
+
+    for id in ids {
+      if cluster.in_flight[id].body is :reply(_) { cluster.deliver(cluster.repeat(id)) }
+      cluster.deliver(id)
+    }
+  }
+
+  cluster.settle([0, 1, 2, 3, 4])
+  expect cluster.history[write].end?.support == Support { acknowledged: 3, saved: 4 }
+  expect cluster.acknowledgers.is_empty()
+}
+
+test "a read's support counts the acknowledgments of its write-back, and not the first replies" {
+  var cluster = Cluster.new(3)
+  reader = cluster.begin(0, "R1", :read)
+  for _ in 0..2 {
+    for id in cluster.find_messages(message => message.peer != 2) { cluster.deliver(id) }
+  }
+
+  cluster.settle([0, 2])
+  expect cluster.history[reader].end?.support == Support { acknowledged: 2, saved: 3 }
+}

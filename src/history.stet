@@ -15,7 +15,14 @@ pub data Call {
   evidence: ProofOnly<Evidence> = proof_only(Evidence { before: [], after: [], storing: none }),
 }
 
-pub data End { at: Size, outcome: Outcome }
+pub data End { at: Size, outcome: Outcome, support: Support = Support {} }
+
+// How many servers stood behind a success, at that moment. The cluster counts them from outside, so
+// that the audit needn't take a server's word for its majority.
+pub data Support {
+  acknowledged: Size = 0,  // The different servers whose `stored` reply had reached the call.
+  saved: Size = 0,         // The servers that had its record saved, or a newer one.
+}
 
 // What the proof remembers of a call. Each list has every server's entry for the call's reel.
 pub spec data Evidence {

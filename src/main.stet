@@ -45,7 +45,7 @@ fn play(options: Play) -> u8 {
     return io.report(2, "reels: line {e.line_number}: {system.unquoted_line(e.problem)}")
   }
 
-  if passes_audit(played.history) { 0 } else { 1 }
+  if passes_audit(played.history, options.servers) { 0 } else { 1 }
 }
 
 fn simulate(options: Simulate, settings: Settings) -> u8 {
@@ -63,7 +63,7 @@ fn simulate(options: Simulate, settings: Settings) -> u8 {
   for seed in options.seed..=last_seed {
     run = simulation.run(settings, seed, detail, line => Console.print(line))
     Console.print("seed {seed}: {summary(run)}")
-    if not passes_audit(run.history) { return 1 }
+    if not passes_audit(run.history, settings.servers) { return 1 }
   }
 
   Console.print("No rule was broken in {options.runs.with_noun("run", "runs")}.")
@@ -79,8 +79,8 @@ fn summary(run: Run) -> Text {
 }
 
 // Says what's wrong if it doesn't.
-fn passes_audit(history: History) -> Bool {
-  audit.check(history) catch violation {
+fn passes_audit(history: History, servers: ServerCount) -> Bool {
+  audit.check(history, servers) catch violation {
     io.print_error("reels: a rule was broken: {violation}")
     return false
   }

@@ -53,7 +53,7 @@ test "after any script, a majority that can talk finishes its calls and agrees" 
   cluster.settle(majority)
   answer = cluster.history[reads[0]].answer()
   expect answer is not none and cluster.history[reads[1]].answer() == answer
-  audit.check(cluster.history)
+  audit.check(cluster.history, 3)
 }
 
 test "each repeat adds one copy of a message" {

@@ -20,12 +20,12 @@ test "every call ends and no rule is broken, whatever the faults" (
 ) {
   history = quiet_run(Settings { servers, calls: 20, loss, repeats, late, crashes }, seed).history
   expect history.size == 20 and history.all((_, call) => call.end is not none)
-  audit.check(history)
+  audit.check(history, servers)
 }
 
 test "the default faults all occur, and most calls succeed anyway" {
   result = quiet_run(Settings {}, u64(each(1..=10)))
-  audit.check(result.history)
+  audit.check(result.history, 5)
   expect result.tally.lost > 100 and result.tally.repeated > 100 and result.tally.crashes > 10
   expect 100 < success_count(result.history) < 200
 }
