@@ -31,6 +31,15 @@ Command is cli.Cli
 Play is cli.Cli { file as "SCRIPT" }
 
 fn play(options: Play) -> u8 {
+  // Success means that the script was played, and that its own history passed the audit.
+  claim if result == 0 {
+    any script.play(_, servers, _, _) returned played {
+      any audit.check(history, server_count) returned _ {
+        identical(history, played.history) and server_count == servers
+      }
+    }
+  }
+
   bytes = io.reader_or_stdin(options.file?.path()).read_all() catch e {
     return io.report(2, "reels: {e}")
   }
@@ -49,6 +58,20 @@ fn play(options: Play) -> u8 {
 }
 
 fn simulate(options: Simulate, settings: Settings) -> u8 {
+  // Success means that every run was made, and that each one's own history passed the audit.
+  claim if result == 0 { simulation.run.calls.size == options.runs }
+  claim if result == 0 {
+    after simulation.run(given, _, _, _) returned made {
+      any audit.check(history, server_count) returned _ {
+        identical(history, made.history) and server_count == given.servers
+      }
+    }
+  }
+
+  // After a broken rule, it starts no other run, and doesn't say that none was broken.
+  claim before simulation.run(_, _, _, _) { audit.check never failed }
+  claim before Console.print(_) { audit.check never failed }
+
   last_seed = options.seed.checked_add(u64(options.runs - 1))
     else return cli.report(cli.invalid("reels", "--runs goes past the last seed"))
 
@@ -89,6 +112,9 @@ fn passes_audit(history: History, servers: ServerCount) -> Bool {
 }
 
 fn main() -> u8 {
+  // The exit code is 1 if a rule was broken, and for no other reason.
+  claim (result == 1) == audit.check failed _
+
   command = cli.read<Command>("reels") catch e { return cli.report(e) }
   match command {
     :play(options) => play(options)

@@ -1,5 +1,7 @@
 // These tests run the real main on a simulated machine.
 import server/scenarios { CommandResult, run_command }
+import ./history { Call, End }
+import ./record { CallId, blank }
 
 const half_written_hold: [u8] = embed "../examples/half-written-hold.txt"
 const abandoned_release: [u8] = embed "../examples/abandoned-release.txt"
@@ -118,10 +120,12 @@ test "a mistake in a script names its line, and exits with 2" with scenarios {
   })
 }
 
-test "a missing script or a wrong option exits with 2" with scenarios {
+test "a missing or unreadable script, or a wrong option, exits with 2" with scenarios {
   with_tool(() => {
     expect run_command("play x")
       == CommandResult { exit_code: 2, stderr: "reels: \"x\": no such file or folder\n" }
+    expect run_command("play", input: [0xff])
+      == CommandResult { exit_code: 2, stderr: "reels: the script isn't UTF-8\n" }
     expect run_command("play --servers 0").exit_code == 2
   })
 }
@@ -165,4 +169,17 @@ test "simulate refuses numbers that are out of range" with scenarios {
       expect result.exit_code == 2 and result.stdout == ""
     }
   })
+}
+
+// No input can make the servers break a rule, so main's claims cover the exit code.
+test "a broken rule fails the audit, and is reported" {
+  var history: History = Map()
+  end = End { at: 1, outcome: :succeeded(blank) }
+  history[CallId { server: 0, number: 1 }] = Call { reel: "R1", task: :read, began: 0, end }
+  Stderr.write.answer_next(:done)
+  expect not passes_audit(history, 3)
+  expect Stderr.write.calls.map(call => call.args.bytes.utf8_lossy()) == [
+    "reels: a rule was broken: s1#1 succeeded without a majority: "
+      + "0 of 3 servers had acknowledged its record, and 0 had it saved\n",
+  ]
 }
