@@ -1,6 +1,6 @@
 // The servers, and the messages in flight between them. Nothing happens here by itself: a driver
 // chooses each delivery, loss, repeat, timeout and crash, so it can play out any order of them.
-part guarantees, invariants, lemmas
+part guarantees, steps, invariants, lemmas
 
 import ./disk { Entry }
 import ./history { Call, End, Evidence, History, Outcome, Support }
@@ -37,8 +37,13 @@ pub type Cluster {
   claim servers_are_sound(@servers, @history)
   claim history_is_sound(@servers, @history, @clock)
   claim every _, message in @in_flight { message_is_sound(@servers, @history, message) }
+  claim moments_are_in_order(@history, @clock)
+  claim every method { (old self).leads_to(self) }
+  claim every pub method { (old self).notes_each_end(self) }
 
 pub fn Cluster.new(server_count: ServerCount) -> Cluster {
+  claim result.servers.size == server_count and result.history.is_empty()
+
   Cluster {
     servers: List.filled_by(server_count, id => Server.new(id, server_count)),
     is_up: List.filled(server_count, true),
@@ -52,6 +57,11 @@ pub fn Cluster.is_running(self, call: CallId) -> Bool { @servers[call.server].ru
 
 pub fn Cluster.begin(edit self, server: ServerId, reel: Str, task: Task) -> ignorable CallId {
   require server < @is_up.size and @is_up[server]
+  claim not (old @history).has(result) and result.server == server and @is_running(result)
+  claim @history.get(result) is some(call) and call.reel == reel and call.task == task
+
+  // It's later than just those calls that had ended.
+  claim every other: CallId { @came_before(other, result) == (old self).has_ended(other) }
 
   call = @servers[server].begin(reel, task)
   spec now = entries(@servers, reel)
@@ -101,6 +111,8 @@ pub fn Cluster.repeat(edit self, id: MessageId) -> ignorable MessageId {
 
 // This does nothing to a call that has already ended.
 pub fn Cluster.time_out(edit self, call: CallId) {
+  claim if (old self).is_waiting(call) { @ended_as(call, :timed_out) }
+
   if not @is_running(call) { return }
   @servers[call.server].give_up(call)
   @end(call, :timed_out)
@@ -108,12 +120,18 @@ pub fn Cluster.time_out(edit self, call: CallId) {
 
 // The messages that the server has already sent stay in flight.
 pub fn Cluster.crash(edit self, server: ServerId) {
+  claim every call: CallId {
+    if call.server == server and (old self).is_waiting(call) { @ended_as(call, :crashed) }
+  }
+
   calls = @servers[server].waiting_calls()
   @servers[server].crash()
   @is_up[server] = false
   @events.push(:crashed(server))
   for at, call in calls {
     invariant every i in at..calls.size { may_end(@servers, @history, calls[i], :crashed) }
+    invariant every i in 0..at { @ended_as(calls[i], :crashed) }
+    invariant (old self).leads_to(self)
 
     @end(call, :crashed)
   }
@@ -159,6 +177,7 @@ fn Cluster.put_in_flight(edit self, message: Message) -> MessageId {
 
 fn Cluster.end(edit self, id: CallId, outcome: Outcome) {
   proved require may_end(@servers, @history, id, outcome)
+  claim @ended_as(id, outcome)
   claim identical(@servers, old @servers)
   claim every other: CallId {
     other == id or identical(@history.get(other), (old @history).get(other))
@@ -195,8 +214,14 @@ pub fn Cluster.find_messages(self, matches: fn(Message) -> Bool) -> List<Message
 // Delivers the messages between these servers, and all that those lead to. The others are delayed.
 pub fn Cluster.settle(edit self, group: [ServerId]) {
   loop {
+    invariant (old self).leads_to(self) and (old self).notes_each_end(self)
+
     ids = @find_messages(message => message.is_within(group))
     if ids.is_empty() { return }
-    for id in ids { @deliver(id) }
+    for id in ids {
+      invariant (old self).leads_to(self) and (old self).notes_each_end(self)
+
+      @deliver(id)
+    }
   }
 }

@@ -97,3 +97,75 @@ test "a read's support counts the acknowledgments of its write-back, and not the
   cluster.settle([0, 2])
   expect cluster.history[reader].end?.support == Support { acknowledged: 2, saved: 3 }
 }
+
+type FewServers = Int where 1 <= it <= 5
+
+// Each number picks one of the servers, messages or calls that there are by then.
+type Step =
+  | begin(u8, Task, is_other_reel: Bool)
+  | deliver(u8)
+  | deliver_avoiding(u8)
+  | lose(u8)
+  | repeat(u8)
+  | retry(u8)
+  | time_out(u8)
+  | crash(u8)
+  | restart(u8)
+
+fn pick<T: Copy>(items: [T], choice: u8) -> T? {
+  if items.is_empty() { none } else { items[Int(choice) % items.size] }
+}
+
+// A step does nothing if there's nothing for it to pick.
+fn Cluster.try_step(edit self, step: Step) -> ignorable Bool? {
+  servers = @servers.map(server => server.id)
+  up = servers.filter(server => @is_up[server])
+  messages = @find_messages(_ => true)
+  match step {
+    :begin(n, task, is_other_reel) => {
+      @begin(try pick(up, n), if is_other_reel { "R2" } else { "R1" }, task)
+    }
+    :deliver(n) => @deliver(try pick(messages, n))
+    :deliver_avoiding(n) => {
+      avoided = Int(n) % (servers.size + 1)
+      for _ in 0..2 {
+        for id in @find_messages(message => message.peer != avoided) { @deliver(id) }
+      }
+    }
+    :lose(n) => @lose(try pick(messages, n))
+    :repeat(n) => { @repeat(try pick(messages, n)) }
+    :retry(n) => @send_requests(try pick(@history.keys(), n))
+    :time_out(n) => @time_out(try pick(@history.keys(), n))
+    :crash(n) => @crash(try pick(up, n))
+    :restart(n) => @restart(try pick(servers.filter(server => not @is_up[server]), n))
+  }
+
+  true
+}
+
+test "a read that begins right after a hold is confirmed is later than it" {
+  var cluster = Cluster.new(3)
+  hold = cluster.begin(0, "R1", :hold)
+  cluster.settle([0, 1])
+  reader = cluster.begin(2, "R1", :read)
+  expect cluster.history[hold].end is some(end) and end.at < cluster.history[reader].began
+}
+
+test "the history's moments are in the order of the events" (
+  servers: FewServers,
+  steps: List<Step>,
+) {
+  var cluster = Cluster.new(servers)
+  for step in steps { cluster.try_step(step) }
+
+  var moments = List<(Size, Event)>()
+  for id, call in cluster.history {
+    expect (call.end is none) == cluster.is_running(id)
+    moments.push((call.began, :began(id)))
+    if call.end is some(end) { moments.push((end.at, :ended(id))) }
+  }
+
+  expect Set.of(moments.map(moment => moment.0)).size == moments.size
+  expect moments.sorted_by(moment => moment.0).map(moment => moment.1)
+    == cluster.take_events().filter(event => event is :began(_) | :ended(_))
+}

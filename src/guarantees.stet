@@ -12,6 +12,21 @@ pub spec fn Cluster.came_before(self, first: CallId, second: CallId) -> Bool {
   @history.get(first) is some(a) and @history.get(second) is some(b) and a.ended_before(b)
 }
 
+// Take any two moments of a run. A call that had answered by the first came before any call that
+// hadn't begun by then, so the guarantees below apply to those two.
+pub proof fn later_means_later(
+  then: Cluster,
+  now: Cluster,
+  reel: Reel,
+  first: CallId,
+  seen: Record,
+  later: CallId,
+) {
+  require then.leads_to(now), then.answered(first, reel, seen)
+  require not then.history.has(later), now.history.has(later)
+  claim now.answered(first, reel, seen) and now.came_before(first, later)
+}
+
 // Once a record has been read or confirmed, no later call answers with an older one.
 pub proof fn answers_never_go_back(
   cluster: Cluster,

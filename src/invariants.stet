@@ -176,3 +176,18 @@ spec fn reaction_is_sound(
     :confirm(record) => may_end(servers, history, id, :succeeded(record))
   }
 }
+
+// Each beginning and each end has a moment of its own, and the clock is past them all.
+spec fn moments_are_in_order(history: History, clock: Int) -> Bool {
+  every id, call in history {
+    call.began < clock
+      and (if call.end is some(end) { call.began < end.at < clock })
+      and every other_id, other in history {
+        (if other_id != id { other.began != call.began })
+          and if call.end is some(end) {
+            other.began != end.at
+              and if other_id != id and other.end is some(other_end) { other_end.at != end.at }
+          }
+      }
+  }
+}

@@ -1,0 +1,55 @@
+// How a cluster may change. Every method keeps to this, which ties the history that the guarantees
+// speak of to the order in which things really happened. Nothing here mentions the clock.
+part of cluster
+
+pub spec fn Cluster.is_waiting(self, id: CallId) -> Bool {
+  id.server < @servers.size and @servers[id.server].running.has(id)
+}
+
+pub spec fn Cluster.has_ended(self, id: CallId) -> Bool {
+  @history.get(id) is some(call) and call.end is not none
+}
+
+pub spec fn Cluster.ended_as(self, id: CallId, outcome: Outcome) -> Bool {
+  @history.get(id) is some(call) and call.end is some(end) and end.outcome == outcome
+}
+
+// `next` can come after this state, by any number of steps.
+pub spec fn Cluster.leads_to(self, next: Cluster) -> Bool {
+  @keeps_calls(next) and @keeps_order(next)
+}
+
+// No call is forgotten or rewritten, and none ends twice.
+pub spec fn Cluster.keeps_calls(self, next: Cluster) -> Bool {
+  every id, call in @history {
+    next.history.get(id) is some(kept)
+      and kept.reel == call.reel
+      and kept.task == call.task
+      and (call.end is none or kept.end == call.end)
+  }
+}
+
+// A new call is later than every call that had ended, and what came before an old one stays so.
+pub spec fn Cluster.keeps_order(self, next: Cluster) -> Bool {
+  every second, _ in next.history {
+    every first: CallId {
+      if @history.has(second) {
+        next.came_before(first, second) == @came_before(first, second)
+      } else {
+        not @has_ended(first) or next.came_before(first, second)
+      }
+    }
+  }
+}
+
+// A call never stops running without the history's saying that it has ended.
+pub spec fn Cluster.notes_each_end(self, next: Cluster) -> Bool {
+  every id: CallId {
+    if @is_waiting(id) { next.is_waiting(id) or next.has_ended(id) }
+  }
+}
+
+pub proof fn steps_add_up(first: Cluster, second: Cluster, third: Cluster) {
+  require first.leads_to(second), second.leads_to(third)
+  claim first.leads_to(third)
+}
