@@ -24,6 +24,9 @@ pub type Event =
   | crashed(ServerId)
   | restarted(ServerId)
 
+// A request to store this record has reached this server while it was up.
+data Arrival { server: ServerId, reel: Reel, record: Record }
+
 pub type Cluster {
   pub readonly servers: List<Server>,
   pub readonly is_up: List<Bool>,
@@ -33,16 +36,20 @@ pub type Cluster {
   clock: Size = 0,  // Only the history uses this. The servers have no clocks.
   events: List<Event> = [],
   acknowledgers: Map<CallId, Set<ServerId>> = Map(),  // For the Support of each running call.
+  arrivals: ProofOnly<[Arrival]> = proof_only([]),
 }
   claim servers_are_sound(@servers, @history)
   claim history_is_sound(@servers, @history, @clock)
   claim every _, message in @in_flight { message_is_sound(@servers, @history, message) }
   claim moments_are_in_order(@history, @clock)
+  claim disks_hold_the_newest(@servers, @arrivals)
   claim every method { (old self).leads_to(self) }
   claim every pub method { (old self).notes_each_end(self) }
+  claim every method except [deliver, settle, hand_over] { @arrivals == old @arrivals }
 
 pub fn Cluster.new(server_count: ServerCount) -> Cluster {
   claim result.servers.size == server_count and result.history.is_empty()
+  claim result.arrivals.is_empty()
 
   Cluster {
     servers: List.filled_by(server_count, id => Server.new(id, server_count)),
@@ -80,6 +87,14 @@ pub fn Cluster.send_requests(edit self, call: CallId) {
 
 // A message that reaches a server while it's down is lost.
 pub fn Cluster.deliver(edit self, id: MessageId) {
+  claim (old @in_flight).get(id) is some(delivered)
+    and @arrivals
+      == if (old @is_up)[delivered.receiver()] {
+        arrivals_after(old @arrivals, delivered)
+      } else {
+        old @arrivals
+      }
+
   message = @in_flight.swap_remove(id) else panic("only a message in flight can be delivered")
   if not @is_up[message.receiver()] {
     @events.push(:lost(message))
@@ -146,14 +161,17 @@ pub fn Cluster.restart(edit self, server: ServerId) {
 fn Cluster.hand_over(edit self, message: Message) -> Reaction {
   proved require message_is_sound(@servers, @history, message)
   claim reaction_is_sound(@servers, @history, message.call, result)
+  claim @arrivals == arrivals_after(old @arrivals, message)
 
   spec before = State { servers: @servers, history: @history, clock: @clock }
   reaction = @servers[message.receiver()].receive(message)
+  @arrivals = proof_only(arrivals_after(@arrivals, message))
   call = @history[message.call]
   spec evidence = evidence_now(@servers, message.call, call)
   @history[message.call] = Call { ..call, evidence: proof_only(evidence) }
   spec after = State { servers: @servers, history: @history, clock: @clock }
   proof after_receiving(before, message, reaction, after)
+  proof newest_is_kept(before, message, reaction, after, old @arrivals)
   reaction
 }
 

@@ -151,6 +151,56 @@ test "a read that begins right after a hold is confirmed is later than it" {
   expect cluster.history[hold].end is some(end) and end.at < cluster.history[reader].began
 }
 
+test "each server has the newest record that has reached it" (
+  servers: FewServers,
+  steps: List<Step>,
+) {
+  var cluster = Cluster.new(servers)
+  for step in steps { cluster.try_step(step) }
+
+  events = cluster.take_events()
+  for server in cluster.servers {
+    for reel in ["R1", "R2"] {
+      received = events.filter_map(event => {
+        :delivered(message) = event else return none
+        :request(:store(record)) = message.body else return none
+        if message.peer == server.id and message.reel == reel { record } else { none }
+      })
+
+      newest = received.max_by(record => {
+        (record.version, record.status == :on_hold, record.write.server, record.write.number)
+      })
+
+      expect server.disk.entry(reel).record == (newest else blank)
+    }
+  }
+}
+
+test "three writes of one version settle alike, though each server gets them in another order" {
+  var cluster = Cluster.new(3)
+  tasks: [Task; 3] = [each(:hold, :release), each(:hold, :release), each(:hold, :release)]
+  writes = List.filled_by(3, server => cluster.begin(server, "R1", tasks[server]))
+  for _ in 0..4 {
+    for id in cluster.find_messages(_ => true) { cluster.deliver(id) }
+  }
+
+  stride = each(1, 2)
+  for server in 0..3 {
+    for turn in 0..3 {
+      write = writes[(server + stride * turn) % 3]
+      ids = cluster.find_messages(message => {
+        message.call == write and message.peer == server and message.body is :request(:store(_))
+      })
+
+      expect ids.size == 1
+      cluster.deliver(ids[0])
+    }
+  }
+
+  winner = writes[tasks.find_last_where(task => task == :hold) else 2]
+  expect cluster.servers.all(server => server.disk.entry("R1").record.write == winner)
+}
+
 test "the history's moments are in the order of the events" (
   servers: FewServers,
   steps: List<Step>,

@@ -113,3 +113,58 @@ pub proof fn success_means_a_majority(cluster: Cluster, reel: Reel, id: CallId, 
     answer,
   )
 }
+
+pub spec fn Cluster.has_saved(self, server: ServerId, reel: Reel, record: Record) -> Bool {
+  server < @servers.size and @servers[server].disk.entry(reel).record == record
+}
+
+// A request to store the record has reached the server, from its write or from a read.
+pub spec fn Cluster.has_received(self, server: ServerId, reel: Reel, record: Record) -> Bool {
+  @arrivals.has(Arrival { server, reel, record })
+}
+
+// Concurrent writes settle in the same order on every server. If each of two servers has received
+// the record that the other has saved, in whatever order, and among whatever others, they agree.
+pub proof fn servers_settle_alike(
+  cluster: Cluster,
+  reel: Reel,
+  one: ServerId,
+  kept: Record,
+  other: ServerId,
+  other_kept: Record,
+) {
+  require cluster.has_saved(one, reel, kept), cluster.has_saved(other, reel, other_kept)
+  claim if cluster.has_received(one, reel, other_kept) and cluster.has_received(other, reel, kept) {
+    kept == other_kept
+  }
+
+  // So do two that have received the same records, or none.
+  claim if (every record: Record {
+    cluster.has_received(one, reel, record) == cluster.has_received(other, reel, record)
+  }) {
+    kept == other_kept
+  }
+
+  // A write has the same status and version wherever it's saved.
+  claim if kept != blank and other_kept != blank and kept.write == other_kept.write {
+    kept == other_kept
+  }
+}
+
+// If one server has gone from a first record to a second, no server ever goes the other way.
+pub proof fn servers_never_cross(
+  reel: Reel,
+  first: Record,
+  second: Record,
+  one: ServerId,
+  one_then: Cluster,
+  one_now: Cluster,
+  other: ServerId,
+  other_then: Cluster,
+  other_now: Cluster,
+) {
+  require one_then.leads_to(one_now), other_then.leads_to(other_now), first != second
+  require one_then.has_saved(one, reel, first), one_now.has_saved(one, reel, second)
+  require other_then.has_saved(other, reel, second)
+  claim not other_now.has_saved(other, reel, first)
+}

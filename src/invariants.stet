@@ -191,3 +191,17 @@ spec fn moments_are_in_order(history: History, clock: Int) -> Bool {
       }
   }
 }
+
+// Each server has the newest of the records that have reached it.
+spec fn disks_hold_the_newest(servers: [Server], arrivals: [Arrival]) -> Bool {
+  (every arrival in arrivals {
+    arrival.server < servers.size
+      and shows(servers[arrival.server].disk.entry(arrival.reel), :has_stored, arrival.record)
+  })
+    and every server in servers {
+      every reel: Reel {
+        record = server.disk.entry(reel).record
+        record == blank or arrivals.has(Arrival { server: server.id, reel, record })
+      }
+    }
+}

@@ -201,6 +201,17 @@ proof fn after_receiving(state: State, message: Message, reaction: Reaction, nex
   reaction_follows(state, message, reaction, next)
 }
 
+proof fn newest_is_kept(
+  state: State,
+  message: Message,
+  reaction: Reaction,
+  next: State,
+  arrivals: [Arrival],
+) {
+  require state.receives(message, reaction, next), disks_hold_the_newest(state.servers, arrivals)
+  claim disks_hold_the_newest(next.servers, arrivals_after(arrivals, message))
+}
+
 proof fn majority_lasts(earlier: [Entry], later: [Entry], fact: Fact, record: Record) {
   require fact is :has_reserved | :has_stored
   require majority_shows(earlier, fact, record), all_reached(later, earlier)

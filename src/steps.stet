@@ -16,7 +16,7 @@ pub spec fn Cluster.ended_as(self, id: CallId, outcome: Outcome) -> Bool {
 
 // `next` can come after this state, by any number of steps.
 pub spec fn Cluster.leads_to(self, next: Cluster) -> Bool {
-  @keeps_calls(next) and @keeps_order(next)
+  @keeps_calls(next) and @keeps_order(next) and @keeps_records(next)
 }
 
 // No call is forgotten or rewritten, and none ends twice.
@@ -40,6 +40,20 @@ pub spec fn Cluster.keeps_order(self, next: Cluster) -> Bool {
       }
     }
   }
+}
+
+// No server goes back to an older record, even after a crash.
+pub spec fn Cluster.keeps_records(self, next: Cluster) -> Bool {
+  next.servers.size == @servers.size and every i, server in @servers {
+    every reel: Reel {
+      not next.servers[i].disk.entry(reel).record.is_older_than(server.disk.entry(reel).record)
+    }
+  }
+}
+
+spec fn arrivals_after(arrivals: [Arrival], delivered: Message) -> [Arrival] {
+  :request(:store(record)) = delivered.body else return arrivals
+  arrivals + [Arrival { server: delivered.peer, reel: delivered.reel, record }]
 }
 
 // A call never stops running without the history's saying that it has ended.
