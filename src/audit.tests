@@ -1,6 +1,8 @@
-// The servers never break a rule, so these histories are written by hand.
+// The servers never break a rule, so these histories are written by hand, or made up at random.
+import random
 import ./history { Outcome }
 import ./operation { Task }
+import ./record { Status }
 
 fn id(number: Size) -> CallId { CallId { server: 0, number } }
 
@@ -113,3 +115,104 @@ expect "{Violation.outranked(id(0), release, hold)}"
 
 expect "{Violation.went_back(id(5), release, hold)}"
   == "s1#5 answered released (v1 by s1#0) after on hold (v2 by s1#1) had been seen"
+
+// A slow model of the checks on answers, which compares every two calls. It shares no code with the
+// audit, or with the order of records.
+type Verdict = fine | not_written | out_of_order
+
+fn told(made: Call) -> Record? {
+  if made.end?.outcome is some(:succeeded(record)) { record } else { none }
+}
+
+fn rank(record: Record) -> (Size, Bool, Size) {
+  (record.version, record.status == :on_hold, record.write.number)
+}
+
+fn is_accounted_for(calls: [Call], number: Size) -> Bool {
+  made = calls[number]
+  answer = told(made) else return true
+  if made.task == :read and answer == blank { return true }
+
+  write = calls[answer.write.number]
+  (write.task, answer.status) is (:hold, :on_hold) | (:release, :released)
+    and write.reel == made.reel
+    and made.end is some(end)
+    and write.began < end.at
+    and (made.task == :read or answer.write.number == number)
+    and calls.filter_map(other => told(other)).all(other => {
+      other == answer or other == blank or other.write != answer.write
+    })
+}
+
+// The record that a call answered with, or else the one that it was seen to have written.
+fn known_record(calls: [Call], number: Size) -> Record? {
+  told(calls[number]) else calls
+    .filter_map(other => told(other))
+    .first_where(answer => { answer != blank and answer.write.number == number })
+}
+
+fn model_verdict(calls: [Call]) -> Verdict {
+  for number in 0..calls.size {
+    if not is_accounted_for(calls, number) { return :not_written }
+  }
+
+  for first, a in calls {
+    for second, b in calls {
+      if a.reel != b.reel or not (a.end is some(end) and end.at < b.began) { continue }
+      earlier = known_record(calls, first) else continue
+      later = known_record(calls, second) else continue
+      if b.task != :read and rank(later) <= rank(earlier) { return :out_of_order }
+      if told(a) is not none and rank(later) < rank(earlier) { return :out_of_order }
+    }
+  }
+
+  :fine
+}
+
+// A few calls, in any order and overlap. Most answers are the record of some write to that reel.
+fn made_up_calls(edit rng: random.Rng) -> List<Call> {
+  count = rng.between(2, 6)
+  var moments = List.filled_by(2 * count, moment => moment)
+  rng.shuffle(edit moments)
+  tasks = List.filled_by(count, _ => Task.all[rng.below(3)])
+  reels = List.filled_by(count, _ => if rng.below(4) == 0 { "R1" } else { "R2" })
+  records = List.filled_by(count, number => {
+    status = tasks[number].writes else return blank
+    Record { version: rng.between(1, 3), status, write: id(number) }
+  })
+
+  List.filled_by(count, number => {
+    source = if tasks[number] == :read { rng.below(count) } else { number }
+    answer = match rng.below(40) {
+      0 => blank
+      1 => records[rng.below(count)]
+      2 => Record { version: 1, status: Status.all[rng.below(3)], write: id(rng.below(count)) }
+      else => if reels[source] == reels[number] { records[source] } else { blank }
+    }
+
+    outcome: Outcome = if rng.below(4) == 0 { :crashed } else { :succeeded(answer) }
+    (a, b) = (moments[2 * number], moments[2 * number + 1])
+    made = Call { ..call(tasks[number], min(a, b), max(a, b), outcome), reel: reels[number] }
+    if rng.below(10) == 0 { Call { ..made, end: none } } else { made }
+  })
+}
+
+fn audit_verdict(calls: [Call]) -> Verdict {
+  check_calls(calls) catch violation {
+    return if violation is :not_written(_, _) { :not_written } else { :out_of_order }
+  }
+
+  :fine
+}
+
+test "the audit agrees with a model that compares every two calls" {
+  var rng = random.new(1), counts = Map<Verdict, Int>()
+  for _ in 0..30_000 {
+    calls = made_up_calls(edit rng)
+    verdict = model_verdict(calls)
+    expect audit_verdict(calls) == verdict
+    counts.increment(verdict)
+  }
+
+  expect Verdict.all.all(verdict => (counts.get(verdict) else 0) > 3000)
+}

@@ -217,6 +217,8 @@ fn Cluster.end(edit self, id: CallId, outcome: Outcome) {
 }
 
 fn Cluster.support(self, id: CallId, reel: Str, outcome: Outcome) -> Support {
+  claim if outcome is :succeeded(answer) { result.saved == @holder_count(reel, answer) }
+
   :succeeded(record) = outcome else return Support {}
   Support {
     acknowledged: @acknowledgers.get(id)?.size else 0,
