@@ -1,3 +1,6 @@
+import random
+import ./audit
+
 fn Cluster.outcome(self, call: CallId) -> Outcome? { @history[call].end?.outcome }
 
 // Begins a call at the group's first server, and lets only the group talk.
@@ -218,4 +221,53 @@ test "the history's moments are in the order of the events" (
   expect Set.of(moments.map(moment => moment.0)).size == moments.size
   expect moments.sorted_by(moment => moment.0).map(moment => moment.1)
     == cluster.take_events().filter(event => event is :began(_) | :ended(_))
+}
+
+type ManyServers = Int where 1 <= it <= 12
+
+test "after any faults, any bare majority that can talk finishes its calls" (
+  servers: ManyServers,
+  steps: List<Step>,
+  seed: u64,
+) {
+  var cluster = Cluster.new(servers)
+  for step in steps { cluster.try_step(step) }
+
+  var majority = List.filled_by(servers, server => ServerId(server)), rng = random.new(seed)
+  rng.shuffle(edit majority)
+  majority.truncate(servers / 2 + 1)
+  for id in cluster.in_flight.keys() { cluster.lose(id) }
+  for server in 0..servers {
+    if majority.has(server) { cluster.restart(server) } else { cluster.crash(server) }
+  }
+
+  var calls = majority.flat_map(server => cluster.servers[server].waiting_calls())
+  for call in calls { cluster.send_requests(call) }
+  for task in Task.all { calls.push(cluster.begin(majority[0], "R1", task)) }
+  cluster.settle(majority)
+  expect calls.all(call => cluster.outcome(call) is some(:succeeded(_)))
+  audit.check(cluster.history, servers)
+}
+
+test "the last bare majority of a large cluster succeeds, and one server fewer doesn't" {
+  servers = each(100, 101)
+  var cluster = Cluster.new(servers)
+  majority = List.filled_by(51, i => ServerId(servers - 1 - i))
+  expect cluster.run(majority[..50], "R1", :release) == "no answer"
+  expect cluster.run(majority, "R2", :hold) == "on hold (v1 by s{servers}#2)"
+}
+
+test "a message is lost if its receiver is down as it arrives, and not if its sender is" {
+  var cluster = Cluster.new(2)
+  cluster.begin(0, "R1", :read)
+  cluster.crash(0)
+  _ = cluster.take_events()
+  cluster.settle([0, 1])
+  fates = cluster.take_events().filter_map(event => match event {
+    :delivered(message) => "delivered {message.sender()} > {message.receiver()}"
+    :lost(message) => "lost {message.sender()} > {message.receiver()}"
+    else => none
+  })
+
+  expect fates == ["lost 0 > 0", "delivered 0 > 1", "lost 1 > 0"]
 }

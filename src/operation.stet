@@ -63,6 +63,12 @@ pub fn Operation.hear(edit self, peer: ServerId, reply: Reply) -> Progress {
     2 * (old @heard).with_item_at(peer, true).count(has_replied => has_replied) > @heard.size
   }
 
+  // An awaited reply is always counted, and a bare majority is enough.
+  claim if (old self).awaits(peer, reply) {
+    counted = (old @heard).with_item_at(peer, true)
+    if is_majority(counted) { result != :waiting } else { @heard == counted }
+  }
+
   claim if result == :waiting {
     @heard == old @heard or @heard == (old @heard).with_item_at(peer, true)
   }
@@ -94,6 +100,16 @@ pub fn Operation.hear(edit self, peer: ServerId, reply: Reply) -> Progress {
 
 pub spec fn is_majority(heard: [Bool]) -> Bool {
   2 * heard.count(has_replied => has_replied) > heard.size
+}
+
+// The reply answers this round's request, and is the first from that server to do so.
+pub spec fn Operation.awaits(self, peer: ServerId, reply: Reply) -> Bool {
+  peer < @heard.size and not @heard[peer] and match @request() {
+    :ask_version => reply is :has_version(_)
+    :reserve(version) => reply == :reserved(version)
+    :ask_record => reply is :has_record(_)
+    :store(record) => reply == :stored(record)
+  }
 }
 
 // The reply is for this round, and `record` takes it into account.

@@ -45,9 +45,19 @@ pub fn Server.requests(self, call: CallId) -> List<Message> {
     @running.get(call) is some(running) and is_request_of(running, call, message)
   }
 
+  claim if @running.get(call) is some(running) {
+    every peer in 0..running.heard.size {
+      running.heard[peer] or any message in result { message.peer == peer }
+    }
+  }
+
   operation = @running.get(call) else return []
   var messages = List<Message>()
   for peer, has_replied in operation.heard {
+    invariant every asked in 0..peer {
+      operation.heard[asked] or any message in messages { message.peer == asked }
+    }
+
     if has_replied { continue }
     messages.push(Message { call, reel: operation.reel, peer, body: :request(operation.request()) })
   }
