@@ -85,6 +85,28 @@ pub proof fn a_seen_hold_never_reverts(
   }
 }
 
+// Whatever "newer" means, a write that's been confirmed or read isn't undone by one that had ended
+// before it began. So a release takes effect too, and a reel isn't stuck on hold.
+pub proof fn a_replaced_record_never_returns(
+  cluster: Cluster,
+  reel: Reel,
+  first: CallId,
+  seen: Record,
+  later: CallId,
+  answer: Record,
+) {
+  require cluster.answered(first, reel, seen), seen.status != :ungraded
+  require cluster.answered(later, reel, answer), cluster.came_before(first, later)
+  claim answer.status != :ungraded and not cluster.came_before(answer.write, seen.write)
+
+  answers_never_go_back(cluster, reel, first, seen, later, answer)
+  answers_were_written(cluster, reel, first, seen)
+  answers_were_written(cluster, reel, later, answer)
+  if cluster.came_before(answer.write, seen.write) {
+    a_later_write_is_newer(cluster, reel, answer.write, answer, seen)
+  }
+}
+
 // An answer is the blank record, or has the status that a write to the same reel asked for. A write
 // is only ever confirmed with its own record.
 pub proof fn answers_were_written(cluster: Cluster, reel: Reel, id: CallId, answer: Record) {
@@ -94,6 +116,13 @@ pub proof fn answers_were_written(cluster: Cluster, reel: Reel, id: CallId, answ
       and write.reel == reel
       and write.task.writes == answer.status)
   claim if cluster.history[id].task != :read { answer.write == id and answer != blank }
+
+  // This spells out `Task.writes`, which the code and the claim above share.
+  claim match answer.status {
+    :ungraded => answer == blank
+    :released => cluster.history[answer.write].task == :release
+    :on_hold => cluster.history[answer.write].task == :hold
+  }
 }
 
 // How many servers have this record or a newer one saved.

@@ -55,6 +55,13 @@ pub proof fn arrival_order_is_ignored(a: Record, b: Record, c: Record) {
   claim newer_of(a, a) == a
 }
 
+// The guarantees are stated with `is_older_than`, so it needs claims of its own.
+pub proof fn any_two_records_are_in_order(a: Record, b: Record) {
+  claim if a.version < b.version { a.is_older_than(b) }
+  claim if a != b { a.is_older_than(b) != b.is_older_than(a) } else { not a.is_older_than(b) }
+  claim not a.is_older_than(blank)
+}
+
 pub proof fn a_hold_wins_a_tie(hold: Record, release: Record) {
   require hold.status == :on_hold, release.status == :released, hold.version == release.version
   claim newer_of(hold, release) == hold
