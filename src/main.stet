@@ -68,6 +68,11 @@ fn simulate(options: Simulate, settings: Settings) -> u8 {
     }
   }
 
+  // Each run has the settings that were asked for, and the next seed.
+  claim before simulation.run(given, run_seed, _, _) {
+    given == settings and run_seed == options.seed + simulation.run.calls.size
+  }
+
   // After a broken rule, it starts no other run, and doesn't say that none was broken.
   claim before simulation.run(_, _, _, _) { audit.check never failed }
   claim before Console.print(_) { audit.check never failed }

@@ -60,3 +60,23 @@ test "each repeat adds one copy of a message" {
   script = "hold R1 at s1\nread R1 at s1\n" + "repeat s1 to s1\n".repeat(100)
   expect play(script, 1, false, _ => {}).in_flight.size == 2 * 101
 }
+
+fn transcript_of(script: Str) -> List<Text> {
+  var lines = List<Text>()
+  _ = play(script, 3, true, line => lines.push(line.trim()))
+  lines
+}
+
+test "round delivers only among the servers that it names" {
+  expect transcript_of("read R at s1\nround s1 s3") == [
+    "s1#1 read R: begins",
+    "delivered s1 > s1 for s1#1 R: ask for record",
+    "delivered s1 > s3 for s1#1 R: ask for record",
+    "delivered s1 > s1 for s1#1 R: has ungraded",
+    "delivered s3 > s1 for s1#1 R: has ungraded",
+    "s1#1 read R: still waiting for a majority",
+  ]
+}
+
+expect transcript_of("read R at s1\ntimeout s1")[1]
+  == "s1#1 read R: no answer, as no majority replied in time"

@@ -64,8 +64,9 @@ type Simulation {
   fingerprint: u64 = fnv.hash_64(""),
 }
 
-// Runs until every call has ended, every server is back up and no message is in flight.
-pub fn run(settings: Settings, seed: u64, detail: Detail, print: fn(Str)) -> Run {
+// Runs until every call has ended, every server is back up and no message is in flight. It
+// may use no port, so neither the real clock nor fresh random numbers can get into a run.
+pub fn run(settings: Settings, seed: u64, detail: Detail, print: fn(Str)) -> Run uses nothing {
   var simulation = Simulation {
     settings,
     cluster: Cluster.new(settings.servers),

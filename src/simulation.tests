@@ -122,3 +122,15 @@ test "the single card refuses a read that has gone back" {
   history[CallId { server: 0, number: 99 }] = Call { reel: "R1", task: :read, began: 100, end }
   expect not fits_one_card(history, history.keys(), none)
 }
+
+test "a server resends every 150 ms, ten times, and then gives up" {
+  var lines = List<Text>()
+  settings = Settings { servers: 1, reels: 1, calls: 1, loss: 100, late: 0, crashes: 0 }
+  _ = run(settings, u64(each(1..=5)), :messages, line => lines.push(line.trim()))
+  times = lines.filter(line => line.contains(" lost ")).filter_map(line => line.cut(' ').0.to_int())
+  expect times.size == 11
+  for attempt, time in times { expect 0 < time - 150 * attempt <= 50 }
+  expect lines.last() is some(last)
+    and last.starts_with("1650 ms")
+    and last.ends_with("as no majority replied in time")
+}
