@@ -100,7 +100,6 @@ pub proof fn a_replaced_record_never_returns(
   claim answer.status != :ungraded and not cluster.came_before(answer.write, seen.write)
 
   answers_never_go_back(cluster, reel, first, seen, later, answer)
-  answers_were_written(cluster, reel, first, seen)
   answers_were_written(cluster, reel, later, answer)
   if cluster.came_before(answer.write, seen.write) {
     a_later_write_is_newer(cluster, reel, answer.write, answer, seen)

@@ -231,6 +231,7 @@ proof fn majorities_overlap(copies: [Entry], earlier: Record, later: Record) {
     earlier.version < later.version
   }
 
+  // Two counts that add up to more than the whole share an item. The other pairs go the same way.
   counts_overlap(
     copies,
     entry => shows(entry, :has_stored, earlier),

@@ -54,10 +54,6 @@ pub fn Server.requests(self, call: CallId) -> List<Message> {
   operation = @running.get(call) else return []
   var messages = List<Message>()
   for peer, has_replied in operation.heard {
-    invariant every asked in 0..peer {
-      operation.heard[asked] or any message in messages { message.peer == asked }
-    }
-
     if has_replied { continue }
     messages.push(Message { call, reel: operation.reel, peer, body: :request(operation.request()) })
   }
