@@ -4,15 +4,13 @@ part guarantees, steps, invariants, lemmas
 
 import ./disk { Entry }
 import ./history { Call, End, Evidence, History, Outcome, Support }
-import ./message { Message, Reply }
+import ./message { Message, MessageId, Reply }
 import ./operation { Operation, Task, is_majority }
 import ./record { CallId, Record, Reel, ServerId, blank }
+import ./routes { Routes }
 import ./server { Reaction, Server }
 
 pub type ServerCount = Int where it >= 1
-
-// Messages in flight are numbered in the order that they were sent.
-pub type MessageId = Size
 
 pub type Event =
   | began(CallId)
@@ -31,6 +29,7 @@ pub type Cluster {
   pub readonly servers: List<Server>,
   pub readonly is_up: List<Bool>,
   pub readonly in_flight: Map<MessageId, Message> = Map(),
+  pub readonly routes: Routes = Routes.new(),  // An index of `in_flight`.
   pub readonly history: History = Map(),
   sent_count: Size = 0,
   clock: Size = 0,  // Only the history uses this. The servers have no clocks.
@@ -95,7 +94,7 @@ pub fn Cluster.deliver(edit self, id: MessageId) {
         old @arrivals
       }
 
-  message = @in_flight.swap_remove(id) else panic("only a message in flight can be delivered")
+  message = @take_from_flight(id)
   if not @is_up[message.receiver()] {
     @events.push(:lost(message))
     return
@@ -113,7 +112,7 @@ pub fn Cluster.deliver(edit self, id: MessageId) {
 }
 
 pub fn Cluster.lose(edit self, id: MessageId) {
-  message = @in_flight.swap_remove(id) else panic("only a message in flight can be lost")
+  message = @take_from_flight(id)
   @events.push(:lost(message))
 }
 
@@ -190,7 +189,16 @@ fn Cluster.put_in_flight(edit self, message: Message) -> MessageId {
   id = @sent_count
   @sent_count += 1
   @in_flight[id] = message
+  @routes.add(id, message)
   id
+}
+
+fn Cluster.take_from_flight(edit self, id: MessageId) -> Message {
+  claim (old @in_flight).get(id) == result
+
+  message = @in_flight.swap_remove(id) else panic("only a message in flight can leave it")
+  @routes.remove(id, message)
+  message
 }
 
 fn Cluster.end(edit self, id: CallId, outcome: Outcome) {
@@ -226,17 +234,12 @@ fn Cluster.support(self, id: CallId, reel: Str, outcome: Outcome) -> Support {
   }
 }
 
-// Returns the messages in flight that match, oldest first.
-pub fn Cluster.find_messages(self, matches: fn(Message) -> Bool) -> List<MessageId> {
-  @in_flight.filter_map((id, message) => if matches(message) { id } else { none }).sorted()
-}
-
 // Delivers the messages between these servers, and all that those lead to. The others are delayed.
 pub fn Cluster.settle(edit self, group: [ServerId]) {
   loop {
     invariant (old self).leads_to(self) and (old self).notes_each_end(self)
 
-    ids = @find_messages(message => message.is_within(group))
+    ids = @routes.between(group, group)
     if ids.is_empty() { return }
     for id in ids {
       invariant (old self).leads_to(self) and (old self).notes_each_end(self)

@@ -3,6 +3,11 @@ import ./audit
 
 fn Cluster.outcome(self, call: CallId) -> Outcome? { @history[call].end?.outcome }
 
+// Returns the messages in flight that match, oldest first.
+fn Cluster.find_messages(self, matches: fn(Message) -> Bool) -> List<MessageId> {
+  @in_flight.filter_map((id, message) => if matches(message) { id } else { none }).sorted()
+}
+
 // Begins a call at the group's first server, and lets only the group talk.
 fn Cluster.run(edit self, group: [ServerId], reel: Str, task: Task) -> Text {
   call = @begin(group[0], reel, task)
@@ -221,6 +226,23 @@ test "the history's moments are in the order of the events" (
   expect Set.of(moments.map(moment => moment.0)).size == moments.size
   expect moments.sorted_by(moment => moment.0).map(moment => moment.1)
     == cluster.take_events().filter(event => event is :began(_) | :ended(_))
+}
+
+test "the routes give the same messages as a search of all those in flight" (
+  servers: FewServers,
+  steps: List<Step>,
+  from: List<u8>,
+  to: List<u8>,
+) {
+  senders = from.map(n => ServerId(Int(n) % servers))
+  receivers = to.map(n => ServerId(Int(n) % servers))
+  var cluster = Cluster.new(servers)
+  for step in steps {
+    cluster.try_step(step)
+    expect cluster.routes.between(senders, receivers) == cluster.find_messages(message => {
+      senders.has(message.sender()) and receivers.has(message.receiver())
+    })
+  }
 }
 
 type ManyServers = Int where 1 <= it <= 12

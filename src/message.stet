@@ -11,14 +11,13 @@ pub type Body = request(Request) | reply(Reply)
 // A request goes from the call's server to `peer`, and a reply comes back from `peer`.
 pub data Message { call: CallId, reel: Reel, peer: ServerId, body: Body }
 
+// Messages in flight are numbered in the order that they were sent.
+pub type MessageId = Size
+
 pub fn Message.sender(self) -> ServerId {
   if @body is :request(_) { @call.server } else { @peer }
 }
 
 pub fn Message.receiver(self) -> ServerId {
   if @body is :request(_) { @peer } else { @call.server }
-}
-
-pub fn Message.is_within(self, group: [ServerId]) -> Bool {
-  group.has(@call.server) and group.has(@peer)
 }

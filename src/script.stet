@@ -1,7 +1,7 @@
 // Plays a script, in which a person chooses every call, delivery and fault. README.md lists the
 // commands.
-import ./cluster { Cluster, MessageId, ServerCount }
-import ./message { Message }
+import ./cluster { Cluster, ServerCount }
+import ./message { Message, MessageId }
 import ./operation { Task }
 import ./record { CallId, ServerId, server_name }
 import ./transcript
@@ -62,11 +62,9 @@ fn obey(edit cluster: Cluster, words: [Str], print: fn(Str)) {
 // Delivers the requests between these servers, and then the replies.
 fn deliver_round(edit cluster: Cluster, group: [ServerId]) {
   for wants_requests in [true, false] {
-    ids = cluster.find_messages(message => {
-      message.is_within(group) and (message.body is :request(_)) == wants_requests
-    })
-
-    for id in ids { cluster.deliver(id) }
+    for id in cluster.routes.between(group, group) {
+      if (cluster.in_flight[id].body is :request(_)) == wants_requests { cluster.deliver(id) }
+    }
   }
 }
 
@@ -97,12 +95,7 @@ fn group(cluster: Cluster, names: [Str]) -> List<ServerId> {
 }
 
 fn messages(cluster: Cluster, from: Str, to: Str) -> List<MessageId> {
-  senders = group(cluster, [from])
-  receivers = group(cluster, [to])
-  ids = cluster.find_messages(message => {
-    senders.has(message.sender()) and receivers.has(message.receiver())
-  })
-
+  ids = cluster.routes.between(group(cluster, [from]), group(cluster, [to]))
   if ids.is_empty() {
     fail Problem { text: "no message is in flight from {from} to {to}" }
   }

@@ -3,8 +3,9 @@
 import cli
 import fnv
 import random
-import ./cluster { Cluster, Event, MessageId, ServerCount }
+import ./cluster { Cluster, Event, ServerCount }
 import ./history { History }
+import ./message { MessageId }
 import ./operation { Task }
 import ./record { CallId, ServerId }
 import ./transcript
