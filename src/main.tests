@@ -120,6 +120,19 @@ test "a mistake in a script names its line, and exits with 2" with scenarios {
   })
 }
 
+test "a reel's name can't pass for another's by a hidden character, or erase a line"
+    with scenarios {
+  (name, code) = each(("R7\u{a0}", "00A0"), ("R\u{200b}7", "200B"), ("R7\u{1b}[2K", "001B"))
+  with_tool(() => {
+    expect run_command("play", input: "hold R7 at s1\nsettle\nread {name} at s2\nsettle")
+      == CommandResult {
+        exit_code: 2,
+        stdout: "s1#1 hold R7: begins\ns1#1 hold R7: ok, on hold (v1 by s1#1)\n",
+        stderr: "reels: line 3: a reel's name can't contain U+{code}, which doesn't show\n",
+      }
+  })
+}
+
 test "a missing or unreadable script, or a wrong option, exits with 2" with scenarios {
   with_tool(() => {
     expect run_command("play x")
