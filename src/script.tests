@@ -1,3 +1,4 @@
+import unicode
 import ./audit
 
 type Name = s1 | s2 | s3
@@ -80,3 +81,20 @@ test "round delivers only among the servers that it names" {
 
 expect transcript_of("read R at s1\ntimeout s1")[1]
   == "s1#1 read R: no answer, as no majority replied in time"
+
+test "a reel's name is printed as it's written if all of it shows, and is refused otherwise" {
+  (before, after) = each(("hold ", " at s1"), ("show ", ""))
+  for code in 0..0x10000 {
+    char = Char.of(u32(code)) else continue
+    if char is ' ' | '\t' | '\n' | '\r' | '\u{c}' { continue }  // These end a word.
+
+    name = "R{char}7"
+    var printed = List<Text>()
+    _ = play(before + name + after, 1, false, line => printed.push(line)) catch _ {}
+
+    // Categories that begin with C are controls and the like, and those with Z are blank.
+    is_hidden = unicode.category(char).label[0] is 'C' | 'Z' or unicode.is_default_ignorable(char)
+    expect printed.is_empty() == is_hidden
+    expect printed.all(line => line.contains(name))
+  }
+}
