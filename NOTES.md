@@ -34,6 +34,8 @@ the same version number, the hold wins.
 - In `simulate`, a server resends its unanswered requests every 150 ms, and gives up after 10
   retries. A crashed server returns within a second. Half of the calls are reads, and calls only go
   to servers that are up. `simulate` stops at the first run that breaks a rule.
+- A reel's name is any word, compared exactly, so `r7` isn't `R7`. A name with a character that
+  doesn't show, such as a control code or a no-break space, is a mistake in the script.
 - In a script, it's a mistake to name a route with no message in flight, to use a server that's
   down, to restart one that's up, or to retry or time out one with no call waiting. `repeat` adds
   one copy of each different message. Calls that are still waiting at the end are listed.

@@ -1,5 +1,6 @@
 // Plays a script, in which a person chooses every call, delivery and fault. README.md lists the
 // commands.
+import unicode
 import ./cluster { Cluster, ServerCount }
 import ./message { Message, MessageId }
 import ./operation { Task }
@@ -37,6 +38,7 @@ fn obey(edit cluster: Cluster, words: [Str], print: fn(Str)) {
   match words {
     [] => {}
     [verb, reel, "at", name] if Task.from_name(verb) is some(task) => {
+      check_reel_name(reel)
       cluster.begin(running_server(cluster, name), reel, task)
     }
     ["settle", ..] => cluster.settle(group(cluster, words[1..]))
@@ -52,8 +54,11 @@ fn obey(edit cluster: Cluster, words: [Str], print: fn(Str)) {
       if cluster.is_up[server] { fail Problem { text: "{name} is already up" } }
       cluster.restart(server)
     }
-    ["show", reel] => for server in cluster.servers {
-      print("{server_name(server.id)} has {reel} saved as {server.disk.entry(reel).record}")
+    ["show", reel] => {
+      check_reel_name(reel)
+      for server in cluster.servers {
+        print("{server_name(server.id)} has {reel} saved as {server.disk.entry(reel).record}")
+      }
     }
     else => fail Problem { text: "can't understand '{words.join(" ")}'" }
   }
@@ -73,6 +78,16 @@ fn repeat_once_each(edit cluster: Cluster, ids: [MessageId]) {
   var repeated = Set<Message>()
   for id in ids {
     if repeated.add(cluster.in_flight[id]) { cluster.repeat(id) }
+  }
+}
+
+// A hidden character would let one reel pass for another in the transcript, or control a terminal.
+fn check_reel_name(reel: Str) {
+  for char in reel.chars {
+    if not unicode.is_printable(char) or unicode.is_default_ignorable(char) {
+      code = Int(char).hex(4).upper_ascii()
+      fail Problem { text: "a reel's name can't contain U+{code}, which doesn't show" }
+    }
   }
 }
 
