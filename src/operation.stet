@@ -74,6 +74,7 @@ pub fn Operation.hear(edit self, peer: ServerId, reply: Reply) -> Progress {
   }
 
   claim if result == :next_round { not @heard.has(true) }
+  claim (result == :next_round) == (@round != old @round)
 
   // Only the store round ends in success, for a read as for a write.
   claim if result is :succeeded(record) { old @round == :store and reply == :stored(record) }

@@ -1,7 +1,7 @@
 // The rules that one server follows. It sees only its own state and the messages that reach it.
 import ./disk { Disk }
 import ./message { Message, Reply, Request }
-import ./operation { Operation, Task }
+import ./operation { Operation, Task, is_majority }
 import ./record { CallId, Record, ServerId }
 
 pub type Server {
@@ -64,6 +64,15 @@ pub fn Server.requests(self, call: CallId) -> List<Message> {
 pub fn Server.receive(edit self, message: Message) -> Reaction {
   claim (old self).reacts(message, result, self)
 
+  // `reacts` would let a server ignore any reply. It has to count each one that it's waiting for,
+  // and do nothing about a repeated one.
+  claim if message.body is :reply(reply) and (old @running).get(message.call) is some(before) {
+    (if before.awaits(message.peer, reply) { @has_counted(before, message, result) })
+      and if before.heard[message.peer] {
+        @running.get(message.call) == before and result is :send([])
+      }
+  }
+
   match message.body {
     :request(request) => {
       reply = @disk.serve(message.reel, request)
@@ -98,6 +107,21 @@ pub fn Server.crash(edit self) {
   claim identical(@disk, old @disk) and @calls_begun == old @calls_begun
 
   @running = Map()
+}
+
+// Short of a majority, the reply is noted. With one, the call succeeds, or its next round begins
+// and goes to every server.
+spec fn Server.has_counted(self, before: Operation, reply: Message, reaction: Reaction) -> Bool {
+  counted = before.heard.with_item_at(reply.peer, true)
+  :send(messages) = reaction else return is_majority(counted)
+  after = @running.get(reply.call) else return false
+  if not is_majority(counted) {
+    return after.round == before.round and after.heard == counted
+  }
+
+  after.round != before.round and every peer in 0..counted.size {
+    any message in messages { message.peer == peer }
+  }
 }
 
 pub spec fn Server.reacts(self, message: Message, reaction: Reaction, next: Server) -> Bool {
