@@ -45,6 +45,7 @@ pub type Cluster {
   claim every method { (old self).leads_to(self) }
   claim every pub method { (old self).notes_each_end(self) }
   claim every method except [deliver, settle, hand_over] { @arrivals == old @arrivals }
+  claim every method except [crash, restart] { @is_up == old @is_up }
 
 pub fn Cluster.new(server_count: ServerCount) -> Cluster {
   claim result.servers.size == server_count and result.history.is_empty()
@@ -94,6 +95,13 @@ pub fn Cluster.deliver(edit self, id: MessageId) {
         old @arrivals
       }
 
+  // A server that's down can't be reached: it saves nothing, sends nothing and ends no call.
+  claim if (old @in_flight).get(id) is some(delivered) and not (old @is_up)[delivered.receiver()] {
+    identical(@servers, old @servers)
+      and identical(@history, old @history)
+      and every other, message in @in_flight { (old @in_flight).get(other) == message }
+  }
+
   message = @take_from_flight(id)
   if not @is_up[message.receiver()] {
     @events.push(:lost(message))
@@ -134,6 +142,7 @@ pub fn Cluster.time_out(edit self, call: CallId) {
 
 // The messages that the server has already sent stay in flight.
 pub fn Cluster.crash(edit self, server: ServerId) {
+  claim @is_up == (old @is_up).with_item_at(server, false)
   claim every call: CallId {
     if call.server == server and (old self).is_waiting(call) { @ended_as(call, :crashed) }
   }
@@ -152,6 +161,8 @@ pub fn Cluster.crash(edit self, server: ServerId) {
 }
 
 pub fn Cluster.restart(edit self, server: ServerId) {
+  claim @is_up == (old @is_up).with_item_at(server, true)
+
   @is_up[server] = true
   @events.push(:restarted(server))
 }
@@ -195,6 +206,7 @@ fn Cluster.put_in_flight(edit self, message: Message) -> MessageId {
 
 fn Cluster.take_from_flight(edit self, id: MessageId) -> Message {
   claim (old @in_flight).get(id) == result
+  claim every other, message in @in_flight { (old @in_flight).get(other) == message }
 
   message = @in_flight.swap_remove(id) else panic("only a message in flight can leave it")
   @routes.remove(id, message)
