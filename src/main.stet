@@ -120,6 +120,9 @@ fn main() -> u8 {
   // The exit code is 1 if a rule was broken, and for no other reason.
   claim (result == 1) == audit.check failed _
 
+  // Apart from --help, success is that of `play` or `simulate`, whose claims say what it means.
+  claim if result == 0 { cli.read failed _ or play returned 0 or simulate returned 0 }
+
   command = cli.read<Command>("reels") catch e { return cli.report(e) }
   match command {
     :play(options) => play(options)
