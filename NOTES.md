@@ -1,15 +1,19 @@
 # Notes
 
 ## Open questions
-**Is a release "earlier" if its writer crashed before the hold was written?** We say yes, and it
+**May a release that overlaps a hold win, even after the hold was read?** We say yes: neither is
+earlier, and the higher version wins. If both have the same version number, the hold wins. So a
+release can begin first, crash before the hold is stored anywhere, and come to light days after the
+hold was confirmed and read, and a clerk could then ship that reel. examples/overlapping-release.txt
+shows it. Writing the hold again, once the release's call has ended, shuts that release out. The
+alternative is for a hold that finds a higher number reserved to try again above it. That goes
+beyond the rounds in SPEC.md, and competing writes could keep each other from finishing.
+
+**Is a release "earlier" if its writer crashed before the hold's write began?** We say yes, and it
 costs each write one more round. With only the two rounds that SPEC.md describes, such a release can
 sit on one server with a version that the hold's majority never heard of, and overturn the hold days
 later. So between asking for version numbers and storing, a write *reserves* its number on a
 majority. Every write that begins afterward then gets a higher one.
-
-**May a release that overlaps a hold win?** We say yes: neither is earlier, and the higher version
-wins, even if its writer crashed and it only comes to light after the hold was read. If both have
-the same version number, the hold wins.
 
 ## Rules that must always hold
 1. Once anyone has seen a reel's hold, no later read returns an earlier release, even if the writer

@@ -5,6 +5,7 @@ import ./record { CallId, blank }
 
 const half_written_hold: [u8] = embed "../examples/half-written-hold.txt"
 const abandoned_release: [u8] = embed "../examples/abandoned-release.txt"
+const overlapping_release: [u8] = embed "../examples/overlapping-release.txt"
 const no_majority: [u8] = embed "../examples/no-majority.txt"
 
 fn with_tool(scene: fn()) { scenarios.run(main, autostart: false, scene) }
@@ -48,6 +49,20 @@ test "a release whose writer crashed halfway doesn't overturn a later hold" with
       "s1 has R7 saved as on hold (v2 by s1#1)",
       "s2 has R7 saved as on hold (v2 by s1#1)",
       "s3 has R7 saved as on hold (v2 by s1#1)",
+    ]
+  })
+}
+
+// This is the answer that we've given to an open question in NOTES.md.
+test "a release that overlaps a hold may win, even after the hold was read" with scenarios {
+  with_tool(() => {
+    expect played(overlapping_release) == [
+      "s3 crashes",
+      "s3#1 release R7: unconfirmed, as its server crashed",
+      "s1#1 hold R7: ok, on hold (v1 by s1#1)",
+      "s2#1 read R7: ok, on hold (v1 by s1#1)",
+      "s3 restarts",
+      "s3#2 read R7: ok, released (v2 by s3#1)",
     ]
   })
 }
