@@ -15,6 +15,10 @@ sit on one server with a version that the hold's majority never heard of, and ov
 later. So between asking for version numbers and storing, a write *reserves* its number on a
 majority. Every write that begins afterward then gets a higher one.
 
+**Should `simulate` wait for late messages?** We say no: a call gives up after 1,650 ms, and a late
+message can take 2 s. So with `--late 100 --loss 0 --crashes 0` no call succeeds, and the run still
+passes its audit. A longer wait would let those calls finish, and change what most seeds do.
+
 ## Rules that must always hold
 1. Once anyone has seen a reel's hold, no later read returns an earlier release, even if the writer
    of either one crashed halfway.
@@ -23,7 +27,8 @@ majority. Every write that begins afterward then gets a higher one.
 4. Concurrent writes settle in the same order on every server.
 5. A server that can't reach a majority never claims success, and a repeated reply never counts
    twice.
-6. While a majority is up and messages get through, every read and write succeeds.
+6. While a majority is up and messages get through, every read and write succeeds, unless its own
+   server crashes or gives up first.
 7. The same seed and options give the same run.
 
 ## Other rules
@@ -36,8 +41,9 @@ majority. Every write that begins afterward then gets a higher one.
 - A server's messages to itself cross the network too, and can be lost. A message is lost if its
   server is down when it arrives.
 - In `simulate`, a server resends its unanswered requests every 150 ms, and gives up after 10
-  retries. A crashed server returns within a second. Half of the calls are reads, and calls only go
-  to servers that are up. `simulate` stops at the first run that breaks a rule.
+  retries, 1,650 ms after the call began. So late messages alone can time a call out. A crashed
+  server returns within a second. Half of the calls are reads, and calls only go to servers that are
+  up. `simulate` stops at the first run that breaks a rule.
 - A reel's name is any word, compared exactly, so `r7` isn't `R7`. A name with a character that
   doesn't show, such as a control code or a no-break space, is a mistake in the script.
 - In a script, it's a mistake to name a route with no message in flight, to use a server that's

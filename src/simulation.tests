@@ -39,6 +39,12 @@ test "every call succeeds if messages are only repeated and reordered" (
   expect success_count(quiet_run(settings, seed).history) == 20
 }
 
+test "a call times out if its messages are too late, though none is lost" {
+  result = quiet_run(Settings { calls: 20, loss: 0, late: 100, crashes: 0 }, 1)
+  expect result.tally.lost == 0
+  expect result.history.all((_, call) => call.end?.outcome == :timed_out)
+}
+
 test "no call succeeds if every message is lost" {
   expect success_count(quiet_run(Settings { loss: 100 }, 1).history) == 0
 }
