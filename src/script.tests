@@ -98,3 +98,9 @@ test "a reel's name is printed as it's written if all of it shows, and is refuse
     expect printed.all(line => line.contains(name))
   }
 }
+
+test "a comment begins at the start of a word, so a reel's name can have a # in it" {
+  expect transcript_of("#a note\nhold PM#2 at s1 #another\n  # crash s1")
+    == ["s1#1 hold PM#2: begins", "s1#1 hold PM#2: still waiting for a majority"]
+  expect transcript_of("settle#note") fails Mistake { line_number: 1, .. }
+}
