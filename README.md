@@ -14,8 +14,8 @@ saved data.
 Add `--messages` to either command to see each message, or `--help` for the other options. The same
 seed and options repeat a run exactly, and each run prints a fingerprint of its whole transcript to
 compare. Every run is audited when it ends, unless a mistake in its script cuts it short. The exit
-code is 1 if the audit finds a broken rule, 2 for a mistake in the options or the script, and 102 if
-a run is too large for memory.
+code is 1 if the audit finds a broken rule, 2 for a mistake in the options or the script, 101 if
+output can't be written, and 102 if a run is too large for memory.
 
 ## The rules that a server follows
 Any server can run a call. Each round goes to all the servers, and needs replies from a majority.
@@ -60,12 +60,13 @@ times out passes.
 ## What's proved
 ### Of the cluster
 These hold for any number of servers, and any order of calls, deliveries, losses, repeats, timeouts
-and crashes. They're about the code that both commands run, and are in src/guarantees.stet and
-src/steps.stet.
+and crashes. They're about the code that both commands run, and are in src/guarantees.stet,
+src/steps.stet and src/cluster.stet.
 
 - Once a call has answered with a hold, no call that begins later answers "ungraded", or with an
   earlier release. A release is earlier if its write had ended, even in a crash, before the hold's
-  write began, or if someone had seen it by then or before the call that saw the hold.
+  write began, or if someone had seen it by then or before the call that saw the hold. A
+  release that overlaps the hold's write can still win, however late it comes to light (NOTES.md).
 - Once a record has been read or confirmed, no call that begins later answers with an older one, or
   with one whose write had ended before that record's write began.
 - "Later" means what it says. A call is later than just those that had ended when it began. The
@@ -73,6 +74,7 @@ src/steps.stet.
   never forgets or changes those.
 - An answer is "ungraded", or a status that some write asked for on that reel.
 - After a success, more than half of the servers have that record or a newer one saved.
+- A server that has crashed saves nothing and answers nothing until it restarts.
 - Concurrent writes settle in the same order on every server. Each has the newest of the records
   that have reached it, so two servers agree if they've received the same records in any order, or
   if each has received the one that the other has. No server ever goes back to an older record.
@@ -85,7 +87,7 @@ src/steps.stet.
 
 ### Of the commands
 - If the program runs to its end, the exit code is 1 exactly when the audit failed.
-- `play` and `simulate` return 0 only if each run's own history passed the audit.
+- Apart from `--help`, it's 0 only if the history that each run returned passed the audit.
 - `simulate` gives each run the options and the next seed. After a failed audit it starts no other
   run, and doesn't print "No rule was broken".
 - A simulation can't read the real clock or draw fresh random numbers. The compiler checks that.
@@ -95,13 +97,15 @@ corrupted or forged. They stop at the history and the disks, and don't cover wha
 or rule out a panic.
 
 ## What's only tested
-- That calls do succeed while a majority is up and can talk. Counting the replies and addressing the
-  requests are proved, but not that those steps add up to a success.
+- That calls do succeed while a majority is up and can talk in time. Counting the replies and
+  addressing the requests are proved, but not that the network carries each message, or that those
+  steps add up to a success.
 - That the audit finds each wrong answer and refuses no right one, against a slow model, and that
   it's given the right count of acknowledgments. The guarantees above don't rely on the audit.
-- That the transcript prints the history faithfully and in order.
+- That a run returns its whole history, and that the transcript prints it faithfully and in order.
 - That a run looks like a single copy of each record, to a model that knows nothing of versions.
 - That a seed repeats its run, and that the simulation's faults and retries occur.
-- The script language and the options.
+- The script language and the options, and that messages delayed on one route don't slow down a
+  script's commands about another.
 
 The audit is the only check of a rule at run time.
