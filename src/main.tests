@@ -135,6 +135,16 @@ test "a mistake in a script names its line, and exits with 2" with scenarios {
   })
 }
 
+test "a script whose lines end in a carriage return alone is played" with scenarios {
+  script = "# Grade one reel.\rhold R7 at s1\rsettle # and then read it\rread R7 at s2\rsettle\r"
+  with_tool(() => {
+    expect run_command("play", input: script) == CommandResult {
+      stdout: "s1#1 hold R7: begins\ns1#1 hold R7: ok, on hold (v1 by s1#1)\n"
+        + "s2#1 read R7: begins\ns2#1 read R7: ok, on hold (v1 by s1#1)\n",
+    }
+  })
+}
+
 test "a reel's name can't pass for another's by a hidden character, or erase a line"
     with scenarios {
   (name, code) = each(("R7\u{a0}", "00A0"), ("R\u{200b}7", "200B"), ("R7\u{1b}[2K", "001B"))
