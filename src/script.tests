@@ -104,3 +104,34 @@ test "a comment begins at the start of a word, so a reel's name can have a # in 
     == ["s1#1 hold PM#2: begins", "s1#1 hold PM#2: still waiting for a majority"]
   expect transcript_of("settle#note") fails Mistake { line_number: 1, .. }
 }
+
+table Content | text: Str             | reads: Bool {
+  empty       | ""                    | false
+  comment     | "# note"              | false
+  command     | "read R at s1"        | true
+  both        | "read R at s1 # note" | true
+}
+
+table LineEnd | text: Str {
+  lf          | "\n"
+  crlf        | "\r\n"
+  cr          | "\r"
+}
+
+test "each line is played and counted once, whatever mix of line ends a script has" (
+  lines: List<(Content, LineEnd)>,
+  has_byte_order_mark: Bool,
+) {
+  var script = if has_byte_order_mark { "\u{feff}" } else { "" }, line_count = 0
+  for (content, end) in lines {
+    // An LF straight after a CR isn't an empty line, but the rest of a CRLF.
+    if not (script.ends_with("\r") and content == :empty and end == :lf) { line_count += 1 }
+    script.add(content.text + end.text)
+  }
+
+  expect play(script, 1, false, _ => {}).history.size == lines.count(line => line.0.reads)
+  expect transcript_of(script + "ship") fails Mistake {
+    line_number: line_count + 1,
+    problem: "can't understand 'ship'",
+  }
+}
