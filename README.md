@@ -29,9 +29,10 @@ So `on hold (v2 by s1#3)` is version 2, written by server s1's third call. NOTES
 reserves its version. The rules are in src/server.stet, src/operation.stet and src/disk.stet.
 
 ## Scripts
-A script has a command on each line. A word that begins with `#` starts a comment, so `PM#2` can be
-a reel's name. There are three servers, s1 to s3, unless `--servers` says otherwise. A message stays
-in flight until a command delivers or loses it.
+A script has a command on each line, and a line ends with LF, CRLF or a carriage return alone. A
+word that begins with `#` starts a comment, so `PM#2` can be a reel's name. There are three servers,
+s1 to s3, unless `--servers` says otherwise. A message stays in flight until a command delivers or
+loses it.
 
 | Command | What it does |
 |-|-|

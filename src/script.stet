@@ -15,7 +15,10 @@ type Problem { text: Text }
 // Passes each line of the transcript to `print`, and returns the cluster as the script left it.
 pub fn play(script: Str, servers: ServerCount, with_messages: Bool, print: fn(Str)) -> Cluster {
   var cluster = Cluster.new(servers)
-  for index, line in script.lines() {
+
+  // `lines` doesn't take a carriage return alone for a line end.
+  with_line_feeds = script.replace("\r\n", "\n").replace("\r", "\n")
+  for index, line in with_line_feeds.lines() {
     words = line.words().list()
     comment_start = words.find_where(word => word.starts_with("#")) else words.size
     obey(edit cluster, words[..comment_start], print) catch problem {
