@@ -9,16 +9,6 @@ shows it. Writing the hold again, once the release's call has ended, shuts that 
 alternative is for a hold that finds a higher number reserved to try again above it. That goes
 beyond the rounds in SPEC.md, and competing writes could keep each other from finishing.
 
-**Is a release "earlier" if its writer crashed before the hold's write began?** We say yes, and it
-costs each write one more round. With only the two rounds that SPEC.md describes, such a release can
-sit on one server with a version that the hold's majority never heard of, and overturn the hold days
-later. So between asking for version numbers and storing, a write *reserves* its number on a
-majority. Every write that begins afterward then gets a higher one.
-
-**Should `simulate` wait for late messages?** We say no: a call gives up after 1,650 ms, and a late
-message can take 2 s. So with `--late 100 --loss 0 --crashes 0` no call succeeds, and the run still
-passes its audit. A longer wait would let those calls finish, and change what most seeds do.
-
 ## Rules that must always hold
 1. Once anyone has seen a reel's hold, no later read returns an earlier release, even if the writer
    of either one crashed halfway.
@@ -32,6 +22,10 @@ passes its audit. A longer wait would let those calls finish, and change what mo
 7. The same seed and options give the same run.
 
 ## Other rules
+- A write *reserves* its version number on a majority before it stores its record, so every hold
+  that begins afterward gets a higher one. That's one round more than SPEC.md describes. Without it,
+  a release whose writer crashed could sit on one server, with a version that a later hold's
+  majority never heard of, and overturn that hold days later.
 - A reel that nobody has written reads as "ungraded", and never as released.
 - A server saves a change before it replies. A crash loses the reads and writes that it was running,
   and nothing that it saved.
