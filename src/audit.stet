@@ -1,5 +1,5 @@
 // Checks a finished run from the outside, going by what its callers were told, and by how many
-// servers stood behind each success. README.md says which rules that covers.
+// servers stood behind each answer. README.md says which rules that covers.
 import ./history { Call, End, History, Support }
 import ./record { CallId, Record, Reel, blank, newer_of }
 
@@ -33,13 +33,13 @@ pub fn check(history: History, server_count: Size) {
 
 fn check_majorities(history: History, server_count: Size) {
   claim succeeds == every _, call in history {
-    if call.end is some(End { outcome: :succeeded(_), support, .. }) {
+    if call.end is some(End { outcome: :succeeded(_) | :refused(_), support, .. }) {
       2 * support.acknowledged > server_count and 2 * support.saved > server_count
     }
   }
 
   for id, call in history {
-    some(End { outcome: :succeeded(_), support, .. }) = call.end else continue
+    some(End { outcome: :succeeded(_) | :refused(_), support, .. }) = call.end else continue
     if min(support.acknowledged, support.saved) <= server_count / 2 {
       fail Violation.no_majority(id, support, server_count)
     }
@@ -60,7 +60,7 @@ fn check_answers(history: History) {
     if at != call.began {
       newest_known = newer_of(newest_known, record)
       if call.answer() is not none { newest_seen = newer_of(newest_seen, record) }
-    } else if call.task == :read {
+    } else if call.counts_as_read() {
       if record.is_older_than(newest_seen) { fail Violation.went_back(id, record, newest_seen) }
     } else if not newest_known.is_older_than(record) {
       fail Violation.outranked(id, record, newest_known)
@@ -73,11 +73,11 @@ fn records_written(history: History) -> Map<CallId, Record> {
   var written = Map<CallId, Record>()
   for id, call in history {
     answer = call.answer() else continue
-    if call.task == :read and answer == blank { continue }
+    if call.counts_as_read() and answer == blank { continue }
 
     is_accounted_for = history.get(answer.write) is some(write)
       and could_have_written(write, call, answer)
-      and (call.task == :read or answer.write == id)
+      and (call.counts_as_read() or answer.write == id)
       and written.get_or_insert(answer.write, answer) == answer
     if not is_accounted_for { fail Violation.not_written(id, answer) }
   }
@@ -88,6 +88,7 @@ fn records_written(history: History) -> Map<CallId, Record> {
 fn could_have_written(write: Call, call: Call, answer: Record) -> Bool {
   write.reel == call.reel
     and write.task.writes == answer.status
+    and not write.is_refused()
     and call.end is some(end)
     and write.began < end.at
 }

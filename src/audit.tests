@@ -7,7 +7,7 @@ import ./record { Status }
 fn id(number: Size) -> CallId { CallId { server: 0, number } }
 
 fn call(task: Task, began: Size, ended: Size, outcome: Outcome) -> Call {
-  support = if outcome is :succeeded(_) {
+  support = if outcome is :succeeded(_) | :refused(_) {
     Support { acknowledged: 2, saved: 2 }
   } else {
     Support {}
@@ -24,6 +24,7 @@ fn check_calls(calls: [Call], server_count: Size = 3) {
 }
 
 const release = Record { version: 1, status: :released, write: id(0) }
+const high_release = Record { ..release, version: 3 }
 const hold = Record { version: 2, status: :on_hold, write: id(1) }
 
 test "a half-written hold may be missed until it's seen, and never after" {
@@ -51,7 +52,6 @@ test "a confirmed write can't be missed" {
 }
 
 test "an abandoned release may overturn a hold that it overlaps, but not a later one" {
-  high_release = Record { ..release, version: 3 }
   later: List<Call> = [
     call(:hold, 2, 4, :succeeded(hold)),
     call(:read, 5, 6, :succeeded(high_release)),
@@ -86,11 +86,37 @@ test "a write can't be confirmed with another's record" {
   ]) fails Violation.not_written(id(1), release)
 }
 
-test "a success needs more than half of the servers to have acknowledged it, and to have it saved" {
+test "a refusal counts as a read, of a record that has to be written and can't go back" {
+  writes: List<Call> = [call(:release, 0, 1, :succeeded(release)), call(:hold, 2, 3, :crashed)]
+  refusal = call(:release, 4, 5, :refused(hold))
+  check_calls(writes + [refusal, call(:release, 6, 7, :refused(hold))])
+  expect check_calls([writes[0], call(:read, 2, 3, :crashed), refusal]) fails Violation.not_written(
+    id(2),
+    hold,
+  )
+
+  later = each(call(:read, 6, 7, :succeeded(release)), call(:release, 6, 7, :refused(release)))
+  expect check_calls(writes + [refusal, later]) fails Violation.went_back(id(3), release, hold)
+}
+
+test "a refused release can't take effect" {
+  expect check_calls([
+    call(:release, 0, 3, :refused(hold)),
+    call(:hold, 1, 2, :succeeded(hold)),
+    call(:read, 4, 5, :succeeded(high_release)),
+  ]) fails Violation.not_written(id(2), high_release)
+}
+
+test "an answer needs more than half of the servers to have acknowledged it, and to have it saved" {
   (server_count, majority) = each((1, 1), (2, 2), (3, 2), (4, 3), (5, 3))
   support = Support { acknowledged: each(0..=server_count), saved: each(0..=server_count) }
-  (task, answer) = each((Task.release, release), (Task.read, blank))
-  end = End { at: 1, outcome: :succeeded(answer), support }
+  (task, outcome) = each(
+    (Task.release, Outcome.succeeded(release)),
+    (Task.read, Outcome.succeeded(blank)),
+    (Task.release, Outcome.refused(blank)),
+  )
+
+  end = End { at: 1, outcome, support }
   calls = [Call { reel: "R1", task, began: 0, end }]
   if support.acknowledged >= majority and support.saved >= majority {
     expect check_calls(calls, server_count) succeeds
@@ -121,7 +147,12 @@ expect "{Violation.went_back(id(5), release, hold)}"
 type Verdict = fine | not_written | out_of_order
 
 fn told(made: Call) -> Record? {
-  if made.end?.outcome is some(:succeeded(record)) { record } else { none }
+  if made.end?.outcome is some(:succeeded(record) | :refused(record)) { record } else { none }
+}
+
+// What the call counts as.
+fn role(made: Call) -> Task {
+  if made.end?.outcome is some(:refused(_)) { :read } else { made.task }
 }
 
 fn rank(record: Record) -> (Size, Bool, Size) {
@@ -131,14 +162,14 @@ fn rank(record: Record) -> (Size, Bool, Size) {
 fn is_accounted_for(calls: [Call], number: Size) -> Bool {
   made = calls[number]
   answer = told(made) else return true
-  if made.task == :read and answer == blank { return true }
+  if role(made) == :read and answer == blank { return true }
 
   write = calls[answer.write.number]
-  (write.task, answer.status) is (:hold, :on_hold) | (:release, :released)
+  (role(write), answer.status) is (:hold, :on_hold) | (:release, :released)
     and write.reel == made.reel
     and made.end is some(end)
     and write.began < end.at
-    and (made.task == :read or answer.write.number == number)
+    and (role(made) == :read or answer.write.number == number)
     and calls.filter_map(other => told(other)).all(other => {
       other == answer or other == blank or other.write != answer.write
     })
@@ -161,7 +192,7 @@ fn model_verdict(calls: [Call]) -> Verdict {
       if a.reel != b.reel or not (a.end is some(end) and end.at < b.began) { continue }
       earlier = known_record(calls, first) else continue
       later = known_record(calls, second) else continue
-      if b.task != :read and rank(later) <= rank(earlier) { return :out_of_order }
+      if role(b) != :read and rank(later) <= rank(earlier) { return :out_of_order }
       if told(a) is not none and rank(later) < rank(earlier) { return :out_of_order }
     }
   }
@@ -182,7 +213,8 @@ fn made_up_calls(edit rng: random.Rng) -> List<Call> {
   })
 
   List.filled_by(count, number => {
-    source = if tasks[number] == :read { rng.below(count) } else { number }
+    is_refused = tasks[number] == :release and rng.below(4) == 0
+    source = if tasks[number] == :read or is_refused { rng.below(count) } else { number }
     answer = match rng.below(40) {
       0 => blank
       1 => records[rng.below(count)]
@@ -190,7 +222,8 @@ fn made_up_calls(edit rng: random.Rng) -> List<Call> {
       else => if reels[source] == reels[number] { records[source] } else { blank }
     }
 
-    outcome: Outcome = if rng.below(4) == 0 { :crashed } else { :succeeded(answer) }
+    answered: Outcome = if is_refused { :refused(answer) } else { :succeeded(answer) }
+    outcome: Outcome = if rng.below(4) == 0 { :crashed } else { answered }
     (a, b) = (moments[2 * number], moments[2 * number + 1])
     made = Call { ..call(tasks[number], min(a, b), max(a, b), outcome), reel: reels[number] }
     if rng.below(10) == 0 { Call { ..made, end: none } } else { made }

@@ -237,9 +237,9 @@ fn Cluster.end(edit self, id: CallId, outcome: Outcome) {
 }
 
 fn Cluster.support(self, id: CallId, reel: Str, outcome: Outcome) -> Support {
-  claim if outcome is :succeeded(answer) { result.saved == @holder_count(reel, answer) }
+  claim if outcome.answer() is some(answer) { result.saved == @holder_count(reel, answer) }
 
-  :succeeded(record) = outcome else return Support {}
+  record = outcome.answer() else return Support {}
   Support {
     acknowledged: @acknowledgers.get(id)?.size else 0,
     saved: @servers.count(server => not server.disk.entry(reel).record.is_older_than(record)),

@@ -3,8 +3,17 @@ import ./disk { Entry }
 import ./operation { Task }
 import ./record { CallId, Record, Reel }
 
-// After a timeout or a crash, the caller can't tell whether a write will take effect.
-pub type Outcome = succeeded(Record) | timed_out | crashed
+// A refused release shows the newer record that it found. After a timeout or a crash, the caller
+// can't tell whether a write will take effect.
+pub type Outcome = succeeded(Record) | refused(Record) | timed_out | crashed
+
+// Returns the record that the caller is told of, if there is one.
+pub fn Outcome.answer(self) -> Record? {
+  match self {
+    :succeeded(record) | :refused(record) => record
+    :timed_out | :crashed => none
+  }
+}
 
 // `began` and `at` are positions in one sequence of all the beginnings and ends.
 pub data Call {
@@ -17,7 +26,7 @@ pub data Call {
 
 pub data End { at: Size, outcome: Outcome, support: Support = Support {} }
 
-// How many servers stood behind a success, at that moment. The cluster counts them from outside, so
+// How many servers stood behind an answer, at that moment. The cluster counts them from outside, so
 // that the audit needn't take a server's word for its majority.
 pub data Support {
   acknowledged: Size = 0,  // The different servers whose `stored` reply had reached the call.
@@ -33,10 +42,17 @@ pub spec data Evidence {
 
 pub type History = Map<CallId, Call>
 
-// Returns the record that the caller was told was read or written, if the call succeeded.
+// Returns the record that the caller was told was read or written, or that a refusal showed.
 pub fn Call.answer(self) -> Record? {
-  if @end is some(End { outcome: :succeeded(record), .. }) { record } else { none }
+  if @end is some(end) { end.outcome.answer() } else { none }
 }
+
+pub fn Call.has_succeeded(self) -> Bool { @end is some(End { outcome: :succeeded(_), .. }) }
+
+pub fn Call.is_refused(self) -> Bool { @end is some(End { outcome: :refused(_), .. }) }
+
+// A refusal shows a record and writes none of its own, so the rules take it for a read.
+pub fn Call.counts_as_read(self) -> Bool { @task == :read or @is_refused() }
 
 pub spec fn Call.ended_before(self, other: Call) -> Bool {
   @end is some(end) and end.at < other.began

@@ -99,9 +99,10 @@ fn simulate(options: Simulate, settings: Settings) -> u8 {
 }
 
 fn summary(run: Run) -> Text {
-  succeeded = run.history.count((_, call) => call.answer() is not none)
+  succeeded = run.history.count((_, call) => call.has_succeeded())
+  refused = run.history.count((_, call) => call.is_refused())
   tally = run.tally
-  "{succeeded} of {run.history.size} calls succeeded; crashes {tally.crashes}; "
+  "{succeeded} of {run.history.size} calls succeeded; refused {refused}; crashes {tally.crashes}; "
     + "messages delivered {tally.delivered}, lost {tally.lost}, repeated {tally.repeated}; "
     + "fingerprint {run.fingerprint.hex(16)}"
 }

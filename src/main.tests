@@ -171,9 +171,9 @@ test "a missing or unreadable script, or a wrong option, exits with 2" with scen
 // The fingerprints pin the runs, so that a seed in a bug report still means the same run later.
 // Only a deliberate change to the rules, the simulation or the transcript should alter them.
 test "simulate sums up each run, and a run doesn't depend on those before it" with scenarios {
-  first = "seed 1: 166 of 200 calls succeeded; crashes 36; "
+  first = "seed 1: 166 of 200 calls succeeded; refused 0; crashes 36; "
     + "messages delivered 4803, lost 1191, repeated 475; fingerprint 4b2e4d13a7e50778\n"
-  second = "seed 2: 161 of 200 calls succeeded; crashes 38; "
+  second = "seed 2: 161 of 200 calls succeeded; refused 0; crashes 38; "
     + "messages delivered 4792, lost 1297, repeated 491; fingerprint 9e8163405df86f13\n"
   with_tool(() => {
     expect run_command("simulate --runs 2")

@@ -23,6 +23,7 @@ pub fn describe_call(id: CallId, call: Call) -> Text {
   doubt = if call.task == :read { "no answer" } else { "unconfirmed" }
   outcome = match end.outcome {
     :succeeded(record) => "ok, {record}"
+    :refused(record) => "refused, as the newest record is {record}"
     :timed_out => "{doubt}, as no majority replied in time"
     :crashed => "{doubt}, as its server crashed"
   }
