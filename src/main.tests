@@ -53,8 +53,7 @@ test "a release whose writer crashed halfway doesn't overturn a later hold" with
   })
 }
 
-// This is the answer that we've given to an open question in NOTES.md.
-test "a release that overlaps a hold may win, even after the hold was read" with scenarios {
+test "a release that began before a hold doesn't overturn it after a crash" with scenarios {
   with_tool(() => {
     expect played(overlapping_release) == [
       "s3 crashes",
@@ -62,7 +61,34 @@ test "a release that overlaps a hold may win, even after the hold was read" with
       "s1#1 hold R7: ok, on hold (v1 by s1#1)",
       "s2#1 read R7: ok, on hold (v1 by s1#1)",
       "s3 restarts",
-      "s3#2 read R7: ok, released (v2 by s3#1)",
+      "s3#2 read R7: ok, on hold (v1 by s1#1)",
+    ]
+  })
+}
+
+test "a delayed release is refused, though its server has since saved the hold" with scenarios {
+  script = """
+    release R7 at s1
+    hold R7 at s2
+    settle s2 s3
+    read R7 at s3
+    settle s2 s3
+    deliver s2 to s1
+    settle
+    read R7 at s3
+    settle
+    show R7
+    """
+
+  with_tool(() => {
+    expect played(script) == [
+      "s2#1 hold R7: ok, on hold (v1 by s2#1)",
+      "s3#1 read R7: ok, on hold (v1 by s2#1)",
+      "s1#1 release R7: refused, as the newest record is on hold (v1 by s2#1)",
+      "s3#2 read R7: ok, on hold (v1 by s2#1)",
+      "s1 has R7 saved as on hold (v1 by s2#1)",
+      "s2 has R7 saved as on hold (v1 by s2#1)",
+      "s3 has R7 saved as on hold (v1 by s2#1)",
     ]
   })
 }
