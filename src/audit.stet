@@ -49,21 +49,24 @@ fn check_majorities(history: History, server_count: Size) {
 fn check_answers(history: History) {
   written = records_written(history)
 
-  // For each reel, the newest record that a caller was told, and the newest that any ended call is
-  // known to have had. The second also covers writes that were never confirmed.
-  var seen = Map<Reel, Record>(), known = Map<Reel, Record>()
+  // For each reel, the newest record that a caller was told, and the newest that's known to be
+  // earlier than a hold that begins now. That's the record of a call that has ended, confirmed or
+  // not, or of a release that has begun.
+  var seen = Map<Reel, Record>(), earlier = Map<Reel, Record>()
   for (at, id) in timeline(history) {
     call = history[id]
     record = call.answer() else written.get(id) else continue
     edit newest_seen = seen.get_or_insert(call.reel, blank)
-    edit newest_known = known.get_or_insert(call.reel, blank)
+    edit newest_earlier = earlier.get_or_insert(call.reel, blank)
     if at != call.began {
-      newest_known = newer_of(newest_known, record)
+      newest_earlier = newer_of(newest_earlier, record)
       if call.answer() is not none { newest_seen = newer_of(newest_seen, record) }
     } else if call.counts_as_read() {
       if record.is_older_than(newest_seen) { fail Violation.went_back(id, record, newest_seen) }
-    } else if not newest_known.is_older_than(record) {
-      fail Violation.outranked(id, record, newest_known)
+    } else {
+      to_outrank = if call.task == :hold { newest_earlier } else { newest_seen }
+      if not to_outrank.is_older_than(record) { fail Violation.outranked(id, record, to_outrank) }
+      if call.task == :release { newest_earlier = newer_of(newest_earlier, record) }
     }
   }
 }

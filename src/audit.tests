@@ -51,17 +51,33 @@ test "a confirmed write can't be missed" {
   ]) fails Violation.went_back(id(1), blank, release)
 }
 
-test "an abandoned release may overturn a hold that it overlaps, but not a later one" {
+test "a release may overturn a hold that began before it, and never one that began after it" {
+  outcome: Outcome = each(:crashed, :succeeded(high_release))
   later: List<Call> = [
-    call(:hold, 2, 4, :succeeded(hold)),
-    call(:read, 5, 6, :succeeded(high_release)),
+    call(:hold, 2, 5, :succeeded(hold)),
+    call(:read, 7, 8, :succeeded(high_release)),
   ]
-  check_calls([call(:release, 0, 3, :crashed)] + later)
-  expect check_calls([call(:release, 0, 1, :crashed)] + later) fails Violation.outranked(
-    id(1),
-    hold,
-    high_release,
-  )
+
+  check_calls([call(:release, 3, 4, outcome)] + later)
+  expect check_calls(
+    [call(:release, 0, each(1, 3, 6, 9), outcome)] + later
+  ) fails Violation.outranked(id(1), hold, high_release)
+}
+
+test "a release has to outrank an unconfirmed write only if someone had seen it" {
+  writes: List<Call> = [call(:release, 4, 5, :succeeded(release)), call(:hold, 0, 1, :crashed)]
+  check_calls(writes + [call(:read, each(2, 6), 7, :succeeded(hold))])
+  witness = each(call(:read, 2, 3, :succeeded(hold)), call(:release, 2, 3, :refused(hold)))
+  expect check_calls(writes + [witness]) fails Violation.outranked(id(0), release, hold)
+}
+
+test "a hold has to outrank an unconfirmed write that had ended, though nobody had seen it" {
+  high_hold = Record { version: 3, status: :on_hold, write: id(0) }
+  expect check_calls([
+    call(:hold, 0, 1, :crashed),
+    call(:hold, 2, 3, :succeeded(hold)),
+    call(:read, 4, 5, :succeeded(high_hold)),
+  ]) fails Violation.outranked(id(1), hold, high_hold)
 }
 
 test "an answer has to come from a write of that status to that reel, which had begun" {
@@ -189,11 +205,18 @@ fn model_verdict(calls: [Call]) -> Verdict {
 
   for first, a in calls {
     for second, b in calls {
-      if a.reel != b.reel or not (a.end is some(end) and end.at < b.began) { continue }
+      if a.reel != b.reel or a.began >= b.began { continue }
       earlier = known_record(calls, first) else continue
       later = known_record(calls, second) else continue
-      if role(b) != :read and rank(later) <= rank(earlier) { return :out_of_order }
-      if told(a) is not none and rank(later) < rank(earlier) { return :out_of_order }
+      had_ended = a.end is some(end) and end.at < b.began
+      was_seen = had_ended and told(a) is not none
+      is_out_of_order = match role(b) {
+        :read => was_seen and rank(later) < rank(earlier)
+        :release => was_seen and rank(later) <= rank(earlier)
+        :hold => (had_ended or role(a) == :release) and rank(later) <= rank(earlier)
+      }
+
+      if is_out_of_order { return :out_of_order }
     }
   }
 

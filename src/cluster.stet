@@ -67,7 +67,8 @@ pub fn Cluster.begin(edit self, server: ServerId, reel: Str, task: Task) -> igno
   claim not (old @history).has(result) and result.server == server and @is_running(result)
   claim @history.get(result) is some(call) and call.reel == reel and call.task == task
 
-  // It's later than just those calls that had ended.
+  // It begins after all the calls so far, and is later than just those that had ended.
+  claim every other: CallId { @began_before(other, result) == (old @history).has(other) }
   claim every other: CallId { @came_before(other, result) == (old self).has_ended(other) }
 
   call = @servers[server].begin(reel, task)

@@ -2,7 +2,7 @@
 // losses, repeats, timeouts and crashes, in any order and with any number of servers.
 part of cluster
 
-// The call is about this reel, and its caller was told that it succeeded with this record.
+// The call is about this reel, and it succeeded with this record or was refused with it.
 pub spec fn Cluster.answered(self, id: CallId, reel: Reel, record: Record) -> Bool {
   @history.get(id) is some(call) and call.reel == reel and call.answer() == record
 }
@@ -10,6 +10,11 @@ pub spec fn Cluster.answered(self, id: CallId, reel: Reel, record: Record) -> Bo
 // The first call had ended, in success or not, when the second began.
 pub spec fn Cluster.came_before(self, first: CallId, second: CallId) -> Bool {
   @history.get(first) is some(a) and @history.get(second) is some(b) and a.ended_before(b)
+}
+
+// The first call had begun when the second did, whether or not it had ended.
+pub spec fn Cluster.began_before(self, first: CallId, second: CallId) -> Bool {
+  @history.get(first) is some(a) and @history.get(second) is some(b) and a.began < b.began
 }
 
 // Take any two moments of a run. A call that had answered by the first came before any call that
@@ -60,8 +65,9 @@ pub proof fn a_seen_hold_never_reverts(
   require cluster.answered(later, reel, answer), cluster.came_before(first, later)
   claim answer.status != :ungraded
 
-  // The release's write hadn't ended when the hold's write began.
+  // The release's write hadn't ended when the hold's write began, and hadn't even begun.
   claim if answer.status == :released { not cluster.came_before(answer.write, hold.write) }
+  claim if answer.status == :released { cluster.began_before(hold.write, answer.write) }
 
   // Nor had anyone seen that release by then, or before the call that saw the hold.
   claim every witness: CallId {
@@ -149,6 +155,21 @@ pub spec fn Cluster.has_saved(self, server: ServerId, reel: Reel, record: Record
 // A request to store the record has reached the server, from its write or from a read.
 pub spec fn Cluster.has_received(self, server: ServerId, reel: Reel, record: Record) -> Bool {
   @arrivals.has(Arrival { server, reel, record })
+}
+
+// A server that a hold has reached never has an earlier release saved, whichever of the two reached
+// it first, and whether or not anyone has seen them.
+pub proof fn a_release_never_overturns_a_later_hold(
+  cluster: Cluster,
+  reel: Reel,
+  server: ServerId,
+  hold: Record,
+  kept: Record,
+) {
+  require cluster.has_received(server, reel, hold), hold.status == :on_hold
+  require cluster.has_saved(server, reel, kept)
+  claim kept.status == :on_hold
+    or (kept.status == :released and cluster.began_before(hold.write, kept.write))
 }
 
 // Concurrent writes settle in the same order on every server. If each of two servers has received

@@ -68,19 +68,19 @@ test "a seed repeats its run, and the fingerprint is that of the transcript" (se
 // A slow model that knows nothing of versions: the cluster has to look like a single card in a
 // single drawer. It tries every order of the calls that's left, given the write that's on the card.
 fn fits_one_card(history: History, left: [CallId], on_card: CallId?) -> Bool {
-  // Calls that didn't succeed may never have taken effect.
+  // Calls that didn't answer may never have taken effect.
   if left.all(id => history[id].answer() is none) { return true }
 
   for id in left {
     call = history[id]
     if left.any(other => must_come_first(history[other], call)) { continue }
 
-    // An unconfirmed write that ended before this one began has now lost its chance.
+    // An unconfirmed write that's earlier than this hold has now lost its chance.
     rest = left.filter(other => {
-      other != id and not (call.task != :read and ended_before(history[other], call))
+      other != id and not (call.task == :hold and is_earlier(history[other], call))
     })
 
-    if call.task != :read {
+    if writes(call) {
       if fits_one_card(history, rest, id) { return true }
     } else if call.answer() is some(answer) and shows(history, on_card, answer) {
       if fits_one_card(history, rest, on_card) { return true }
@@ -90,12 +90,20 @@ fn fits_one_card(history: History, left: [CallId], on_card: CallId?) -> Bool {
   false
 }
 
-fn ended_before(first: Call, second: Call) -> Bool {
+fn writes(call: Call) -> Bool {
+  call.task != :read and call.end?.outcome is not some(:refused(_))
+}
+
+fn is_earlier(first: Call, second: Call) -> Bool {
+  if first.task == :release and writes(first) and second.task == :hold {
+    return first.began < second.began
+  }
+
   first.end is some(end) and end.at < second.began
 }
 
 fn must_come_first(first: Call, second: Call) -> Bool {
-  first.answer() is not none and ended_before(first, second)
+  first.answer() is not none and is_earlier(first, second)
 }
 
 fn shows(history: History, on_card: CallId?, answer: Record) -> Bool {
@@ -104,7 +112,7 @@ fn shows(history: History, on_card: CallId?, answer: Record) -> Bool {
     and answer.status == if history[write].task == :hold { :on_hold } else { :released }
 }
 
-// A call that didn't succeed, and that nobody read, may as well never have taken effect.
+// A call that didn't answer, and that nobody read, may as well never have taken effect.
 fn calls_with_effect(history: History) -> List<CallId> {
   history.keys().filter(id => {
     history.any(

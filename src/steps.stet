@@ -29,14 +29,17 @@ pub spec fn Cluster.keeps_calls(self, next: Cluster) -> Bool {
   }
 }
 
-// A new call is later than every call that had ended, and what came before an old one stays so.
+// A new call begins after every old one, and is later than every call that had ended. What began or
+// came before an old one stays so.
 pub spec fn Cluster.keeps_order(self, next: Cluster) -> Bool {
   every second, _ in next.history {
     every first: CallId {
       if @history.has(second) {
         next.came_before(first, second) == @came_before(first, second)
+          and next.began_before(first, second) == @began_before(first, second)
       } else {
-        not @has_ended(first) or next.came_before(first, second)
+        (not @has_ended(first) or next.came_before(first, second))
+          and (not @history.has(first) or next.began_before(first, second))
       }
     }
   }
