@@ -1,25 +1,26 @@
 # Notes
 
 ## Open questions
-**May a release that overlaps a hold win, even after the hold was read?** We say yes: neither is
-earlier, and the higher version wins. If both have the same version number, the hold wins. So a
-release can begin first, crash before the hold is stored anywhere, and come to light days after the
-hold was confirmed and read, and a clerk could then ship that reel. examples/overlapping-release.txt
-shows it. Writing the hold again, once the release's call has ended, shuts that release out. The
-alternative is for a hold that finds a higher number reserved to try again above it. That goes
-beyond the rounds in SPEC.md, and competing writes could keep each other from finishing.
+None.
 
 ## Rules that must always hold
+A refused release shows a record, so it counts as a read in all of these.
+
 1. Once anyone has seen a reel's hold, no later read returns an earlier release, even if the writer
-   of either one crashed halfway.
+   of either one crashed halfway. A release is earlier than a hold if it began first, and it never
+   overturns that hold, however late it comes to light.
 2. Once a write is confirmed, every later read returns it or something newer.
 3. A read never returns a status that nobody wrote for that reel.
 4. Concurrent writes settle in the same order on every server.
 5. A server that can't reach a majority never claims success, and a repeated reply never counts
    twice.
 6. While a majority is up and messages get through, every read and write succeeds, unless its own
-   server crashes or gives up first.
+   server crashes or gives up first, or it's a release at a server that has fallen behind.
 7. The same seed and options give the same run.
+8. A refused release never takes effect, and no call that begins after a refusal answers with an
+   older record than the refusal showed.
+9. A release is refused only if it finds a newer record than the one it rests on, which is the one
+   that its own server had saved when it began.
 
 ## Other rules
 - A write *reserves* its version number on a majority before it stores its record, so every hold
@@ -30,7 +31,8 @@ beyond the rounds in SPEC.md, and competing writes could keep each other from fi
 - A server saves a change before it replies. A crash loses the reads and writes that it was running,
   and nothing that it saved.
 - When a crash or a `timeout` ends several calls, they're listed in the order of their numbers.
-- A write that times out or is cut short by a crash may still take effect, when a read finds it.
+- A write that times out or is cut short by a crash may still take effect, when a read or a release
+  finds it. A release that's cut short is `unconfirmed`, even if it was about to be refused.
 - A read of an ungraded reel, or one whose majority already agrees, still writes back.
 - A server's messages to itself cross the network too, and can be lost. A message is lost if its
   server is down when it arrives.

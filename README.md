@@ -20,13 +20,25 @@ output can't be written, and 102 if a run is too large for memory.
 ## The rules that a server follows
 Any server can run a call. Each round goes to all the servers, and needs replies from a majority.
 
-- A **write** asks for version numbers, reserves a higher one, and then stores its record.
+- A **hold** asks for version numbers, reserves a higher one, and then stores its record.
+- A **release** rests on the record that its own server had saved when it began, and asks for
+  records. If none is newer, it reserves the version one above the record that it rests on, and then
+  stores its own. Otherwise it stores the newest back, and is *refused*, with that record for an
+  answer. It never tries again by itself.
 - A **read** asks for records, stores the newest back, and then answers with it.
 - A server keeps the newer of two records: the higher version, then a hold over a release, and then
   the higher server and call number.
 
 So `on hold (v2 by s1#3)` is version 2, written by server s1's third call. NOTES.md says why a write
 reserves its version. The rules are in src/server.stet, src/operation.stet and src/disk.stet.
+
+A release never overturns a hold that began after it did. That has two costs:
+
+- A server that has fallen behind refuses a release until it has caught up, even while a majority is
+  up. The refusal's own write-back brings it up to date if it arrives, so ask again if the reel
+  should still be released.
+- A release needn't outrank an unconfirmed write that nobody has seen. So a hold whose server crashed
+  or gave up may come to light after a later release was confirmed, and win.
 
 ## Scripts
 A script has a command on each line, and a line ends with LF, CRLF or a carriage return alone. A
@@ -46,17 +58,19 @@ loses it.
 
 ## The audit
 "No rule was broken", and `play`'s exit code 0, mean that the run passed these checks. The numbers
-are those of the rules in NOTES.md.
+are those of the rules in NOTES.md. A refusal counts as a read, and isn't a broken rule.
 
-- No read answered with a record older than one that had been read or confirmed before it began.
-  Each write's record is newer than that of every call that had ended before it began (1 and 2).
-- Every answer is "ungraded", or comes from a write of that status to that reel (3).
-- At the moment of each success, more than half of the servers had acknowledged its record, counting
+- No read answered with a record older than one that had been read or confirmed before it began, and
+  each release's record is newer than all of those. Each hold's record is newer than that of every
+  call that had ended before it began, and of every release that had begun (1, 2 and 8).
+- Every answer is "ungraded", or comes from a write of that status to that reel, which wasn't refused
+  (3 and 8).
+- At the moment of each answer, more than half of the servers had acknowledged its record, counting
   each once, and more than half had it or a newer one saved (5). Earlier rounds aren't counted.
 
 The audit only knows a write's record if it was confirmed or read. It doesn't check that the servers
-settle alike (4), that calls succeed (6) or that a run repeats (7), so a run in which every call
-times out passes.
+settle alike (4), that calls succeed (6), that a run repeats (7) or that a refusal had cause (9), so
+a run in which every call times out passes.
 
 ## What's proved
 ### Of the cluster

@@ -117,6 +117,7 @@ pub fn Cluster.deliver(edit self, id: MessageId) {
   match @hand_over(message) {
     :send(messages) => @send_all(messages)
     :confirm(record) => @end(message.call, :succeeded(record))
+    :refuse(record) => @end(message.call, :refused(record))
   }
 }
 

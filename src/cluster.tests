@@ -267,7 +267,15 @@ test "after any faults, any bare majority that can talk finishes its calls" (
   for call in calls { cluster.send_requests(call) }
   for task in Task.all { calls.push(cluster.begin(majority[0], "R1", task)) }
   cluster.settle(majority)
-  expect calls.all(call => cluster.outcome(call) is some(:succeeded(_)))
+  expect calls.all(call => {
+    (cluster.history[call].task, cluster.outcome(call)) is (_, some(:succeeded(_)))
+      | (:release, some(:refused(_)))
+  })
+
+  // The server has caught up by now, so it has no reason to refuse.
+  last = cluster.begin(majority[0], "R1", :release)
+  cluster.settle(majority)
+  expect cluster.outcome(last) is some(:succeeded(_))
   audit.check(cluster.history, servers)
 }
 

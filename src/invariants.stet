@@ -69,7 +69,7 @@ spec fn operation_is_sound(
         and call.task == :read
         and was_written(history, call.reel, record)
         and heard_show(heard, before, :had_nothing_newer, record)
-      :store => storing == record and heard_show(heard, now, :has_stored, record)
+      :store | :refuse => storing == record and heard_show(heard, now, :has_stored, record)
     }
 }
 
@@ -174,6 +174,7 @@ spec fn reaction_is_sound(
   match reaction {
     :send(messages) => every sent in messages { message_is_sound(servers, history, sent) }
     :confirm(record) => may_end(servers, history, id, :succeeded(record))
+    :refuse(record) => may_end(servers, history, id, :refused(record))
   }
 }
 

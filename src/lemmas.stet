@@ -102,7 +102,7 @@ proof fn reply_is_counted(
         prove heard_show(heard, before, :had_nothing_newer, continued.record)
         majority_was_heard(heard, before, :had_nothing_newer, continued.record)
       }
-      :store => prove heard_show(heard, now, :has_stored, continued.record)
+      :store | :refuse => prove heard_show(heard, now, :has_stored, continued.record)
     }
   }
 }

@@ -197,10 +197,10 @@ test "a missing or unreadable script, or a wrong option, exits with 2" with scen
 // The fingerprints pin the runs, so that a seed in a bug report still means the same run later.
 // Only a deliberate change to the rules, the simulation or the transcript should alter them.
 test "simulate sums up each run, and a run doesn't depend on those before it" with scenarios {
-  first = "seed 1: 166 of 200 calls succeeded; refused 0; crashes 36; "
-    + "messages delivered 4803, lost 1191, repeated 475; fingerprint 4b2e4d13a7e50778\n"
-  second = "seed 2: 161 of 200 calls succeeded; refused 0; crashes 38; "
-    + "messages delivered 4792, lost 1297, repeated 491; fingerprint 9e8163405df86f13\n"
+  first = "seed 1: 162 of 200 calls succeeded; refused 2; crashes 36; "
+    + "messages delivered 4621, lost 1151, repeated 449; fingerprint e6bd5886c11d9b9b\n"
+  second = "seed 2: 152 of 200 calls succeeded; refused 13; crashes 32; "
+    + "messages delivered 4773, lost 1190, repeated 461; fingerprint 76a9fd396ec53ff1\n"
   with_tool(() => {
     expect run_command("simulate --runs 2")
       == CommandResult { stdout: "{first}{second}No rule was broken in 2 runs.\n" }

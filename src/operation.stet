@@ -1,10 +1,16 @@
 // One read or write, as the server that runs it sees it. Each round needs replies from a majority.
 //
-//     write: ask_version, reserve, store
-//     read:  ask_record, store
+//     hold:             ask_version, reserve, store
+//     release:          ask_record, reserve, store
+//     refused release:  ask_record, refuse
+//     read:             ask_record, store
 //
 // Reserving means that no record is stored anywhere until a majority knows its version number. So
-// even a write that crashes halfway can't outrank one that begins later.
+// even a write that crashes halfway can't outrank a hold that begins later.
+//
+// A release rests on the record that its server had saved when it began, and takes the next version
+// number. That record's number was already reserved, so a hold that begins later at least ties with
+// the release, and a hold wins a tie.
 import ./message { Reply, Request }
 import ./record { CallId, Record, Reel, ServerId, Status, blank, newer_of }
 
@@ -14,20 +20,37 @@ pub table Task | writes: Status? {
   hold         | :on_hold
 }
 
-pub type Round = ask_version | reserve | ask_record | store
-pub type Progress = waiting | next_round | succeeded(Record)
+// In the `refuse` round, a release writes back the newer record that it found.
+pub type Round = ask_version | reserve | ask_record | store | refuse
+pub type Progress = waiting | next_round | succeeded(Record) | refused(Record)
 
 pub type Operation {
+  pub readonly call: CallId,
   pub readonly reel: Reel,
+  pub readonly rests_on: Record?,  // Only a release has one.
   pub readonly round: Round,
   pub readonly record: Record,     // What it will store, going by the replies so far.
   pub readonly heard: List<Bool>,  // For each server, whether it has replied in this round.
 }
 
-pub fn Operation.new(call: CallId, reel: Str, task: Task, server_count: Size) -> Operation {
+// `saved` is the reel's record on the call's own server.
+pub fn Operation.new(
+  call: CallId,
+  reel: Str,
+  task: Task,
+  saved: Record,
+  server_count: Size,
+) -> Operation {
   heard = List.filled(server_count, false)
-  status = task.writes else return Operation { reel, round: :ask_record, record: blank, heard }
-  Operation { reel, round: :ask_version, record: Record { version: 1, status, write: call }, heard }
+  reading = Operation { call, reel, rests_on: none, round: :ask_record, record: blank, heard }
+  match task {
+    :read => reading
+    :release => Operation { ..reading, rests_on: saved, record: saved }
+    :hold => {
+      record = Record { version: 1, status: :on_hold, write: call }
+      Operation { ..reading, round: :ask_version, record }
+    }
+  }
 }
 
 pub fn Operation.request(self) -> Request {
@@ -35,7 +58,7 @@ pub fn Operation.request(self) -> Request {
     :ask_version => :ask_version
     :reserve => :reserve(@record.version)
     :ask_record => :ask_record
-    :store => :store(@record)
+    :store | :refuse => :store(@record)
   }
 }
 
@@ -47,7 +70,7 @@ fn Operation.record_after(self, reply: Reply) -> Record? {
     }
     (:reserve, :reserved(version)) if version == @record.version => @record
     (:ask_record, :has_record(record)) => newer_of(@record, record)
-    (:store, :stored(record)) if record == @record => @record
+    (:store | :refuse, :stored(record)) if record == @record => @record
     else => none
   }
 }
@@ -81,7 +104,8 @@ pub fn Operation.hear(edit self, peer: ServerId, reply: Reply) -> Progress {
 
   claim match result {
     :waiting | :next_round => (old self).continues_as(self, peer, reply)
-    :succeeded(record) => (old self).succeeds_with(record, peer, reply)
+    :succeeded(record) => (old self).ends_in(:store, record, peer, reply)
+    :refused(record) => (old self).ends_in(:refuse, record, peer, reply)
   }
 
   if @heard[peer] { return :waiting }
@@ -89,10 +113,19 @@ pub fn Operation.hear(edit self, peer: ServerId, reply: Reply) -> Progress {
   @heard[peer] = true
   if 2 * @heard.count(has_replied => has_replied) <= @heard.size { return :waiting }
 
-  @round = match @round {
-    :ask_version => :reserve
-    :reserve | :ask_record => :store
+  match @round {
+    :ask_version => @round = :reserve
+    :reserve => @round = :store
+    :ask_record => match @rests_on {
+      none => @round = :store
+      some(saved) if saved.is_older_than(@record) => @round = :refuse
+      some(saved) => {
+        @record = Record { version: saved.version + 1, status: :released, write: @call }
+        @round = :reserve
+      }
+    }
     :store => return :succeeded(@record)
+    :refuse => return :refused(@record)
   }
 
   @heard = List.filled(@heard.size, false)
@@ -123,7 +156,7 @@ pub spec fn Operation.accepts(self, reply: Reply, record: Record) -> Bool {
     }
     (:reserve, :reserved(version)) => version == @record.version and record == @record
     (:ask_record, :has_record(other)) => record == newer_of(@record, other)
-    (:store, :stored(other)) => other == @record and record == @record
+    (:store | :refuse, :stored(other)) => other == @record and record == @record
     else => false
   }
 }
@@ -131,19 +164,43 @@ pub spec fn Operation.accepts(self, reply: Reply, record: Record) -> Bool {
 // The reply is ignored, or it's counted, and then it may complete a majority and end the round.
 pub spec fn Operation.continues_as(self, next: Operation, peer: ServerId, reply: Reply) -> Bool {
   if next == self { return true }
-  if peer >= @heard.size or next.reel != @reel or not @accepts(reply, next.record) { return false }
+  if peer >= @heard.size or (next.call, next.reel, next.rests_on) != (@call, @reel, @rests_on) {
+    return false
+  }
+
   heard = @heard.with_item_at(peer, true)
-  if next.round == @round { return next.heard == heard }
+  if next.round == @round { return @accepts(reply, next.record) and next.heard == heard }
   is_majority(heard)
-    and (@round, next.round) is (:ask_version, :reserve)
-      | (:reserve, :store)
-      | (:ask_record, :store)
+    and @moves_on_to(next, reply)
     and next.heard.size == heard.size
     and every has_replied in next.heard { not has_replied }
 }
 
-pub spec fn Operation.succeeds_with(self, record: Record, peer: ServerId, reply: Reply) -> Bool {
-  @round == :store
+// The round that comes next, and its record, once this reply has completed a majority.
+pub spec fn Operation.moves_on_to(self, next: Operation, reply: Reply) -> Bool {
+  match (@round, next.round, @rests_on) {
+    (:ask_version, :reserve, _) | (:reserve, :store, _) | (:ask_record, :store, none) =>
+      @accepts(reply, next.record)
+    (:ask_record, :refuse, some(saved)) =>
+      @accepts(reply, next.record) and saved.is_older_than(next.record)
+    (:ask_record, :reserve, some(saved)) => reply is :has_record(last)
+      and not saved.is_older_than(newer_of(@record, last))
+      and next.record.version == saved.version + 1
+      and next.record.status == :released
+      and next.record.write == @call
+    else => false
+  }
+}
+
+// It's in this round, and the reply completes the round's majority.
+pub spec fn Operation.ends_in(
+  self,
+  round: Round,
+  record: Record,
+  peer: ServerId,
+  reply: Reply,
+) -> Bool {
+  @round == round
     and @accepts(reply, record)
     and peer < @heard.size
     and is_majority(@heard.with_item_at(peer, true))

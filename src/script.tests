@@ -48,7 +48,10 @@ test "after any script, a majority that can talk finishes its calls and agrees" 
   for call in waiting { cluster.send_requests(call) }
   last = cluster.begin(0, "R1", last_task)
   cluster.settle(majority)
-  expect (waiting + [last]).all(call => cluster.history[call].answer() is not none)
+  for id in waiting + [last] {
+    call = cluster.history[id]
+    expect call.has_succeeded() or (call.task == :release and call.is_refused())
+  }
 
   reads = majority.map(server => cluster.begin(server, "R1", :read))
   cluster.settle(majority)

@@ -17,8 +17,8 @@ pub type Server {
   pub readonly running: Map<CallId, Operation> = Map(),
 }
 
-// What a server does about a message: it sends others, maybe none, or tells a caller of success.
-pub type Reaction = send(List<Message>) | confirm(Record)
+// What a server does about a message: it sends others, maybe none, or answers a caller.
+pub type Reaction = send(List<Message>) | confirm(Record) | refuse(Record)
 
 pub fn Server.new(id: ServerId, server_count: Size) -> Server {
   Server { id, server_count, disk: Disk.new() }
@@ -28,7 +28,7 @@ pub fn Server.new(id: ServerId, server_count: Size) -> Server {
 pub fn Server.begin(edit self, reel: Str, task: Task) -> CallId {
   @calls_begun += 1
   call = CallId { server: @id, number: @calls_begun }
-  @running[call] = Operation.new(call, reel, task, @server_count)
+  @running[call] = Operation.new(call, reel, task, @disk.entry(reel).record, @server_count)
   call
 }
 
@@ -87,6 +87,10 @@ pub fn Server.receive(edit self, message: Message) -> Reaction {
           _ = @running.swap_remove(message.call)
           :confirm(record)
         }
+        :refused(record) => {
+          _ = @running.swap_remove(message.call)
+          :refuse(record)
+        }
       }
     }
   }
@@ -109,7 +113,7 @@ pub fn Server.crash(edit self) {
   @running = Map()
 }
 
-// Short of a majority, the reply is noted. With one, the call succeeds, or its next round begins
+// Short of a majority, the reply is noted. With one, the call is answered, or its next round begins
 // and goes to every server.
 spec fn Server.has_counted(self, before: Operation, reply: Message, reaction: Reaction) -> Bool {
   counted = before.heard.with_item_at(reply.peer, true)
@@ -168,6 +172,8 @@ pub spec fn Server.reacts_to_reply(
         and before.continues_as(after, message.peer, reply)
         and every sent in messages { is_request_of(after, call, sent) }
       :confirm(record) =>
-        not next.running.has(call) and before.succeeds_with(record, message.peer, reply)
+        not next.running.has(call) and before.ends_in(:store, record, message.peer, reply)
+      :refuse(record) =>
+        not next.running.has(call) and before.ends_in(:refuse, record, message.peer, reply)
     }
 }

@@ -14,6 +14,7 @@ fn run_alone(edit server: Server, task: Task) -> Record {
     match server.receive(message) {
       :send(next) => messages = next
       :confirm(record) => return record
+      :refuse(_) => panic("a server that's alone can't fall behind")
     }
   }
 }

@@ -8,7 +8,7 @@ fn quiet_run(settings: Settings, seed: u64) -> Run {
   run(settings, seed, :nothing, _ => {})
 }
 
-fn success_count(history: History) -> Int { history.count((_, call) => call.answer() is not none) }
+fn success_count(history: History) -> Int { history.count((_, call) => call.has_succeeded()) }
 
 test "every call ends and no rule is broken, whatever the faults" (
   seed: u64,
@@ -30,13 +30,15 @@ test "the default faults all occur, and most calls succeed anyway" {
   expect 100 < success_count(result.history) < 200
 }
 
-test "every call succeeds if messages are only repeated and reordered" (
+test "every call succeeds, or is a refused release, if messages are only repeated and reordered" (
   seed: u64,
   servers: FewServers,
   repeats: Percent,
 ) {
   settings = Settings { servers, calls: 20, loss: 0, repeats, late: 0, crashes: 0 }
-  expect success_count(quiet_run(settings, seed).history) == 20
+  history = quiet_run(settings, seed).history
+  refusal_count = history.count((_, call) => call.task == :release and call.is_refused())
+  expect success_count(history) + refusal_count == 20
 }
 
 test "a call times out if its messages are too late, though none is lost" {
@@ -45,8 +47,8 @@ test "a call times out if its messages are too late, though none is lost" {
   expect result.history.all((_, call) => call.end?.outcome == :timed_out)
 }
 
-test "no call succeeds if every message is lost" {
-  expect success_count(quiet_run(Settings { loss: 100 }, 1).history) == 0
+test "no call is answered if every message is lost" {
+  expect quiet_run(Settings { loss: 100 }, 1).history.all((_, call) => call.answer() is none)
 }
 
 fn visible_calls(history: History) -> List<(CallId, Text, Task, Size, End?)> {
