@@ -159,6 +159,14 @@ test "a read that begins right after a hold is confirmed is later than it" {
   expect cluster.history[hold].end is some(end) and end.at < cluster.history[reader].began
 }
 
+fn newest_of(records: [Record]) -> Record {
+  newest = records.max_by(record => {
+    (record.version, record.status == :on_hold, record.write.server, record.write.number)
+  })
+
+  newest else blank
+}
+
 test "each server has the newest record that has reached it" (
   servers: FewServers,
   steps: List<Step>,
@@ -175,11 +183,7 @@ test "each server has the newest record that has reached it" (
         if message.peer == server.id and message.reel == reel { record } else { none }
       })
 
-      newest = received.max_by(record => {
-        (record.version, record.status == :on_hold, record.write.server, record.write.number)
-      })
-
-      expect server.disk.entry(reel).record == (newest else blank)
+      expect server.disk.entry(reel).record == newest_of(received)
     }
   }
 }
@@ -277,6 +281,45 @@ test "after any faults, any bare majority that can talk finishes its calls" (
   cluster.settle(majority)
   expect cluster.outcome(last) is some(:succeeded(_))
   audit.check(cluster.history, servers)
+}
+
+fn Cluster.saved(self, server: ServerId) -> Record { @servers[server].disk.entry("R1").record }
+
+test "a release is refused just if its majority has a newer record than its server began with" (
+  servers: FewServers,
+  steps: List<Step>,
+  meanwhile: List<Step>,
+  seed: u64,
+) {
+  var cluster = Cluster.new(servers), rng = random.new(seed)
+  for step in steps { cluster.try_step(step) }
+
+  // Its first requests are lost, so that other writes can overtake it. Its own server may get them.
+  own = ServerId(rng.below(servers))
+  cluster.restart(own)
+  rests_on = cluster.saved(own)
+  call = cluster.begin(own, "R1", :release)
+  for id in cluster.find_messages(message => message.call == call) { cluster.lose(id) }
+  for step in meanwhile {
+    if step is not (:retry(_) | :time_out(_) | :crash(_)) { cluster.try_step(step) }
+  }
+
+  // Then it alone goes on, with a bare majority that needn't include its own server.
+  var majority = List.filled_by(servers, server => ServerId(server))
+  rng.shuffle(edit majority)
+  majority.truncate(servers / 2 + 1)
+  for server in majority { cluster.restart(server) }
+  newest = newest_of(majority.map(server => cluster.saved(server)) + [rests_on])
+  cluster.send_requests(call)
+  for _ in 0..6 {
+    ids = cluster.find_messages(message => message.call == call and majority.has(message.peer))
+    for id in ids { cluster.deliver(id) }
+  }
+
+  release = Record { version: rests_on.version + 1, status: :released, write: call }
+  is_refused = newest != rests_on
+  expect cluster.outcome(call) == if is_refused { :refused(newest) } else { :succeeded(release) }
+  expect majority.all(server => cluster.saved(server) == if is_refused { newest } else { release })
 }
 
 test "the last bare majority of a large cluster succeeds, and one server fewer doesn't" {

@@ -93,6 +93,138 @@ test "a delayed release is refused, though its server has since saved the hold" 
   })
 }
 
+test "a server that missed a hold refuses a release, and takes it once it has caught up"
+    with scenarios {
+  script = """
+    crash s3
+    hold R7 at s1
+    settle
+    restart s3
+    release R7 at s3
+    settle
+    show R7
+    release R7 at s3
+    settle
+    read R7 at s1
+    settle
+    """
+
+  with_tool(() => {
+    expect played(script) == [
+      "s3 crashes",
+      "s1#1 hold R7: ok, on hold (v1 by s1#1)",
+      "s3 restarts",
+      "s3#1 release R7: refused, as the newest record is on hold (v1 by s1#1)",
+      "s1 has R7 saved as on hold (v1 by s1#1)",
+      "s2 has R7 saved as on hold (v1 by s1#1)",
+      "s3 has R7 saved as on hold (v1 by s1#1)",
+      "s3#2 release R7: ok, released (v2 by s3#2)",
+      "s1#2 read R7: ok, released (v2 by s3#2)",
+    ]
+  })
+}
+
+test "a newer release refuses one too, and a hold wins a tie with a release that succeeds"
+    with scenarios {
+  script = """
+    crash s3
+    release R7 at s1
+    settle
+    restart s3
+    release R7 at s3
+    settle
+    hold R7 at s2
+    release R7 at s1
+    settle
+    read R7 at s3
+    settle
+    """
+
+  with_tool(() => {
+    expect played(script) == [
+      "s3 crashes",
+      "s1#1 release R7: ok, released (v1 by s1#1)",
+      "s3 restarts",
+      "s3#1 release R7: refused, as the newest record is released (v1 by s1#1)",
+      "s2#1 hold R7: ok, on hold (v2 by s2#1)",
+      "s1#2 release R7: ok, released (v2 by s1#2)",
+      "s3#2 read R7: ok, on hold (v2 by s2#1)",
+    ]
+  })
+}
+
+test "a refusal that's cut short is unconfirmed, and one that's answered was written back"
+    with scenarios {
+  script = """
+    hold R7 at s1
+    round
+    round
+    deliver s1 to s2
+    lose all to all
+    crash s1
+    release R7 at s3
+    round
+    timeout s3
+    lose all to all
+    show R7
+    release R7 at s3
+    settle
+    crash s2
+    restart s1
+    read R7 at s1
+    settle
+    """
+
+  with_tool(() => {
+    expect played(script) == [
+      "s1 crashes",
+      "s1#1 hold R7: unconfirmed, as its server crashed",
+      "s3#1 release R7: unconfirmed, as no majority replied in time",
+      "s1 has R7 saved as ungraded",
+      "s2 has R7 saved as on hold (v1 by s1#1)",
+      "s3 has R7 saved as ungraded",
+      "s3#2 release R7: refused, as the newest record is on hold (v1 by s1#1)",
+      "s2 crashes",
+      "s1 restarts",
+      "s1#2 read R7: ok, on hold (v1 by s1#1)",
+    ]
+  })
+}
+
+test "an unconfirmed hold that nobody had seen may come to light after a release, and win"
+    with scenarios {
+  script = """
+    hold R7 at s1
+    round
+    round
+    deliver s1 to s1
+    lose all to all
+    crash s1
+    release R7 at s2
+    settle
+    restart s1
+    read R7 at s1
+    settle
+    release R7 at s2
+    settle
+    show R7
+    """
+
+  with_tool(() => {
+    expect played(script) == [
+      "s1 crashes",
+      "s1#1 hold R7: unconfirmed, as its server crashed",
+      "s2#1 release R7: ok, released (v1 by s2#1)",
+      "s1 restarts",
+      "s1#2 read R7: ok, on hold (v1 by s1#1)",
+      "s2#2 release R7: ok, released (v2 by s2#2)",
+      "s1 has R7 saved as released (v2 by s2#2)",
+      "s2 has R7 saved as released (v2 by s2#2)",
+      "s3 has R7 saved as released (v2 by s2#2)",
+    ]
+  })
+}
+
 test "repeated replies don't make a majority" with scenarios {
   with_tool(() => {
     expect played(no_majority) == [
@@ -141,6 +273,20 @@ test "--messages prints what becomes of each message" with scenarios {
       "  lost      s1 > s1 for s1#2 R: store on hold (v1 by s1#1)",
       "  lost      s1 > s1 for s1#2 R: store on hold (v1 by s1#1)",
       "s1#2 read R: still waiting for a majority",
+    ]
+  })
+}
+
+test "a release's first round asks for records" with scenarios {
+  with_tool(() => {
+    expect played("release R7 at s1\nsettle\n", "--servers 1 --messages") == [
+      "  delivered s1 > s1 for s1#1 R7: ask for record",
+      "  delivered s1 > s1 for s1#1 R7: has ungraded",
+      "  delivered s1 > s1 for s1#1 R7: reserve v1",
+      "  delivered s1 > s1 for s1#1 R7: reserved v1",
+      "  delivered s1 > s1 for s1#1 R7: store released (v1 by s1#1)",
+      "  delivered s1 > s1 for s1#1 R7: stored released (v1 by s1#1)",
+      "s1#1 release R7: ok, released (v1 by s1#1)",
     ]
   })
 }
