@@ -41,7 +41,9 @@ pub type Cluster {
   claim history_is_sound(@servers, @history, @clock)
   claim every _, message in @in_flight { message_is_sound(@servers, @history, message) }
   claim moments_are_in_order(@history, @clock)
+  claim beginnings_are_sound(@history)
   claim disks_hold_the_newest(@servers, @arrivals)
+  claim every arrival in @arrivals { was_written(@history, arrival.reel, arrival.record) }
   claim every method { (old self).leads_to(self) }
   claim every pub method { (old self).notes_each_end(self) }
   claim every method except [deliver, settle, hand_over] { @arrivals == old @arrivals }
@@ -71,9 +73,12 @@ pub fn Cluster.begin(edit self, server: ServerId, reel: Str, task: Task) -> igno
   claim every other: CallId { @began_before(other, result) == (old @history).has(other) }
   claim every other: CallId { @came_before(other, result) == (old self).has_ended(other) }
 
+  spec before = State { servers: @servers, history: @history, clock: @clock }
   call = @servers[server].begin(reel, task)
+  spec saved = @servers[server].disk.entry(reel).record
+  proof written_is_reserved(before, reel, saved)
   spec now = entries(@servers, reel)
-  spec evidence = Evidence { before: now, after: now, storing: none }
+  spec evidence = Evidence { saved, before: now, after: now }
   @history[call] = Call { reel, task, began: @clock, evidence: proof_only(evidence) }
   @clock += 1
   @events.push(:began(call))
@@ -169,7 +174,7 @@ pub fn Cluster.restart(edit self, server: ServerId) {
   @events.push(:restarted(server))
 }
 
-// Gives a message to its receiver, and notes the evidence if that starts a store round.
+// Gives a message to its receiver, and notes the evidence if that starts a call's last round.
 fn Cluster.hand_over(edit self, message: Message) -> Reaction {
   proved require message_is_sound(@servers, @history, message)
   claim reaction_is_sound(@servers, @history, message.call, result)
@@ -224,7 +229,7 @@ fn Cluster.end(edit self, id: CallId, outcome: Outcome) {
   }
 
   call = @history[id]
-  spec after = if outcome is :succeeded(_) {
+  spec after = if outcome.answer() is not none {
     entries(@servers, call.reel)
   } else {
     call.evidence.after

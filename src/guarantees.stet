@@ -49,6 +49,7 @@ pub proof fn answers_never_go_back(
   b = cluster.history[later]
   majority_lasts(a.evidence.after, b.evidence.before, :has_stored, seen)
   majorities_overlap(b.evidence.before, seen, answer)
+  majorities_overlap(b.evidence.before, seen, b.evidence.saved)
 }
 
 // Once anyone has seen a hold, a later call can only answer with a release that isn't an earlier
@@ -86,13 +87,11 @@ pub proof fn a_seen_hold_never_reverts(
 
   answers_never_go_back(cluster, reel, first, hold, later, answer)
   answers_were_written(cluster, reel, later, answer)
-  if answer.status == :released and cluster.came_before(answer.write, hold.write) {
-    a_later_write_is_newer(cluster, reel, answer.write, answer, hold)
-  }
+  if answer.status == :released { an_earlier_release_is_older(cluster, reel, answer, hold) }
 }
 
-// Whatever "newer" means, a write that's been confirmed or read isn't undone by one that had ended
-// before it began. So a release takes effect too, and a reel isn't stuck on hold.
+// Whatever "newer" means, a write that's been confirmed or read isn't undone by a record that
+// anyone had seen before it began. So a release takes effect too, and a reel isn't stuck on hold.
 pub proof fn a_replaced_record_never_returns(
   cluster: Cluster,
   reel: Reel,
@@ -103,11 +102,21 @@ pub proof fn a_replaced_record_never_returns(
 ) {
   require cluster.answered(first, reel, seen), seen.status != :ungraded
   require cluster.answered(later, reel, answer), cluster.came_before(first, later)
-  claim answer.status != :ungraded and not cluster.came_before(answer.write, seen.write)
+  claim answer.status != :ungraded
+  claim every witness: CallId {
+    if cluster.answered(witness, reel, answer) { not cluster.came_before(witness, seen.write) }
+  } by {
+    if cluster.came_before(witness, seen.write) {
+      a_later_write_is_newer(cluster, reel, witness, answer, seen)
+    }
+  }
+
+  // Nor is a hold undone by a write that had ended before it began, even one that nobody had seen.
+  claim if seen.status == :on_hold { not cluster.came_before(answer.write, seen.write) }
 
   answers_never_go_back(cluster, reel, first, seen, later, answer)
   answers_were_written(cluster, reel, later, answer)
-  if cluster.came_before(answer.write, seen.write) {
+  if seen.status == :on_hold and cluster.came_before(answer.write, seen.write) {
     a_later_write_is_newer(cluster, reel, answer.write, answer, seen)
   }
 }
@@ -120,7 +129,9 @@ pub proof fn answers_were_written(cluster: Cluster, reel: Reel, id: CallId, answ
     or (cluster.history.get(answer.write) is some(write)
       and write.reel == reel
       and write.task.writes == answer.status)
-  claim if cluster.history[id].task != :read { answer.write == id and answer != blank }
+  claim if cluster.history[id].task != :read and not cluster.ended_as(id, :refused(answer)) {
+    answer.write == id and answer != blank
+  }
 
   // This spells out `Task.writes`, which the code and the claim above share.
   claim match answer.status {
@@ -135,7 +146,7 @@ pub spec fn Cluster.holder_count(self, reel: Reel, record: Record) -> Int {
   @servers.count(server => not server.disk.entry(reel).record.is_older_than(record))
 }
 
-// After a success, more than half of the servers hold that record, for good.
+// After a success or a refusal, more than half of the servers hold that record, for good.
 pub proof fn success_means_a_majority(cluster: Cluster, reel: Reel, id: CallId, answer: Record) {
   require cluster.answered(id, reel, answer)
   claim 2 * cluster.holder_count(reel, answer) > cluster.servers.size
@@ -170,6 +181,8 @@ pub proof fn a_release_never_overturns_a_later_hold(
   require cluster.has_saved(server, reel, kept)
   claim kept.status == :on_hold
     or (kept.status == :released and cluster.began_before(hold.write, kept.write))
+
+  if kept.status == :released { an_earlier_release_is_older(cluster, reel, kept, hold) }
 }
 
 // Concurrent writes settle in the same order on every server. If each of two servers has received

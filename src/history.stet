@@ -1,7 +1,7 @@
 // Every read and write of a run, with when it began and how it ended.
 import ./disk { Entry }
 import ./operation { Task }
-import ./record { CallId, Record, Reel }
+import ./record { CallId, Record, Reel, blank }
 
 // A refused release shows the newer record that it found. After a timeout or a crash, the caller
 // can't tell whether a write will take effect.
@@ -21,7 +21,7 @@ pub data Call {
   task: Task,
   began: Size,
   end: End? = none,
-  evidence: ProofOnly<Evidence> = proof_only(Evidence { before: [], after: [], storing: none }),
+  evidence: ProofOnly<Evidence> = proof_only(Evidence { saved: blank, before: [], after: [] }),
 }
 
 pub data End { at: Size, outcome: Outcome, support: Support = Support {} }
@@ -35,9 +35,11 @@ pub data Support {
 
 // What the proof remembers of a call. Each list has every server's entry for the call's reel.
 pub spec data Evidence {
-  before: [Entry],   // When the call began.
-  after: [Entry],    // When it began its store round, and then when it succeeded.
-  storing: Record?,  // What it sent out in its store round, if it got that far.
+  saved: Record,              // What its own server had saved when it began.
+  before: [Entry],            // When the call began.
+  after: [Entry],             // When it began its last round, and then when it answered.
+  storing: Record? = none,    // What it sent out in its last round, if it got that far.
+  is_refusing: Bool = false,  // That round is a release's write-back of a newer record.
 }
 
 pub type History = Map<CallId, Call>

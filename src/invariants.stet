@@ -38,11 +38,22 @@ spec fn was_written(history: History, reel: Reel, record: Record) -> Bool {
     or (history.get(record.write) is some(write)
       and write.reel == reel
       and write.task != :read
+      and not write.evidence.is_refusing
       and write.evidence.storing == record)
 }
 
 spec fn is_own_record(id: CallId, call: Call, record: Record) -> Bool {
   record.write == id and call.task.writes == record.status
+}
+
+// What a write's first round has shown of the version that it chose.
+spec fn version_is_sound(call: Call, record: Record) -> Bool {
+  Evidence { saved, before, .. } = call.evidence
+  if call.task == :release {
+    record.version == saved.version + 1 and majority_shows(before, :had_nothing_newer, saved)
+  } else {
+    majority_shows(before, :had_lower_version, record)
+  }
 }
 
 spec fn operation_is_sound(
@@ -53,20 +64,28 @@ spec fn operation_is_sound(
 ) -> Bool {
   call = history.get(id) else return false
   Operation { record, heard, .. } = operation
-  Evidence { before, storing, .. } = call.evidence
+  Evidence { saved, before, storing, is_refusing, .. } = call.evidence
   call.end is none
+    and id == operation.call
     and call.reel == operation.reel
+    and (if call.task == :release {
+      operation.rests_on == saved
+    } else {
+      operation.rests_on is none
+    })
+    and is_refusing == (operation.round == :refuse)
     and heard.size == now.size
     and match operation.round {
       :ask_version => storing is none
+        and call.task == :hold
         and is_own_record(id, call, record)
         and heard_show(heard, before, :had_lower_version, record)
       :reserve => storing is none
         and is_own_record(id, call, record)
-        and majority_shows(before, :had_lower_version, record)
+        and version_is_sound(call, record)
         and heard_show(heard, now, :has_reserved, record)
       :ask_record => storing is none
-        and call.task == :read
+        and call.task != :hold
         and was_written(history, call.reel, record)
         and heard_show(heard, before, :had_nothing_newer, record)
       :store | :refuse => storing == record and heard_show(heard, now, :has_stored, record)
@@ -107,16 +126,19 @@ spec fn message_is_sound(servers: [Server], history: History, message: Message) 
 }
 
 spec fn call_is_sound(history: History, id: CallId, call: Call) -> Bool {
-  Evidence { before, after, storing } = call.evidence
+  Evidence { saved, before, after, storing, is_refusing } = call.evidence
   record = storing else return call.answer() is none
   was_written(history, call.reel, record)
     and (call.answer() is none
-      or (call.answer() == record and majority_shows(after, :has_stored, record)))
-    and if call.task == :read {
+      or (call.answer() == record
+        and call.is_refused() == is_refusing
+        and majority_shows(after, :has_stored, record)))
+    and (if is_refusing { call.task == :release and saved.is_older_than(record) })
+    and if call.task == :read or is_refusing {
       majority_shows(before, :had_nothing_newer, record)
     } else {
       is_own_record(id, call, record)
-        and majority_shows(before, :had_lower_version, record)
+        and version_is_sound(call, record)
         and majority_shows(after, :has_reserved, record)
     }
 }
@@ -137,15 +159,29 @@ spec fn history_is_sound(servers: [Server], history: History, clock: Int) -> Boo
   }
 }
 
+// When a call began, a majority knew the version that its server had saved. They still did when any
+// later call began.
+spec fn beginnings_are_sound(history: History) -> Bool {
+  every _, call in history {
+    majority_shows(call.evidence.before, :has_reserved, call.evidence.saved)
+      and every _, earlier in history {
+        if earlier.reel == call.reel and earlier.began < call.began {
+          all_reached(call.evidence.before, earlier.evidence.before)
+        }
+      }
+  }
+}
+
 spec fn evidence_now(servers: [Server], id: CallId, call: Call) -> Evidence {
   if id.server < servers.size
       and servers[id.server].running.get(id) is some(operation)
-      and operation.round == :store
+      and operation.round is :store | :refuse
       and call.evidence.storing is none {
     return Evidence {
       ..call.evidence,
       after: entries(servers, call.reel),
       storing: operation.record,
+      is_refusing: operation.round == :refuse,
     }
   }
 
@@ -157,8 +193,9 @@ spec fn may_end(servers: [Server], history: History, id: CallId, outcome: Outcom
   call.end is none
     and id.server < servers.size
     and not servers[id.server].running.has(id)
-    and if outcome is :succeeded(record) {
+    and if outcome.answer() is some(record) {
       call.evidence.storing == record
+        and call.evidence.is_refusing == (outcome is :refused(_))
         and majority_shows(entries(servers, call.reel), :has_stored, record)
     } else {
       true

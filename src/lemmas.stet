@@ -98,6 +98,11 @@ proof fn reply_is_counted(
     match operation.round {
       :ask_version => majority_was_heard(heard, before, :had_lower_version, continued.record)
       :reserve => majority_was_heard(heard, now, :has_reserved, continued.record)
+      :ask_record if continued.round == :reserve => {
+        saved = next_call.evidence.saved
+        prove heard_show(heard, before, :had_nothing_newer, saved)
+        majority_was_heard(heard, before, :had_nothing_newer, saved)
+      }
       :ask_record => {
         prove heard_show(heard, before, :had_nothing_newer, continued.record)
         majority_was_heard(heard, before, :had_nothing_newer, continued.record)
@@ -177,7 +182,7 @@ proof fn reaction_follows(state: State, message: Message, reaction: Reaction, ne
 
   nothing_goes_back(state, message, reaction, next)
   own_call_stays_sound(state, message, reaction, next)
-  if reaction is :confirm(record)
+  if reaction is :confirm(record) | :refuse(record)
       and state.servers[message.call.server].running.get(message.call) is some(operation) {
     heard = operation.heard.with_item_at(message.peer, true)
     now = entries(next.servers, message.reel)
@@ -218,6 +223,17 @@ proof fn majority_lasts(earlier: [Entry], later: [Entry], fact: Fact, record: Re
   claim majority_shows(later, fact, record)
 }
 
+// No record is sent out until a majority knows its version number.
+proof fn written_is_reserved(state: State, reel: Reel, record: Record) {
+  require state.is_sound(), state.servers.size > 0, was_written(state.history, reel, record)
+  claim majority_shows(entries(state.servers, reel), :has_reserved, record)
+
+  if record != blank {
+    reserved = state.history[record.write].evidence.after
+    majority_lasts(reserved, entries(state.servers, reel), :has_reserved, record)
+  }
+}
+
 // Two majorities have a server in common, and its entry lies between the two records.
 proof fn majorities_overlap(copies: [Entry], earlier: Record, later: Record) {
   claim if majority_shows(copies, :has_stored, earlier)
@@ -239,7 +255,8 @@ proof fn majorities_overlap(copies: [Entry], earlier: Record, later: Record) {
   )
 }
 
-// A write's version is above that of any record which an earlier call wrote or answered with.
+// A write's version is above that of any record which an earlier call answered with. A hold's is
+// also above that of any which an earlier call wrote.
 proof fn a_later_write_is_newer(
   cluster: Cluster,
   reel: Reel,
@@ -248,7 +265,10 @@ proof fn a_later_write_is_newer(
   later: Record,
 ) {
   require cluster.answered(first, reel, earlier)
-    or (first == earlier.write and earlier != blank and was_written(cluster.history, reel, earlier))
+    or (later.status == :on_hold
+      and first == earlier.write
+      and earlier != blank
+      and was_written(cluster.history, reel, earlier))
   require later != blank,
     was_written(cluster.history, reel, later),
     cluster.came_before(first, later.write)
@@ -256,7 +276,25 @@ proof fn a_later_write_is_newer(
 
   a = cluster.history[first]
   b = cluster.history[later.write]
-  fact: Fact = if a.task == :read { :has_stored } else { :has_reserved }
+  fact: Fact = if cluster.answered(first, reel, earlier) { :has_stored } else { :has_reserved }
   majority_lasts(a.evidence.after, b.evidence.before, fact, earlier)
-  majorities_overlap(b.evidence.before, earlier, later)
+  majorities_overlap(
+    b.evidence.before,
+    earlier,
+    if b.task == :hold { later } else { b.evidence.saved },
+  )
+}
+
+// A hold's version is above the one that an earlier release rests on, so it at least ties.
+proof fn an_earlier_release_is_older(cluster: Cluster, reel: Reel, release: Record, hold: Record) {
+  require was_written(cluster.history, reel, release), release.status == :released
+  require was_written(cluster.history, reel, hold), hold.status == :on_hold
+  claim cluster.began_before(hold.write, release.write) or release.is_older_than(hold)
+
+  a = cluster.history[release.write]
+  b = cluster.history[hold.write]
+  if a.began < b.began {
+    majority_lasts(a.evidence.before, b.evidence.before, :has_reserved, a.evidence.saved)
+    majorities_overlap(b.evidence.before, a.evidence.saved, hold)
+  }
 }
