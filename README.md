@@ -37,8 +37,8 @@ A release never overturns a hold that began after it did. That has two costs:
 - A server that has fallen behind refuses a release until it has caught up, even while a majority is
   up. The refusal's own write-back brings it up to date if it arrives, so ask again if the reel
   should still be released.
-- A release needn't outrank an unconfirmed write that nobody has seen. So a hold whose server crashed
-  or gave up may come to light after a later release was confirmed, and win.
+- A release needn't outrank an unconfirmed write that nobody has seen. So a hold whose server
+  crashed or gave up may come to light after a later release was confirmed, and win.
 
 ## Scripts
 A script has a command on each line, and a line ends with LF, CRLF or a carriage return alone. A
@@ -63,8 +63,8 @@ are those of the rules in NOTES.md. A refusal counts as a read, and isn't a brok
 - No read answered with a record older than one that had been read or confirmed before it began, and
   each release's record is newer than all of those. Each hold's record is newer than that of every
   call that had ended before it began, and of every release that had begun (1, 2 and 8).
-- Every answer is "ungraded", or comes from a write of that status to that reel, which wasn't refused
-  (3 and 8).
+- Every answer is "ungraded", or comes from a write of that status to that reel, which wasn't
+  refused (3 and 8).
 - At the moment of each answer, more than half of the servers had acknowledged its record, counting
   each once, and more than half had it or a newer one saved (5). Earlier rounds aren't counted.
 
@@ -76,19 +76,24 @@ a run in which every call times out passes.
 ### Of the cluster
 These hold for any number of servers, and any order of calls, deliveries, losses, repeats, timeouts
 and crashes. They're about the code that both commands run, and are in src/guarantees.stet,
-src/steps.stet and src/cluster.stet.
+src/steps.stet and src/cluster.stet. The record that a refusal shows counts as read, and as that
+call's answer.
 
-- Once a call has answered with a hold, no call that begins later answers "ungraded", or with an
-  earlier release. A release is earlier if its write had ended, even in a crash, before the hold's
-  write began, or if someone had seen it by then or before the call that saw the hold. A
-  release that overlaps the hold's write can still win, however late it comes to light (NOTES.md).
+- A release never overturns a hold that began after it did. Once such a hold has reached a server,
+  that server never has the release saved, whichever of the two reached it first.
+- Once a call has answered with a hold, no call that begins later answers "ungraded", with a release
+  that began before the hold's write did, or with one that anyone had seen before that first call.
 - Once a record has been read or confirmed, no call that begins later answers with an older one, or
-  with one whose write had ended before that record's write began.
-- "Later" means what it says. A call is later than just those that had ended when it began. The
-  history has each call's reel and task as they were given, has its end once it stops running, and
-  never forgets or changes those.
+  with one that had been read or confirmed before that record's write began. If the record is a
+  hold, none answers with one whose write had ended by then either, even in a crash.
+- A release rests on what its own server had saved when it began, and its version is one above that.
+- Only a release is refused, and only with a newer record than the one it rests on. No record of a
+  refused release ever reaches a server or is an answer.
+- "Later" means what it says. A call is later than just those that had ended when it began, and
+  begins after just those that had begun. The history has each call's reel and task as they were
+  given, has its end once it stops running, and never forgets or changes those.
 - An answer is "ungraded", or a status that some write asked for on that reel.
-- After a success, more than half of the servers have that record or a newer one saved.
+- After an answer, more than half of the servers have that record or a newer one saved.
 - A server that has crashed saves nothing and answers nothing until it restarts.
 - Concurrent writes settle in the same order on every server. Each has the newest of the records
   that have reached it, so two servers agree if they've received the same records in any order, or
@@ -98,6 +103,8 @@ src/steps.stet and src/cluster.stet.
 ### Of one server
 - A round ends when more than half of the servers have replied in it, and no sooner. Each server's
   first reply to the round counts, and a repeated one changes nothing.
+- A release goes from its first round to refusing if that round's majority had a newer record than
+  the one it rests on, and to reserving if it didn't.
 - A round's requests, and each retry's, are addressed to every server that hasn't replied.
 
 ### Of the commands
@@ -112,9 +119,9 @@ corrupted or forged. They stop at the history and the disks, and don't cover wha
 or rule out a panic.
 
 ## What's only tested
-- That calls do succeed while a majority is up and can talk in time. Counting the replies and
-  addressing the requests are proved, but not that the network carries each message, or that those
-  steps add up to a success.
+- That calls do succeed while a majority is up and can talk in time, apart from a release at a
+  server that has fallen behind. Counting the replies and addressing the requests are proved, but
+  not that the network carries each message, or that those steps add up to an answer.
 - That the audit finds each wrong answer and refuses no right one, against a slow model, and that
   it's given the right count of acknowledgments. The guarantees above don't rely on the audit.
 - That a run returns its whole history, and that the transcript prints it faithfully and in order.

@@ -68,6 +68,9 @@ pub fn Cluster.begin(edit self, server: ServerId, reel: Str, task: Task) -> igno
   require server < @is_up.size and @is_up[server]
   claim not (old @history).has(result) and result.server == server and @is_running(result)
   claim @history.get(result) is some(call) and call.reel == reel and call.task == task
+  claim every saved: Record {
+    @rests_on(result, saved) == (old self).has_saved(server, reel, saved)
+  }
 
   // It begins after all the calls so far, and is later than just those that had ended.
   claim every other: CallId { @began_before(other, result) == (old @history).has(other) }

@@ -185,6 +185,52 @@ pub proof fn a_release_never_overturns_a_later_hold(
   if kept.status == :released { an_earlier_release_is_older(cluster, reel, kept, hold) }
 }
 
+// The call's server had this record saved for its reel when the call began.
+pub spec fn Cluster.rests_on(self, id: CallId, record: Record) -> Bool {
+  @history.get(id) is some(call) and call.evidence.saved == record
+}
+
+// A release's version is one above the record that it rests on, whatever numbers are reserved.
+pub proof fn a_release_takes_the_next_version(
+  cluster: Cluster,
+  reel: Reel,
+  server: ServerId,
+  release: Record,
+  saved: Record,
+) {
+  require cluster.has_received(server, reel, release), release.status == :released
+  require cluster.rests_on(release.write, saved)
+  claim release.version == saved.version + 1
+}
+
+// Only a release is ever refused, and only with a newer record than the one it rests on. That
+// record is its answer, so every guarantee about answers covers it.
+pub proof fn a_refusal_shows_a_newer_record(
+  cluster: Cluster,
+  id: CallId,
+  saved: Record,
+  shown: Record,
+) {
+  require cluster.ended_as(id, :refused(shown)), cluster.rests_on(id, saved)
+  claim cluster.history[id].task == :release and saved.is_older_than(shown)
+  claim cluster.answered(id, cluster.history[id].reel, shown)
+}
+
+// No record of a refused release ever reaches a server, is saved or is anyone's answer.
+pub proof fn a_refused_release_never_takes_effect(
+  cluster: Cluster,
+  reel: Reel,
+  record: Record,
+  shown: Record,
+) {
+  require record != blank, cluster.ended_as(record.write, :refused(shown))
+  claim every server: ServerId {
+    not cluster.has_received(server, reel, record) and not cluster.has_saved(server, reel, record)
+  }
+
+  claim every id: CallId { not cluster.answered(id, reel, record) }
+}
+
 // Concurrent writes settle in the same order on every server. If each of two servers has received
 // the record that the other has saved, in whatever order, and among whatever others, they agree.
 pub proof fn servers_settle_alike(

@@ -25,6 +25,7 @@ pub spec fn Cluster.keeps_calls(self, next: Cluster) -> Bool {
     next.history.get(id) is some(kept)
       and kept.reel == call.reel
       and kept.task == call.task
+      and kept.evidence.saved == call.evidence.saved
       and (call.end is none or kept.end == call.end)
   }
 }
