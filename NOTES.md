@@ -4,13 +4,15 @@
 None.
 
 ## Rules that must always hold
-A refused release shows a record, so it counts as a read in all of these.
+A reel has a *plain* record, and one for each reason that's been written. Rules 1 to 9 hold for each
+of those separately. Every record that an answer shows counts as seen, so a release counts as a read
+of the other holds that it lists, and of its own reason's record if it's refused.
 
 1. Once anyone has seen a reel's hold, no later read returns an earlier release, even if the writer
    of either one crashed halfway. A release is earlier than a hold if it began first, and it never
    overturns that hold, however late it comes to light.
 2. Once a write is confirmed, every later read returns it or something newer.
-3. A read never returns a status that nobody wrote for that reel.
+3. A read never returns a status that nobody wrote for that reel and reason.
 4. Concurrent writes settle in the same order on every server.
 5. A server that can't reach a majority never claims success, and a repeated reply never counts
    twice.
@@ -21,18 +23,25 @@ A refused release shows a record, so it counts as a read in all of these.
    older record than the refusal showed.
 9. A release is refused only if it finds a newer record than the one it rests on, which is the one
    that its own server had saved when it began.
+10. No release ever lifts a hold for another reason, or is refused because of one. A plain release
+    lifts only a plain hold.
+11. A reel that passes from one hold to another never reads as released in between. A read shows a
+    release only if every hold on that reel that had been confirmed or seen before that release
+    began has been lifted.
 
 ## Other rules
 - A write *reserves* its version number on a majority before it stores its record, so every hold
   that begins afterward gets a higher one. That's one round more than SPEC.md describes. Without it,
   a release whose writer crashed could sit on one server, with a version that a later hold's
   majority never heard of, and overturn that hold days later.
-- A reel that nobody has written reads as "ungraded", and never as released.
+- A reel that nobody has written reads as "ungraded", and never as released. Lifting a hold for a
+  reason leaves its plain record ungraded.
 - A server saves a change before it replies. A crash loses the reads and writes that it was running,
   and nothing that it saved.
 - When a crash or a `timeout` ends several calls, they're listed in the order of their numbers.
 - A write that times out or is cut short by a crash may still take effect, when a read or a release
-  finds it. A release that's cut short is `unconfirmed`, even if it was about to be refused.
+  finds it, even a release for another reason. A release that's cut short is `unconfirmed`, even if
+  it was about to be refused.
 - A read of an ungraded reel, or one whose majority already agrees, still writes back.
 - A server's messages to itself cross the network too, and can be lost. A message is lost if its
   server is down when it arrives.
@@ -40,8 +49,10 @@ A refused release shows a record, so it counts as a read in all of these.
   retries, 1,650 ms after the call began. So late messages alone can time a call out. A crashed
   server returns within a second. Half of the calls are reads, and calls only go to servers that are
   up. `simulate` stops at the first run that breaks a rule.
-- A reel's name is any word, compared exactly, so `r7` isn't `R7`. A name with a character that
-  doesn't show, such as a control code or a no-break space, is a mistake in the script.
+- A reel's name or a reason is any word, compared exactly, so `r7` isn't `R7`. One with a character
+  that doesn't show, such as a control code or a no-break space, is a mistake in the script.
+- With `--messages`, a message names its call's reason after the reel. It lists the records that it
+  carries, and says "ungraded" only if it has none.
 - In a script, it's a mistake to name a route with no message in flight, to use a server that's
   down, to restart one that's up, or to retry or time out one with no call waiting. `repeat` adds
   one copy of each different message. Calls that are still waiting at the end are listed.
