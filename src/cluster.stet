@@ -7,6 +7,7 @@ import ./history { Call, End, Evidence, History, Outcome, Support }
 import ./message { Message, MessageId, Reply }
 import ./operation { Operation, Task, is_majority }
 import ./record { CallId, Record, Reel, ServerId, blank }
+import ./records { Reason, plain }
 import ./routes { Routes }
 import ./server { Reaction, Server }
 
@@ -23,7 +24,7 @@ pub type Event =
   | restarted(ServerId)
 
 // A request to store this record has reached this server while it was up.
-data Arrival { server: ServerId, reel: Reel, record: Record }
+data Arrival { server: ServerId, reel: Reel, reason: Reason, record: Record }
 
 pub type Cluster {
   pub readonly servers: List<Server>,
@@ -43,7 +44,9 @@ pub type Cluster {
   claim moments_are_in_order(@history, @clock)
   claim beginnings_are_sound(@history)
   claim disks_hold_the_newest(@servers, @arrivals)
-  claim every arrival in @arrivals { was_written(@history, arrival.reel, arrival.record) }
+  claim every arrival in @arrivals {
+    was_written(@history, arrival.reel, arrival.reason, arrival.record)
+  }
   claim every method { (old self).leads_to(self) }
   claim every pub method { (old self).notes_each_end(self) }
   claim every method except [deliver, settle, hand_over] { @arrivals == old @arrivals }
@@ -64,12 +67,21 @@ pub fn Cluster.take_events(edit self) -> List<Event> { replace(edit @events, [])
 
 pub fn Cluster.is_running(self, call: CallId) -> Bool { @servers[call.server].running.has(call) }
 
-pub fn Cluster.begin(edit self, server: ServerId, reel: Str, task: Task) -> ignorable CallId {
+pub fn Cluster.begin(
+  edit self,
+  server: ServerId,
+  reel: Str,
+  task: Task,
+  reason: Str = plain,
+) -> ignorable CallId {
   require server < @is_up.size and @is_up[server]
   claim not (old @history).has(result) and result.server == server and @is_running(result)
-  claim @history.get(result) is some(call) and call.reel == reel and call.task == task
+  claim @history.get(result) is some(call)
+    and call.reel == reel
+    and call.reason == reason
+    and call.task == task
   claim every saved: Record {
-    @rests_on(result, saved) == (old self).has_saved(server, reel, saved)
+    @rests_on(result, saved) == (old self).has_saved(server, reel, reason, saved)
   }
 
   // It begins after all the calls so far, and is later than just those that had ended.
@@ -77,12 +89,12 @@ pub fn Cluster.begin(edit self, server: ServerId, reel: Str, task: Task) -> igno
   claim every other: CallId { @came_before(other, result) == (old self).has_ended(other) }
 
   spec before = State { servers: @servers, history: @history, clock: @clock }
-  call = @servers[server].begin(reel, task)
-  spec saved = @servers[server].disk.entry(reel).record
-  proof written_is_reserved(before, reel, saved)
-  spec now = entries(@servers, reel)
+  call = @servers[server].begin(reel, task, reason)
+  spec saved = @servers[server].disk.entry(reel, reason).record
+  proof written_is_reserved(before, reel, reason, saved)
+  spec now = entries(@servers, reel, reason)
   spec evidence = Evidence { saved, before: now, after: now }
-  @history[call] = Call { reel, task, began: @clock, evidence: proof_only(evidence) }
+  @history[call] = Call { reel, reason, task, began: @clock, evidence: proof_only(evidence) }
   @clock += 1
   @events.push(:began(call))
   @send_requests(call)
@@ -233,26 +245,28 @@ fn Cluster.end(edit self, id: CallId, outcome: Outcome) {
 
   call = @history[id]
   spec after = if outcome.answer() is not none {
-    entries(@servers, call.reel)
+    entries(@servers, call.reel, call.reason)
   } else {
     call.evidence.after
   }
 
   spec evidence = Evidence { ..call.evidence, after }
-  end = End { at: @clock, outcome, support: @support(id, call.reel, outcome) }
+  end = End { at: @clock, outcome, support: @support(id, call.reel, call.reason, outcome) }
   @history[id] = Call { ..call, end, evidence: proof_only(evidence) }
   @clock += 1
   _ = @acknowledgers.swap_remove(id)
   @events.push(:ended(id))
 }
 
-fn Cluster.support(self, id: CallId, reel: Str, outcome: Outcome) -> Support {
-  claim if outcome.answer() is some(answer) { result.saved == @holder_count(reel, answer) }
+fn Cluster.support(self, id: CallId, reel: Str, reason: Str, outcome: Outcome) -> Support {
+  claim if outcome.answer() is some(answer) { result.saved == @holder_count(reel, reason, answer) }
 
   record = outcome.answer() else return Support {}
   Support {
     acknowledged: @acknowledgers.get(id)?.size else 0,
-    saved: @servers.count(server => not server.disk.entry(reel).record.is_older_than(record)),
+    saved: @servers.count(
+      server => not server.disk.entry(reel, reason).record.is_older_than(record)
+    ),
   }
 }
 

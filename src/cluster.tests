@@ -30,6 +30,22 @@ test "a write to one majority is read from another, after every server has crash
   expect cluster.run([0, 2], "R2", :read) == "ungraded"
 }
 
+test "each reason has its own record, and a release lifts only its own reason's hold" {
+  (held, other) = each(("moisture", "caliper"), ("moisture", ""), ("", "moisture"))
+  var cluster = Cluster.new(3)
+  hold = cluster.begin(0, "R1", :hold, held)
+  cluster.settle([0, 1])
+
+  // s3 has missed the hold, which is no cause to refuse a release for another reason.
+  release = cluster.begin(2, "R1", :release, other)
+  cluster.settle([1, 2])
+  expect cluster.history[release].has_succeeded()
+
+  disk = cluster.servers[1].disk
+  expect disk.entry("R1", held).record == Record { version: 1, status: :on_hold, write: hold }
+  expect disk.entry("R1", other).record == Record { version: 1, status: :released, write: release }
+}
+
 test "half of the servers can't succeed, even if every message is repeated" {
   var cluster = Cluster.new(4)
   cluster.crash(2)
@@ -183,7 +199,7 @@ test "each server has the newest record that has reached it" (
         if message.peer == server.id and message.reel == reel { record } else { none }
       })
 
-      expect server.disk.entry(reel).record == newest_of(received)
+      expect server.disk.entry(reel, plain).record == newest_of(received)
     }
   }
 }
@@ -210,7 +226,7 @@ test "three writes of one version settle alike, though each server gets them in 
   }
 
   winner = writes[tasks.find_last_where(task => task == :hold) else 2]
-  expect cluster.servers.all(server => server.disk.entry("R1").record.write == winner)
+  expect cluster.servers.all(server => server.disk.entry("R1", plain).record.write == winner)
 }
 
 test "the history's moments are in the order of the events" (
@@ -283,7 +299,9 @@ test "after any faults, any bare majority that can talk finishes its calls" (
   audit.check(cluster.history, servers)
 }
 
-fn Cluster.saved(self, server: ServerId) -> Record { @servers[server].disk.entry("R1").record }
+fn Cluster.saved(self, server: ServerId) -> Record {
+  @servers[server].disk.entry("R1", plain).record
+}
 
 test "a release is refused just if its majority has a newer record than its server began with" (
   servers: FewServers,

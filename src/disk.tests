@@ -1,29 +1,37 @@
 import ./record { CallId }
+import ./records { plain }
 
 const release = Record { version: 1, status: :released, write: CallId { server: 0, number: 1 } }
 const hold = Record { version: 2, status: :on_hold, write: CallId { server: 1, number: 1 } }
 
 test "a late release is acknowledged, and leaves the hold in place" {
   var disk = Disk.new()
-  expect disk.serve("R1", :store(hold)) == :stored(hold)
-  expect disk.serve("R1", :store(release)) == :stored(release)
-  expect disk.serve("R1", :ask_record) == :has_record(hold)
-  expect disk.serve("R1", :ask_version) == :has_version(2)
-  expect disk.serve("R2", :ask_record) == :has_record(blank)
+  expect disk.serve("R1", plain, :store(hold)) == :stored(hold)
+  expect disk.serve("R1", plain, :store(release)) == :stored(release)
+  expect disk.serve("R1", plain, :ask_record) == :has_record(hold)
+  expect disk.serve("R1", plain, :ask_version) == :has_version(2)
+  expect disk.serve("R2", plain, :ask_record) == :has_record(blank)
 }
 
 test "a reservation raises the version number, and doesn't keep a lower one out" {
   var disk = Disk.new()
-  expect disk.serve("R1", :reserve(5)) == :reserved(5)
-  expect disk.serve("R1", :reserve(3)) == :reserved(3)
-  expect disk.serve("R1", :ask_record) == :has_record(blank)
-  _ = disk.serve("R1", :store(hold))
-  expect disk.entry("R1") == Entry { record: hold, highest: 5 }
+  expect disk.serve("R1", plain, :reserve(5)) == :reserved(5)
+  expect disk.serve("R1", plain, :reserve(3)) == :reserved(3)
+  expect disk.serve("R1", plain, :ask_record) == :has_record(blank)
+  _ = disk.serve("R1", plain, :store(hold))
+  expect disk.entry("R1", plain) == Entry { record: hold, highest: 5 }
+}
+
+test "each reason has its own reserved numbers" {
+  var disk = Disk.new()
+  _ = disk.serve("R1", "moisture", :reserve(5))
+  expect disk.serve("R1", "moisture", :ask_version) == :has_version(5)
+  expect disk.serve("R1", each("", "Moisture"), :ask_version) == :has_version(0)
 }
 
 test "two servers that get the same requests in opposite orders agree" (requests: List<Request>) {
   var first = Disk.new(), second = Disk.new()
-  for request in requests { _ = first.serve("R1", request) }
-  for request in requests.reversed() { _ = second.serve("R1", request) }
-  expect first.entry("R1") == second.entry("R1")
+  for request in requests { _ = first.serve("R1", plain, request) }
+  for request in requests.reversed() { _ = second.serve("R1", plain, request) }
+  expect first.entry("R1", plain) == second.entry("R1", plain)
 }

@@ -2,9 +2,12 @@
 // losses, repeats, timeouts and crashes, in any order and with any number of servers.
 part of cluster
 
-// The call is about this reel, and it succeeded with this record or was refused with it.
-pub spec fn Cluster.answered(self, id: CallId, reel: Reel, record: Record) -> Bool {
-  @history.get(id) is some(call) and call.reel == reel and call.answer() == record
+// The call is about this reel and reason, and it succeeded with this record or was refused with it.
+pub spec fn Cluster.answered(self, id: CallId, reel: Reel, reason: Reason, record: Record) -> Bool {
+  @history.get(id) is some(call)
+    and call.reel == reel
+    and call.reason == reason
+    and call.answer() == record
 }
 
 // The first call had ended, in success or not, when the second began.
@@ -23,25 +26,27 @@ pub proof fn later_means_later(
   then: Cluster,
   now: Cluster,
   reel: Reel,
+  reason: Reason,
   first: CallId,
   seen: Record,
   later: CallId,
 ) {
-  require then.leads_to(now), then.answered(first, reel, seen)
+  require then.leads_to(now), then.answered(first, reel, reason, seen)
   require not then.history.has(later), now.history.has(later)
-  claim now.answered(first, reel, seen) and now.came_before(first, later)
+  claim now.answered(first, reel, reason, seen) and now.came_before(first, later)
 }
 
 // Once a record has been read or confirmed, no later call answers with an older one.
 pub proof fn answers_never_go_back(
   cluster: Cluster,
   reel: Reel,
+  reason: Reason,
   first: CallId,
   seen: Record,
   later: CallId,
   answer: Record,
 ) {
-  require cluster.answered(first, reel, seen), cluster.answered(later, reel, answer)
+  require cluster.answered(first, reel, reason, seen), cluster.answered(later, reel, reason, answer)
   require cluster.came_before(first, later)
   claim not answer.is_older_than(seen)
 
@@ -57,13 +62,14 @@ pub proof fn answers_never_go_back(
 pub proof fn a_seen_hold_never_reverts(
   cluster: Cluster,
   reel: Reel,
+  reason: Reason,
   first: CallId,
   hold: Record,
   later: CallId,
   answer: Record,
 ) {
-  require cluster.answered(first, reel, hold), hold.status == :on_hold
-  require cluster.answered(later, reel, answer), cluster.came_before(first, later)
+  require cluster.answered(first, reel, reason, hold), hold.status == :on_hold
+  require cluster.answered(later, reel, reason, answer), cluster.came_before(first, later)
   claim answer.status != :ungraded
 
   // The release's write hadn't ended when the hold's write began, and hadn't even begun.
@@ -72,22 +78,24 @@ pub proof fn a_seen_hold_never_reverts(
 
   // Nor had anyone seen that release by then, or before the call that saw the hold.
   claim every witness: CallId {
-    if answer.status == :released and cluster.answered(witness, reel, answer) {
+    if answer.status == :released and cluster.answered(witness, reel, reason, answer) {
       not cluster.came_before(witness, hold.write) and not cluster.came_before(witness, first)
     }
   } by {
     if cluster.came_before(witness, first) {
-      answers_never_go_back(cluster, reel, witness, answer, first, hold)
+      answers_never_go_back(cluster, reel, reason, witness, answer, first, hold)
     }
 
     if cluster.came_before(witness, hold.write) {
-      a_later_write_is_newer(cluster, reel, witness, answer, hold)
+      a_later_write_is_newer(cluster, reel, reason, witness, answer, hold)
     }
   }
 
-  answers_never_go_back(cluster, reel, first, hold, later, answer)
-  answers_were_written(cluster, reel, later, answer)
-  if answer.status == :released { an_earlier_release_is_older(cluster, reel, answer, hold) }
+  answers_never_go_back(cluster, reel, reason, first, hold, later, answer)
+  answers_were_written(cluster, reel, reason, later, answer)
+  if answer.status == :released {
+    an_earlier_release_is_older(cluster, reel, reason, answer, hold)
+  }
 }
 
 // Whatever "newer" means, a write that's been confirmed or read isn't undone by a record that
@@ -95,39 +103,49 @@ pub proof fn a_seen_hold_never_reverts(
 pub proof fn a_replaced_record_never_returns(
   cluster: Cluster,
   reel: Reel,
+  reason: Reason,
   first: CallId,
   seen: Record,
   later: CallId,
   answer: Record,
 ) {
-  require cluster.answered(first, reel, seen), seen.status != :ungraded
-  require cluster.answered(later, reel, answer), cluster.came_before(first, later)
+  require cluster.answered(first, reel, reason, seen), seen.status != :ungraded
+  require cluster.answered(later, reel, reason, answer), cluster.came_before(first, later)
   claim answer.status != :ungraded
   claim every witness: CallId {
-    if cluster.answered(witness, reel, answer) { not cluster.came_before(witness, seen.write) }
+    if cluster.answered(witness, reel, reason, answer) {
+      not cluster.came_before(witness, seen.write)
+    }
   } by {
     if cluster.came_before(witness, seen.write) {
-      a_later_write_is_newer(cluster, reel, witness, answer, seen)
+      a_later_write_is_newer(cluster, reel, reason, witness, answer, seen)
     }
   }
 
   // Nor is a hold undone by a write that had ended before it began, even one that nobody had seen.
   claim if seen.status == :on_hold { not cluster.came_before(answer.write, seen.write) }
 
-  answers_never_go_back(cluster, reel, first, seen, later, answer)
-  answers_were_written(cluster, reel, later, answer)
+  answers_never_go_back(cluster, reel, reason, first, seen, later, answer)
+  answers_were_written(cluster, reel, reason, later, answer)
   if seen.status == :on_hold and cluster.came_before(answer.write, seen.write) {
-    a_later_write_is_newer(cluster, reel, answer.write, answer, seen)
+    a_later_write_is_newer(cluster, reel, reason, answer.write, answer, seen)
   }
 }
 
-// An answer is the blank record, or has the status that a write to the same reel asked for. A write
-// is only ever confirmed with its own record.
-pub proof fn answers_were_written(cluster: Cluster, reel: Reel, id: CallId, answer: Record) {
-  require cluster.answered(id, reel, answer)
+// An answer is the blank record, or has the status that a write to the same reel and reason asked
+// for. A write is only ever confirmed with its own record.
+pub proof fn answers_were_written(
+  cluster: Cluster,
+  reel: Reel,
+  reason: Reason,
+  id: CallId,
+  answer: Record,
+) {
+  require cluster.answered(id, reel, reason, answer)
   claim answer == blank
     or (cluster.history.get(answer.write) is some(write)
       and write.reel == reel
+      and write.reason == reason
       and write.task.writes == answer.status)
   claim if cluster.history[id].task != :read and not cluster.ended_as(id, :refused(answer)) {
     answer.write == id and answer != blank
@@ -142,30 +160,48 @@ pub proof fn answers_were_written(cluster: Cluster, reel: Reel, id: CallId, answ
 }
 
 // How many servers have this record or a newer one saved.
-pub spec fn Cluster.holder_count(self, reel: Reel, record: Record) -> Int {
-  @servers.count(server => not server.disk.entry(reel).record.is_older_than(record))
+pub spec fn Cluster.holder_count(self, reel: Reel, reason: Reason, record: Record) -> Int {
+  @servers.count(server => not server.disk.entry(reel, reason).record.is_older_than(record))
 }
 
 // After a success or a refusal, more than half of the servers hold that record, for good.
-pub proof fn success_means_a_majority(cluster: Cluster, reel: Reel, id: CallId, answer: Record) {
-  require cluster.answered(id, reel, answer)
-  claim 2 * cluster.holder_count(reel, answer) > cluster.servers.size
+pub proof fn success_means_a_majority(
+  cluster: Cluster,
+  reel: Reel,
+  reason: Reason,
+  id: CallId,
+  answer: Record,
+) {
+  require cluster.answered(id, reel, reason, answer)
+  claim 2 * cluster.holder_count(reel, reason, answer) > cluster.servers.size
 
   majority_lasts(
     cluster.history[id].evidence.after,
-    entries(cluster.servers, reel),
+    entries(cluster.servers, reel, reason),
     :has_stored,
     answer,
   )
 }
 
-pub spec fn Cluster.has_saved(self, server: ServerId, reel: Reel, record: Record) -> Bool {
-  server < @servers.size and @servers[server].disk.entry(reel).record == record
+pub spec fn Cluster.has_saved(
+  self,
+  server: ServerId,
+  reel: Reel,
+  reason: Reason,
+  record: Record,
+) -> Bool {
+  server < @servers.size and @servers[server].disk.entry(reel, reason).record == record
 }
 
 // A request to store the record has reached the server, from its write or from a read.
-pub spec fn Cluster.has_received(self, server: ServerId, reel: Reel, record: Record) -> Bool {
-  @arrivals.has(Arrival { server, reel, record })
+pub spec fn Cluster.has_received(
+  self,
+  server: ServerId,
+  reel: Reel,
+  reason: Reason,
+  record: Record,
+) -> Bool {
+  @arrivals.has(Arrival { server, reel, reason, record })
 }
 
 // A server that a hold has reached never has an earlier release saved, whichever of the two reached
@@ -173,16 +209,19 @@ pub spec fn Cluster.has_received(self, server: ServerId, reel: Reel, record: Rec
 pub proof fn a_release_never_overturns_a_later_hold(
   cluster: Cluster,
   reel: Reel,
+  reason: Reason,
   server: ServerId,
   hold: Record,
   kept: Record,
 ) {
-  require cluster.has_received(server, reel, hold), hold.status == :on_hold
-  require cluster.has_saved(server, reel, kept)
+  require cluster.has_received(server, reel, reason, hold), hold.status == :on_hold
+  require cluster.has_saved(server, reel, reason, kept)
   claim kept.status == :on_hold
     or (kept.status == :released and cluster.began_before(hold.write, kept.write))
 
-  if kept.status == :released { an_earlier_release_is_older(cluster, reel, kept, hold) }
+  if kept.status == :released {
+    an_earlier_release_is_older(cluster, reel, reason, kept, hold)
+  }
 }
 
 // The call's server had this record saved for its reel when the call began.
@@ -194,11 +233,12 @@ pub spec fn Cluster.rests_on(self, id: CallId, record: Record) -> Bool {
 pub proof fn a_release_takes_the_next_version(
   cluster: Cluster,
   reel: Reel,
+  reason: Reason,
   server: ServerId,
   release: Record,
   saved: Record,
 ) {
-  require cluster.has_received(server, reel, release), release.status == :released
+  require cluster.has_received(server, reel, reason, release), release.status == :released
   require cluster.rests_on(release.write, saved)
   claim release.version == saved.version + 1
 }
@@ -213,22 +253,24 @@ pub proof fn a_refusal_shows_a_newer_record(
 ) {
   require cluster.ended_as(id, :refused(shown)), cluster.rests_on(id, saved)
   claim cluster.history[id].task == :release and saved.is_older_than(shown)
-  claim cluster.answered(id, cluster.history[id].reel, shown)
+  claim cluster.answered(id, cluster.history[id].reel, cluster.history[id].reason, shown)
 }
 
 // No record of a refused release ever reaches a server, is saved or is anyone's answer.
 pub proof fn a_refused_release_never_takes_effect(
   cluster: Cluster,
   reel: Reel,
+  reason: Reason,
   record: Record,
   shown: Record,
 ) {
   require record != blank, cluster.ended_as(record.write, :refused(shown))
   claim every server: ServerId {
-    not cluster.has_received(server, reel, record) and not cluster.has_saved(server, reel, record)
+    not cluster.has_received(server, reel, reason, record)
+      and not cluster.has_saved(server, reel, reason, record)
   }
 
-  claim every id: CallId { not cluster.answered(id, reel, record) }
+  claim every id: CallId { not cluster.answered(id, reel, reason, record) }
 }
 
 // Concurrent writes settle in the same order on every server. If each of two servers has received
@@ -236,19 +278,23 @@ pub proof fn a_refused_release_never_takes_effect(
 pub proof fn servers_settle_alike(
   cluster: Cluster,
   reel: Reel,
+  reason: Reason,
   one: ServerId,
   kept: Record,
   other: ServerId,
   other_kept: Record,
 ) {
-  require cluster.has_saved(one, reel, kept), cluster.has_saved(other, reel, other_kept)
-  claim if cluster.has_received(one, reel, other_kept) and cluster.has_received(other, reel, kept) {
+  require cluster.has_saved(one, reel, reason, kept),
+    cluster.has_saved(other, reel, reason, other_kept)
+  claim if cluster.has_received(one, reel, reason, other_kept)
+      and cluster.has_received(other, reel, reason, kept) {
     kept == other_kept
   }
 
   // So do two that have received the same records, or none.
   claim if (every record: Record {
-    cluster.has_received(one, reel, record) == cluster.has_received(other, reel, record)
+    cluster.has_received(one, reel, reason, record)
+      == cluster.has_received(other, reel, reason, record)
   }) {
     kept == other_kept
   }
@@ -262,6 +308,7 @@ pub proof fn servers_settle_alike(
 // If one server has gone from a first record to a second, no server ever goes the other way.
 pub proof fn servers_never_cross(
   reel: Reel,
+  reason: Reason,
   first: Record,
   second: Record,
   one: ServerId,
@@ -272,7 +319,7 @@ pub proof fn servers_never_cross(
   other_now: Cluster,
 ) {
   require one_then.leads_to(one_now), other_then.leads_to(other_now), first != second
-  require one_then.has_saved(one, reel, first), one_now.has_saved(one, reel, second)
-  require other_then.has_saved(other, reel, second)
-  claim not other_now.has_saved(other, reel, first)
+  require one_then.has_saved(one, reel, reason, first), one_now.has_saved(one, reel, reason, second)
+  require other_then.has_saved(other, reel, reason, second)
+  claim not other_now.has_saved(other, reel, reason, first)
 }

@@ -2,6 +2,7 @@
 import ./disk { Entry }
 import ./operation { Task }
 import ./record { CallId, Record, Reel, blank }
+import ./records { Reason, plain }
 
 // A refused release shows the newer record that it found. After a timeout or a crash, the caller
 // can't tell whether a write will take effect.
@@ -18,6 +19,7 @@ pub fn Outcome.answer(self) -> Record? {
 // `began` and `at` are positions in one sequence of all the beginnings and ends.
 pub data Call {
   reel: Reel,
+  reason: Reason = plain,
   task: Task,
   began: Size,
   end: End? = none,

@@ -1,8 +1,8 @@
 // What's true of a cluster between any two steps. Together, these facts give its guarantees.
 part of cluster
 
-spec fn entries(servers: [Server], reel: Reel) -> [Entry] {
-  servers.map(server => server.disk.entry(reel))
+spec fn entries(servers: [Server], reel: Reel, reason: Reason) -> [Entry] {
+  servers.map(server => server.disk.entry(reel, reason))
 }
 
 spec fn all_reached(later: [Entry], earlier: [Entry]) -> Bool {
@@ -33,10 +33,11 @@ spec fn heard_show(heard: [Bool], copies: [Entry], fact: Fact, record: Record) -
 }
 
 // The record is blank, or it's the one that a write to this reel sent out.
-spec fn was_written(history: History, reel: Reel, record: Record) -> Bool {
+spec fn was_written(history: History, reel: Reel, reason: Reason, record: Record) -> Bool {
   record == blank
     or (history.get(record.write) is some(write)
       and write.reel == reel
+      and write.reason == reason
       and write.task != :read
       and not write.evidence.is_refusing
       and write.evidence.storing == record)
@@ -68,6 +69,7 @@ spec fn operation_is_sound(
   call.end is none
     and id == operation.call
     and call.reel == operation.reel
+    and call.reason == operation.reason
     and (if call.task == :release {
       operation.rests_on == saved
     } else {
@@ -86,7 +88,7 @@ spec fn operation_is_sound(
         and heard_show(heard, now, :has_reserved, record)
       :ask_record => storing is none
         and call.task != :hold
-        and was_written(history, call.reel, record)
+        and was_written(history, call.reel, call.reason, record)
         and heard_show(heard, before, :had_nothing_newer, record)
       :store | :refuse => storing == record and heard_show(heard, now, :has_stored, record)
     }
@@ -96,10 +98,19 @@ spec fn servers_are_sound(servers: [Server], history: History) -> Bool {
   every i, server in servers {
     server.id == i
       and server.server_count == servers.size
-      and (every reel: Reel { was_written(history, reel, server.disk.entry(reel).record) })
+      and (every reel: Reel {
+        every reason: Reason {
+          was_written(history, reel, reason, server.disk.entry(reel, reason).record)
+        }
+      })
       and every id, operation in server.running {
         id.server == i
-          and operation_is_sound(entries(servers, operation.reel), history, id, operation)
+          and operation_is_sound(
+            entries(servers, operation.reel, operation.reason),
+            history,
+            id,
+            operation,
+          )
       }
   }
 }
@@ -107,20 +118,21 @@ spec fn servers_are_sound(servers: [Server], history: History) -> Bool {
 spec fn message_is_sound(servers: [Server], history: History, message: Message) -> Bool {
   call = history.get(message.call) else return false
   if call.reel != message.reel
+      or call.reason != message.reason
       or message.peer >= servers.size
       or message.peer >= call.evidence.before.size {
     return false
   }
 
   before = call.evidence.before[message.peer]
-  now = servers[message.peer].disk.entry(message.reel)
+  now = servers[message.peer].disk.entry(message.reel, message.reason)
   match message.body {
-    :request(:store(record)) => was_written(history, message.reel, record)
+    :request(:store(record)) => was_written(history, message.reel, message.reason, record)
     :request(_) => true
     :reply(:has_version(version)) => before.highest <= version
     :reply(:reserved(version)) => now.highest >= version
-    :reply(:has_record(record)) =>
-      shows(before, :had_nothing_newer, record) and was_written(history, message.reel, record)
+    :reply(:has_record(record)) => shows(before, :had_nothing_newer, record)
+      and was_written(history, message.reel, message.reason, record)
     :reply(:stored(record)) => shows(now, :has_stored, record)
   }
 }
@@ -128,7 +140,7 @@ spec fn message_is_sound(servers: [Server], history: History, message: Message) 
 spec fn call_is_sound(history: History, id: CallId, call: Call) -> Bool {
   Evidence { saved, before, after, storing, is_refusing } = call.evidence
   record = storing else return call.answer() is none
-  was_written(history, call.reel, record)
+  was_written(history, call.reel, call.reason, record)
     and (call.answer() is none
       or (call.answer() == record
         and call.is_refused() == is_refusing
@@ -148,11 +160,13 @@ spec fn history_is_sound(servers: [Server], history: History, clock: Int) -> Boo
     id.server < servers.size
       and id.number <= servers[id.server].calls_begun
       and call.began < clock
-      and all_reached(entries(servers, call.reel), call.evidence.before)
-      and all_reached(entries(servers, call.reel), call.evidence.after)
+      and all_reached(entries(servers, call.reel, call.reason), call.evidence.before)
+      and all_reached(entries(servers, call.reel, call.reason), call.evidence.after)
       and call_is_sound(history, id, call)
       and every _, earlier in history {
-        if earlier.reel == call.reel and earlier.ended_before(call) {
+        if earlier.reel == call.reel
+            and earlier.reason == call.reason
+            and earlier.ended_before(call) {
           all_reached(call.evidence.before, earlier.evidence.after)
         }
       }
@@ -165,7 +179,9 @@ spec fn beginnings_are_sound(history: History) -> Bool {
   every _, call in history {
     majority_shows(call.evidence.before, :has_reserved, call.evidence.saved)
       and every _, earlier in history {
-        if earlier.reel == call.reel and earlier.began < call.began {
+        if earlier.reel == call.reel
+            and earlier.reason == call.reason
+            and earlier.began < call.began {
           all_reached(call.evidence.before, earlier.evidence.before)
         }
       }
@@ -179,7 +195,7 @@ spec fn evidence_now(servers: [Server], id: CallId, call: Call) -> Evidence {
       and call.evidence.storing is none {
     return Evidence {
       ..call.evidence,
-      after: entries(servers, call.reel),
+      after: entries(servers, call.reel, call.reason),
       storing: operation.record,
       is_refusing: operation.round == :refuse,
     }
@@ -196,7 +212,7 @@ spec fn may_end(servers: [Server], history: History, id: CallId, outcome: Outcom
     and if outcome.answer() is some(record) {
       call.evidence.storing == record
         and call.evidence.is_refusing == (outcome is :refused(_))
-        and majority_shows(entries(servers, call.reel), :has_stored, record)
+        and majority_shows(entries(servers, call.reel, call.reason), :has_stored, record)
     } else {
       true
     }
@@ -234,12 +250,18 @@ spec fn moments_are_in_order(history: History, clock: Int) -> Bool {
 spec fn disks_hold_the_newest(servers: [Server], arrivals: [Arrival]) -> Bool {
   (every arrival in arrivals {
     arrival.server < servers.size
-      and shows(servers[arrival.server].disk.entry(arrival.reel), :has_stored, arrival.record)
+      and shows(
+        servers[arrival.server].disk.entry(arrival.reel, arrival.reason),
+        :has_stored,
+        arrival.record,
+      )
   })
     and every server in servers {
       every reel: Reel {
-        record = server.disk.entry(reel).record
-        record == blank or arrivals.has(Arrival { server: server.id, reel, record })
+        every reason: Reason {
+          record = server.disk.entry(reel, reason).record
+          record == blank or arrivals.has(Arrival { server: server.id, reel, reason, record })
+        }
       }
     }
 }

@@ -42,19 +42,25 @@ spec fn State.receives(self, message: Message, reaction: Reaction, next: State) 
     and (every id: CallId {
       id == message.call or identical(next.history.get(id), @history.get(id))
     })
-    and (next_call.reel, next_call.task, next_call.began, next_call.end)
-      == (call.reel, call.task, call.began, call.end)
+    and (next_call.reel, next_call.reason, next_call.task, next_call.began, next_call.end)
+      == (call.reel, call.reason, call.task, call.began, call.end)
     and next_call.evidence == evidence_now(next.servers, message.call, call)
 }
 
 // No disk goes back, and no write is forgotten.
 spec fn State.leads_to(self, next: State) -> Bool {
   (every reel: Reel {
-    all_reached(entries(next.servers, reel), entries(@servers, reel))
+    every reason: Reason {
+      all_reached(entries(next.servers, reel, reason), entries(@servers, reel, reason))
+    }
   })
     and every reel: Reel {
-      every record: Record {
-        if was_written(@history, reel, record) { was_written(next.history, reel, record) }
+      every reason: Reason {
+        every record: Record {
+          if was_written(@history, reel, reason, record) {
+            was_written(next.history, reel, reason, record)
+          }
+        }
       }
     }
 }
@@ -80,7 +86,7 @@ proof fn reply_is_counted(
   require next.servers[message.call.server].running.get(message.call) == continued
   require identical(next.history.get(message.call), some(next_call))
   claim operation_is_sound(
-    entries(next.servers, continued.reel),
+    entries(next.servers, continued.reel, continued.reason),
     next.history,
     message.call,
     continued,
@@ -89,11 +95,11 @@ proof fn reply_is_counted(
 
   nothing_goes_back(state, message, reaction, next)
   heard = operation.heard.with_item_at(message.peer, true)
-  now = entries(state.servers, message.reel)
+  now = entries(state.servers, message.reel, message.reason)
   before = next_call.evidence.before
   prove operation_is_sound(now, state.history, message.call, operation)
   prove operation.continues_as(continued, message.peer, reply)
-  prove entries(next.servers, message.reel) == now
+  prove entries(next.servers, message.reel, message.reason) == now
   if continued != operation {
     match operation.round {
       :ask_version => majority_was_heard(heard, before, :had_lower_version, continued.record)
@@ -118,7 +124,12 @@ proof fn own_call_stays_sound(state: State, message: Message, reaction: Reaction
   claim next.history.get(message.call) is some(call)
     and call_is_sound(next.history, message.call, call)
   claim if next.servers[message.call.server].running.get(message.call) is some(operation) {
-    operation_is_sound(entries(next.servers, operation.reel), next.history, message.call, operation)
+    operation_is_sound(
+      entries(next.servers, operation.reel, operation.reason),
+      next.history,
+      message.call,
+      operation,
+    )
   }
 
   nothing_goes_back(state, message, reaction, next)
@@ -136,8 +147,18 @@ proof fn own_call_stays_sound(state: State, message: Message, reaction: Reaction
 
 proof fn operation_stays_sound(state: State, next: State, id: CallId, operation: Operation) {
   require state.leads_to(next), identical(next.history.get(id), state.history.get(id))
-  require operation_is_sound(entries(state.servers, operation.reel), state.history, id, operation)
-  claim operation_is_sound(entries(next.servers, operation.reel), next.history, id, operation)
+  require operation_is_sound(
+    entries(state.servers, operation.reel, operation.reason),
+    state.history,
+    id,
+    operation,
+  )
+  claim operation_is_sound(
+    entries(next.servers, operation.reel, operation.reason),
+    next.history,
+    id,
+    operation,
+  )
 }
 
 proof fn servers_stay_sound(state: State, message: Message, reaction: Reaction, next: State) {
@@ -150,7 +171,12 @@ proof fn servers_stay_sound(state: State, message: Message, reaction: Reaction, 
     every id, operation in server.running {
       if id != message.call {
         id.server == i
-          and operation_is_sound(entries(next.servers, operation.reel), next.history, id, operation)
+          and operation_is_sound(
+            entries(next.servers, operation.reel, operation.reason),
+            next.history,
+            id,
+            operation,
+          )
       }
     }
   } by {
@@ -167,10 +193,12 @@ proof fn history_stays_sound(state: State, message: Message, reaction: Reaction,
   own_call_stays_sound(state, message, reaction, next)
   prove every id, call in next.history {
     state.history.get(id) is some(was)
-      and (was.reel, was.began, was.end) == (call.reel, call.began, call.end)
+      and (was.reel, was.reason, was.began, was.end)
+        == (call.reel, call.reason, call.began, call.end)
       and was.evidence.before == call.evidence.before
       and (was.evidence.after == call.evidence.after
-        or (call.end is none and call.evidence.after == entries(next.servers, call.reel)))
+        or (call.end is none
+          and call.evidence.after == entries(next.servers, call.reel, call.reason)))
   }
 
   prove every id, call in next.history { call_is_sound(next.history, id, call) }
@@ -185,7 +213,7 @@ proof fn reaction_follows(state: State, message: Message, reaction: Reaction, ne
   if reaction is :confirm(record) | :refuse(record)
       and state.servers[message.call.server].running.get(message.call) is some(operation) {
     heard = operation.heard.with_item_at(message.peer, true)
-    now = entries(next.servers, message.reel)
+    now = entries(next.servers, message.reel, message.reason)
     prove operation_is_sound(now, state.history, message.call, operation)
     majority_was_heard(heard, now, :has_stored, record)
   }
@@ -224,13 +252,13 @@ proof fn majority_lasts(earlier: [Entry], later: [Entry], fact: Fact, record: Re
 }
 
 // No record is sent out until a majority knows its version number.
-proof fn written_is_reserved(state: State, reel: Reel, record: Record) {
-  require state.is_sound(), state.servers.size > 0, was_written(state.history, reel, record)
-  claim majority_shows(entries(state.servers, reel), :has_reserved, record)
+proof fn written_is_reserved(state: State, reel: Reel, reason: Reason, record: Record) {
+  require state.is_sound(), state.servers.size > 0, was_written(state.history, reel, reason, record)
+  claim majority_shows(entries(state.servers, reel, reason), :has_reserved, record)
 
   if record != blank {
     reserved = state.history[record.write].evidence.after
-    majority_lasts(reserved, entries(state.servers, reel), :has_reserved, record)
+    majority_lasts(reserved, entries(state.servers, reel, reason), :has_reserved, record)
   }
 }
 
@@ -260,23 +288,29 @@ proof fn majorities_overlap(copies: [Entry], earlier: Record, later: Record) {
 proof fn a_later_write_is_newer(
   cluster: Cluster,
   reel: Reel,
+  reason: Reason,
   first: CallId,
   earlier: Record,
   later: Record,
 ) {
-  require cluster.answered(first, reel, earlier)
+  require cluster.answered(first, reel, reason, earlier)
     or (later.status == :on_hold
       and first == earlier.write
       and earlier != blank
-      and was_written(cluster.history, reel, earlier))
+      and was_written(cluster.history, reel, reason, earlier))
   require later != blank,
-    was_written(cluster.history, reel, later),
+    was_written(cluster.history, reel, reason, later),
     cluster.came_before(first, later.write)
   claim earlier.version < later.version
 
   a = cluster.history[first]
   b = cluster.history[later.write]
-  fact: Fact = if cluster.answered(first, reel, earlier) { :has_stored } else { :has_reserved }
+  fact: Fact = if cluster.answered(first, reel, reason, earlier) {
+    :has_stored
+  } else {
+    :has_reserved
+  }
+
   majority_lasts(a.evidence.after, b.evidence.before, fact, earlier)
   majorities_overlap(
     b.evidence.before,
@@ -286,9 +320,15 @@ proof fn a_later_write_is_newer(
 }
 
 // A hold's version is above the one that an earlier release rests on, so it at least ties.
-proof fn an_earlier_release_is_older(cluster: Cluster, reel: Reel, release: Record, hold: Record) {
-  require was_written(cluster.history, reel, release), release.status == :released
-  require was_written(cluster.history, reel, hold), hold.status == :on_hold
+proof fn an_earlier_release_is_older(
+  cluster: Cluster,
+  reel: Reel,
+  reason: Reason,
+  release: Record,
+  hold: Record,
+) {
+  require was_written(cluster.history, reel, reason, release), release.status == :released
+  require was_written(cluster.history, reel, reason, hold), hold.status == :on_hold
   claim cluster.began_before(hold.write, release.write) or release.is_older_than(hold)
 
   a = cluster.history[release.write]

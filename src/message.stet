@@ -1,5 +1,6 @@
 // What servers say to each other.
 import ./record { CallId, Record, Reel, ServerId }
+import ./records { Reason }
 
 pub type Request = ask_version | reserve(Size) | ask_record | store(Record)
 
@@ -9,7 +10,7 @@ pub type Reply = has_version(Size) | reserved(Size) | has_record(Record) | store
 pub type Body = request(Request) | reply(Reply)
 
 // A request goes from the call's server to `peer`, and a reply comes back from `peer`.
-pub data Message { call: CallId, reel: Reel, peer: ServerId, body: Body }
+pub data Message { call: CallId, reel: Reel, reason: Reason, peer: ServerId, body: Body }
 
 // Messages in flight are numbered in the order that they were sent.
 pub type MessageId = Size

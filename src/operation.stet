@@ -13,6 +13,7 @@
 // the release, and a hold wins a tie.
 import ./message { Reply, Request }
 import ./record { CallId, Record, Reel, ServerId, Status, blank, newer_of }
+import ./records { Reason }
 
 pub table Task | writes: Status? {
   read         | none
@@ -27,22 +28,33 @@ pub type Progress = waiting | next_round | succeeded(Record) | refused(Record)
 pub type Operation {
   pub readonly call: CallId,
   pub readonly reel: Reel,
+  pub readonly reason: Reason,
   pub readonly rests_on: Record?,  // Only a release has one.
   pub readonly round: Round,
   pub readonly record: Record,     // What it will store, going by the replies so far.
   pub readonly heard: List<Bool>,  // For each server, whether it has replied in this round.
 }
 
-// `saved` is the reel's record on the call's own server.
+// `saved` is this reason's record on the call's own server.
 pub fn Operation.new(
   call: CallId,
   reel: Str,
+  reason: Str,
   task: Task,
   saved: Record,
   server_count: Size,
 ) -> Operation {
   heard = List.filled(server_count, false)
-  reading = Operation { call, reel, rests_on: none, round: :ask_record, record: blank, heard }
+  reading = Operation {
+    call,
+    reel,
+    reason,
+    rests_on: none,
+    round: :ask_record,
+    record: blank,
+    heard,
+  }
+
   match task {
     :read => reading
     :release => Operation { ..reading, rests_on: saved, record: saved }
@@ -164,7 +176,8 @@ pub spec fn Operation.accepts(self, reply: Reply, record: Record) -> Bool {
 // The reply is ignored, or it's counted, and then it may complete a majority and end the round.
 pub spec fn Operation.continues_as(self, next: Operation, peer: ServerId, reply: Reply) -> Bool {
   if next == self { return true }
-  if peer >= @heard.size or (next.call, next.reel, next.rests_on) != (@call, @reel, @rests_on) {
+  if peer >= @heard.size
+      or (next.call, next.reel, next.reason, next.rests_on) != (@call, @reel, @reason, @rests_on) {
     return false
   }
 

@@ -5,6 +5,7 @@ import ./cluster { Cluster, ServerCount }
 import ./message { Message, MessageId }
 import ./operation { Task }
 import ./record { CallId, ServerId, server_name }
+import ./records { plain }
 import ./transcript
 
 pub data Mistake { line_number: Int, problem: Text }
@@ -60,7 +61,9 @@ fn obey(edit cluster: Cluster, words: [Str], print: fn(Str)) {
     ["show", reel] => {
       check_reel_name(reel)
       for server in cluster.servers {
-        print("{server_name(server.id)} has {reel} saved as {server.disk.entry(reel).record}")
+        print(
+          "{server_name(server.id)} has {reel} saved as {server.disk.entry(reel, plain).record}"
+        )
       }
     }
     else => fail Problem { text: "can't understand '{words.join(" ")}'" }

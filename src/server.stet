@@ -1,8 +1,9 @@
 // The rules that one server follows. It sees only its own state and the messages that reach it.
 import ./disk { Disk }
-import ./message { Message, Reply, Request }
+import ./message { Body, Message, Reply, Request }
 import ./operation { Operation, Task, is_majority }
 import ./record { CallId, Record, ServerId }
+import ./records { plain }
 
 pub type Server {
   pub readonly id: ServerId,
@@ -25,16 +26,18 @@ pub fn Server.new(id: ServerId, server_count: Size) -> Server {
 }
 
 // Starts a read or a write. `requests` gives the messages to send for it.
-pub fn Server.begin(edit self, reel: Str, task: Task) -> CallId {
+pub fn Server.begin(edit self, reel: Str, task: Task, reason: Str = plain) -> CallId {
   @calls_begun += 1
   call = CallId { server: @id, number: @calls_begun }
-  @running[call] = Operation.new(call, reel, task, @disk.entry(reel).record, @server_count)
+  saved = @disk.entry(reel, reason).record
+  @running[call] = Operation.new(call, reel, reason, task, saved, @server_count)
   call
 }
 
 pub spec fn is_request_of(operation: Operation, call: CallId, message: Message) -> Bool {
   message.call == call
     and message.reel == operation.reel
+    and message.reason == operation.reason
     and message.peer < operation.heard.size
     and message.body == :request(operation.request())
 }
@@ -55,7 +58,8 @@ pub fn Server.requests(self, call: CallId) -> List<Message> {
   var messages = List<Message>()
   for peer, has_replied in operation.heard {
     if has_replied { continue }
-    messages.push(Message { call, reel: operation.reel, peer, body: :request(operation.request()) })
+    body = Body.request(operation.request())
+    messages.push(Message { call, reel: operation.reel, reason: operation.reason, peer, body })
   }
 
   messages
@@ -75,7 +79,7 @@ pub fn Server.receive(edit self, message: Message) -> Reaction {
 
   match message.body {
     :request(request) => {
-      reply = @disk.serve(message.reel, request)
+      reply = @disk.serve(message.reel, message.reason, request)
       :send([Message { ..message, body: :reply(reply) }])
     }
     :reply(reply) => {
@@ -150,8 +154,9 @@ pub spec fn Server.reacts_to_request(
   identical(next.running, @running)
     and sent.call == message.call
     and sent.reel == message.reel
+    and sent.reason == message.reason
     and sent.peer == message.peer
-    and @disk.serves(message.reel, request, reply, next.disk)
+    and @disk.serves(message.reel, message.reason, request, reply, next.disk)
 }
 
 pub spec fn Server.reacts_to_reply(

@@ -2,7 +2,7 @@ import ./message { Reply }
 import ./record { blank }
 
 fn reply(call: CallId, peer: ServerId, body: Reply) -> Message {
-  Message { call, reel: "R1", peer, body: :reply(body) }
+  Message { call, reel: "R1", reason: plain, peer, body: :reply(body) }
 }
 
 // Runs a call on a cluster of one, which sends its requests to itself.

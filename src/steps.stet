@@ -24,6 +24,7 @@ pub spec fn Cluster.keeps_calls(self, next: Cluster) -> Bool {
   every id, call in @history {
     next.history.get(id) is some(kept)
       and kept.reel == call.reel
+      and kept.reason == call.reason
       and kept.task == call.task
       and kept.evidence.saved == call.evidence.saved
       and (call.end is none or kept.end == call.end)
@@ -50,14 +51,18 @@ pub spec fn Cluster.keeps_order(self, next: Cluster) -> Bool {
 pub spec fn Cluster.keeps_records(self, next: Cluster) -> Bool {
   next.servers.size == @servers.size and every i, server in @servers {
     every reel: Reel {
-      not next.servers[i].disk.entry(reel).record.is_older_than(server.disk.entry(reel).record)
+      every reason: Reason {
+        kept = next.servers[i].disk.entry(reel, reason).record
+        not kept.is_older_than(server.disk.entry(reel, reason).record)
+      }
     }
   }
 }
 
 spec fn arrivals_after(arrivals: [Arrival], delivered: Message) -> [Arrival] {
   :request(:store(record)) = delivered.body else return arrivals
-  arrivals + [Arrival { server: delivered.peer, reel: delivered.reel, record }]
+  arrivals
+    + [Arrival { server: delivered.peer, reel: delivered.reel, reason: delivered.reason, record }]
 }
 
 // A call never stops running without the history's saying that it has ended.
