@@ -2,6 +2,7 @@
 // servers stood behind each answer. README.md says which rules that covers.
 import ./history { Call, End, History, Support }
 import ./record { CallId, Record, Reel, blank, newer_of }
+import ./records { plain }
 
 pub type Violation =
   | not_written(call: CallId, answer: Record)
@@ -55,12 +56,12 @@ fn check_answers(history: History) {
   var seen = Map<Reel, Record>(), earlier = Map<Reel, Record>()
   for (at, id) in timeline(history) {
     call = history[id]
-    record = call.answer() else written.get(id) else continue
+    record = call.answer_for(plain) else written.get(id) else continue
     edit newest_seen = seen.get_or_insert(call.reel, blank)
     edit newest_earlier = earlier.get_or_insert(call.reel, blank)
     if at != call.began {
       newest_earlier = newer_of(newest_earlier, record)
-      if call.answer() is not none { newest_seen = newer_of(newest_seen, record) }
+      if call.answer_for(plain) is not none { newest_seen = newer_of(newest_seen, record) }
     } else if call.counts_as_read() {
       if record.is_older_than(newest_seen) { fail Violation.went_back(id, record, newest_seen) }
     } else {
@@ -75,7 +76,7 @@ fn check_answers(history: History) {
 fn records_written(history: History) -> Map<CallId, Record> {
   var written = Map<CallId, Record>()
   for id, call in history {
-    answer = call.answer() else continue
+    answer = call.answer_for(plain) else continue
     if call.counts_as_read() and answer == blank { continue }
 
     is_accounted_for = history.get(answer.write) is some(write)

@@ -3,8 +3,12 @@ import random
 import ./history { Outcome }
 import ./operation { Task }
 import ./record { Status }
+import ./records { Records }
 
 fn id(number: Size) -> CallId { CallId { server: 0, number } }
+
+fn succeeded(record: Record) -> Outcome { :succeeded(Records.of(plain, record)) }
+fn refused(record: Record) -> Outcome { :refused(Records.of(plain, record)) }
 
 fn call(task: Task, began: Size, ended: Size, outcome: Outcome) -> Call {
   support = if outcome is :succeeded(_) | :refused(_) {
@@ -29,15 +33,15 @@ const hold = Record { version: 2, status: :on_hold, write: id(1) }
 
 test "a half-written hold may be missed until it's seen, and never after" {
   calls: List<Call> = [
-    call(:release, 0, 1, :succeeded(release)),
+    call(:release, 0, 1, succeeded(release)),
     call(:hold, 2, 3, :crashed),
-    call(:read, 4, 5, :succeeded(release)),
-    call(:read, 6, 8, :succeeded(hold)),
-    call(:read, 7, 9, :succeeded(release)),
+    call(:read, 4, 5, succeeded(release)),
+    call(:read, 6, 8, succeeded(hold)),
+    call(:read, 7, 9, succeeded(release)),
   ]
 
   check_calls(calls)
-  expect check_calls(calls + [call(:read, 10, 11, :succeeded(release))]) fails Violation.went_back(
+  expect check_calls(calls + [call(:read, 10, 11, succeeded(release))]) fails Violation.went_back(
     id(5),
     release,
     hold,
@@ -46,16 +50,16 @@ test "a half-written hold may be missed until it's seen, and never after" {
 
 test "a confirmed write can't be missed" {
   expect check_calls([
-    call(:release, 0, 1, :succeeded(release)),
-    call(:read, 2, 3, :succeeded(blank)),
+    call(:release, 0, 1, succeeded(release)),
+    call(:read, 2, 3, succeeded(blank)),
   ]) fails Violation.went_back(id(1), blank, release)
 }
 
 test "a release may overturn a hold that began before it, and never one that began after it" {
-  outcome: Outcome = each(:crashed, :succeeded(high_release))
+  outcome: Outcome = each(:crashed, succeeded(high_release))
   later: List<Call> = [
-    call(:hold, 2, 5, :succeeded(hold)),
-    call(:read, 7, 8, :succeeded(high_release)),
+    call(:hold, 2, 5, succeeded(hold)),
+    call(:read, 7, 8, succeeded(high_release)),
   ]
 
   check_calls([call(:release, 3, 4, outcome)] + later)
@@ -65,9 +69,9 @@ test "a release may overturn a hold that began before it, and never one that beg
 }
 
 test "a release has to outrank an unconfirmed write only if someone had seen it" {
-  writes: List<Call> = [call(:release, 4, 5, :succeeded(release)), call(:hold, 0, 1, :crashed)]
-  check_calls(writes + [call(:read, each(2, 6), 7, :succeeded(hold))])
-  witness = each(call(:read, 2, 3, :succeeded(hold)), call(:release, 2, 3, :refused(hold)))
+  writes: List<Call> = [call(:release, 4, 5, succeeded(release)), call(:hold, 0, 1, :crashed)]
+  check_calls(writes + [call(:read, each(2, 6), 7, succeeded(hold))])
+  witness = each(call(:read, 2, 3, succeeded(hold)), call(:release, 2, 3, refused(hold)))
   expect check_calls(writes + [witness]) fails Violation.outranked(id(0), release, hold)
 }
 
@@ -75,8 +79,8 @@ test "a hold has to outrank an unconfirmed write that had ended, though nobody h
   high_hold = Record { version: 3, status: :on_hold, write: id(0) }
   expect check_calls([
     call(:hold, 0, 1, :crashed),
-    call(:hold, 2, 3, :succeeded(hold)),
-    call(:read, 4, 5, :succeeded(high_hold)),
+    call(:hold, 2, 3, succeeded(hold)),
+    call(:read, 4, 5, succeeded(high_hold)),
   ]) fails Violation.outranked(id(1), hold, high_hold)
 }
 
@@ -86,10 +90,10 @@ test "an answer has to come from a write of that status to that reel, which had 
     call(:read, 0, 1, :timed_out),
     call(:release, 4, 5, :timed_out),
     Call { ..call(:release, 0, 1, :timed_out), reel: "R2" },
-    call(:release, 0, 1, :succeeded(Record { ..release, version: 2 })),
+    call(:release, 0, 1, succeeded(Record { ..release, version: 2 })),
   )
 
-  expect check_calls([write, call(:read, 2, 3, :succeeded(release))]) fails Violation.not_written(
+  expect check_calls([write, call(:read, 2, 3, succeeded(release))]) fails Violation.not_written(
     id(1),
     release,
   )
@@ -98,28 +102,28 @@ test "an answer has to come from a write of that status to that reel, which had 
 test "a write can't be confirmed with another's record" {
   expect check_calls([
     call(:release, 0, 2, :crashed),
-    call(:release, 1, 3, :succeeded(release)),
+    call(:release, 1, 3, succeeded(release)),
   ]) fails Violation.not_written(id(1), release)
 }
 
 test "a refusal counts as a read, of a record that has to be written and can't go back" {
-  writes: List<Call> = [call(:release, 0, 1, :succeeded(release)), call(:hold, 2, 3, :crashed)]
-  refusal = call(:release, 4, 5, :refused(hold))
-  check_calls(writes + [refusal, call(:release, 6, 7, :refused(hold))])
+  writes: List<Call> = [call(:release, 0, 1, succeeded(release)), call(:hold, 2, 3, :crashed)]
+  refusal = call(:release, 4, 5, refused(hold))
+  check_calls(writes + [refusal, call(:release, 6, 7, refused(hold))])
   expect check_calls([writes[0], call(:read, 2, 3, :crashed), refusal]) fails Violation.not_written(
     id(2),
     hold,
   )
 
-  later = each(call(:read, 6, 7, :succeeded(release)), call(:release, 6, 7, :refused(release)))
+  later = each(call(:read, 6, 7, succeeded(release)), call(:release, 6, 7, refused(release)))
   expect check_calls(writes + [refusal, later]) fails Violation.went_back(id(3), release, hold)
 }
 
 test "a refused release can't take effect" {
   expect check_calls([
-    call(:release, 0, 3, :refused(hold)),
-    call(:hold, 1, 2, :succeeded(hold)),
-    call(:read, 4, 5, :succeeded(high_release)),
+    call(:release, 0, 3, refused(hold)),
+    call(:hold, 1, 2, succeeded(hold)),
+    call(:read, 4, 5, succeeded(high_release)),
   ]) fails Violation.not_written(id(2), high_release)
 }
 
@@ -127,9 +131,9 @@ test "an answer needs more than half of the servers to have acknowledged it, and
   (server_count, majority) = each((1, 1), (2, 2), (3, 2), (4, 3), (5, 3))
   support = Support { acknowledged: each(0..=server_count), saved: each(0..=server_count) }
   (task, outcome) = each(
-    (Task.release, Outcome.succeeded(release)),
-    (Task.read, Outcome.succeeded(blank)),
-    (Task.release, Outcome.refused(blank)),
+    (Task.release, succeeded(release)),
+    (Task.read, succeeded(blank)),
+    (Task.release, refused(blank)),
   )
 
   end = End { at: 1, outcome, support }
@@ -163,7 +167,11 @@ expect "{Violation.went_back(id(5), release, hold)}"
 type Verdict = fine | not_written | out_of_order
 
 fn told(made: Call) -> Record? {
-  if made.end?.outcome is some(:succeeded(record) | :refused(record)) { record } else { none }
+  if made.end?.outcome is some(:succeeded(records) | :refused(records)) {
+    records.get(plain)
+  } else {
+    none
+  }
 }
 
 // What the call counts as.
@@ -245,7 +253,7 @@ fn made_up_calls(edit rng: random.Rng) -> List<Call> {
       else => if reels[source] == reels[number] { records[source] } else { blank }
     }
 
-    answered: Outcome = if is_refused { :refused(answer) } else { :succeeded(answer) }
+    answered: Outcome = if is_refused { refused(answer) } else { succeeded(answer) }
     outcome: Outcome = if rng.below(4) == 0 { :crashed } else { answered }
     (a, b) = (moments[2 * number], moments[2 * number + 1])
     made = Call { ..call(tasks[number], min(a, b), max(a, b), outcome), reel: reels[number] }

@@ -7,7 +7,7 @@ import ./history { Call, End, Evidence, History, Outcome, Support }
 import ./message { Message, MessageId, Reply }
 import ./operation { Operation, Task, is_majority }
 import ./record { CallId, Record, Reel, ServerId, blank }
-import ./records { Reason, plain }
+import ./records { Reason, Records, plain }
 import ./routes { Routes }
 import ./server { Reaction, Server }
 
@@ -23,8 +23,8 @@ pub type Event =
   | crashed(ServerId)
   | restarted(ServerId)
 
-// A request to store this record has reached this server while it was up.
-data Arrival { server: ServerId, reel: Reel, reason: Reason, record: Record }
+// A request to store these records has reached this server while it was up.
+data Arrival { server: ServerId, reel: Reel, records: Records }
 
 pub type Cluster {
   pub readonly servers: List<Server>,
@@ -44,12 +44,10 @@ pub type Cluster {
   claim moments_are_in_order(@history, @clock)
   claim beginnings_are_sound(@history)
   claim disks_hold_the_newest(@servers, @arrivals)
-  claim every arrival in @arrivals {
-    was_written(@history, arrival.reel, arrival.reason, arrival.record)
-  }
+  claim every arrival in @arrivals { were_written(@history, arrival.reel, arrival.records) }
   claim every method { (old self).leads_to(self) }
   claim every pub method { (old self).notes_each_end(self) }
-  claim every method except [deliver, settle, hand_over] { @arrivals == old @arrivals }
+  claim every method except [deliver, settle, hand_over] { identical(@arrivals, old @arrivals) }
   claim every method except [crash, restart] { @is_up == old @is_up }
 
 pub fn Cluster.new(server_count: ServerCount) -> Cluster {
@@ -90,9 +88,9 @@ pub fn Cluster.begin(
 
   spec before = State { servers: @servers, history: @history, clock: @clock }
   call = @servers[server].begin(reel, task, reason)
-  spec saved = @servers[server].disk.entry(reel, reason).record
+  spec saved = @servers[server].disk.entry(reel).records.get(reason)
   proof written_is_reserved(before, reel, reason, saved)
-  spec now = entries(@servers, reel, reason)
+  spec now = entries(@servers, reel)
   spec evidence = Evidence { saved, before: now, after: now }
   @history[call] = Call { reel, reason, task, began: @clock, evidence: proof_only(evidence) }
   @clock += 1
@@ -109,18 +107,19 @@ pub fn Cluster.send_requests(edit self, call: CallId) {
 // A message that reaches a server while it's down is lost.
 pub fn Cluster.deliver(edit self, id: MessageId) {
   claim (old @in_flight).get(id) is some(delivered)
-    and @arrivals
-      == if (old @is_up)[delivered.receiver()] {
-        arrivals_after(old @arrivals, delivered)
-      } else {
-        old @arrivals
-      }
+    and if (old @is_up)[delivered.receiver()] {
+      identical(@arrivals, arrivals_after(old @arrivals, delivered))
+    } else {
+      identical(@arrivals, old @arrivals)
+    }
 
   // A server that's down can't be reached: it saves nothing, sends nothing and ends no call.
   claim if (old @in_flight).get(id) is some(delivered) and not (old @is_up)[delivered.receiver()] {
     identical(@servers, old @servers)
       and identical(@history, old @history)
-      and every other, message in @in_flight { (old @in_flight).get(other) == message }
+      and every other, message in @in_flight {
+        identical((old @in_flight).get(other), some(message))
+      }
   }
 
   message = @take_from_flight(id)
@@ -136,8 +135,8 @@ pub fn Cluster.deliver(edit self, id: MessageId) {
 
   match @hand_over(message) {
     :send(messages) => @send_all(messages)
-    :confirm(record) => @end(message.call, :succeeded(record))
-    :refuse(record) => @end(message.call, :refused(record))
+    :confirm(records) => @end(message.call, :succeeded(records))
+    :refuse(records) => @end(message.call, :refused(records))
   }
 }
 
@@ -193,14 +192,13 @@ pub fn Cluster.restart(edit self, server: ServerId) {
 fn Cluster.hand_over(edit self, message: Message) -> Reaction {
   proved require message_is_sound(@servers, @history, message)
   claim reaction_is_sound(@servers, @history, message.call, result)
-  claim @arrivals == arrivals_after(old @arrivals, message)
+  claim identical(@arrivals, arrivals_after(old @arrivals, message))
 
   spec before = State { servers: @servers, history: @history, clock: @clock }
   reaction = @servers[message.receiver()].receive(message)
   @arrivals = proof_only(arrivals_after(@arrivals, message))
-  call = @history[message.call]
-  spec evidence = evidence_now(@servers, message.call, call)
-  @history[message.call] = Call { ..call, evidence: proof_only(evidence) }
+  spec evidence = evidence_now(@servers, message.call, @history[message.call])
+  @history[message.call].evidence = proof_only(evidence)
   spec after = State { servers: @servers, history: @history, clock: @clock }
   proof after_receiving(before, message, reaction, after)
   proof newest_is_kept(before, message, reaction, after, old @arrivals)
@@ -227,8 +225,8 @@ fn Cluster.put_in_flight(edit self, message: Message) -> MessageId {
 }
 
 fn Cluster.take_from_flight(edit self, id: MessageId) -> Message {
-  claim (old @in_flight).get(id) == result
-  claim every other, message in @in_flight { (old @in_flight).get(other) == message }
+  claim identical((old @in_flight).get(id), some(result))
+  claim every other, message in @in_flight { identical((old @in_flight).get(other), some(message)) }
 
   message = @in_flight.swap_remove(id) else panic("only a message in flight can leave it")
   @routes.remove(id, message)
@@ -245,28 +243,26 @@ fn Cluster.end(edit self, id: CallId, outcome: Outcome) {
 
   call = @history[id]
   spec after = if outcome.answer() is not none {
-    entries(@servers, call.reel, call.reason)
+    entries(@servers, call.reel)
   } else {
     call.evidence.after
   }
 
   spec evidence = Evidence { ..call.evidence, after }
-  end = End { at: @clock, outcome, support: @support(id, call.reel, call.reason, outcome) }
+  end = End { at: @clock, outcome, support: @support(id, call.reel, outcome) }
   @history[id] = Call { ..call, end, evidence: proof_only(evidence) }
   @clock += 1
   _ = @acknowledgers.swap_remove(id)
   @events.push(:ended(id))
 }
 
-fn Cluster.support(self, id: CallId, reel: Str, reason: Str, outcome: Outcome) -> Support {
-  claim if outcome.answer() is some(answer) { result.saved == @holder_count(reel, reason, answer) }
+fn Cluster.support(self, id: CallId, reel: Str, outcome: Outcome) -> Support {
+  claim if outcome.answer() is some(answer) { result.saved == @holder_count(reel, answer) }
 
-  record = outcome.answer() else return Support {}
+  records = outcome.answer() else return Support {}
   Support {
     acknowledged: @acknowledgers.get(id)?.size else 0,
-    saved: @servers.count(
-      server => not server.disk.entry(reel, reason).record.is_older_than(record)
-    ),
+    saved: @servers.count(server => server.disk.entry(reel).records.reason_behind(records) is none),
   }
 }
 

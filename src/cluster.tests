@@ -12,7 +12,7 @@ fn Cluster.find_messages(self, matches: fn(Message) -> Bool) -> List<MessageId> 
 fn Cluster.run(edit self, group: [ServerId], reel: Str, task: Task) -> Text {
   call = @begin(group[0], reel, task)
   @settle(group)
-  record = @history[call].answer() else return "no answer"
+  record = @history[call].answer_for(plain) else return "no answer"
   "{record}"
 }
 
@@ -42,8 +42,9 @@ test "each reason has its own record, and a release lifts only its own reason's 
   expect cluster.history[release].has_succeeded()
 
   disk = cluster.servers[1].disk
-  expect disk.entry("R1", held).record == Record { version: 1, status: :on_hold, write: hold }
-  expect disk.entry("R1", other).record == Record { version: 1, status: :released, write: release }
+  expect disk.entry("R1").records.get(held) == Record { version: 1, status: :on_hold, write: hold }
+  expect disk.entry("R1").records.get(other)
+    == Record { version: 1, status: :released, write: release }
 }
 
 test "half of the servers can't succeed, even if every message is repeated" {
@@ -195,11 +196,11 @@ test "each server has the newest record that has reached it" (
     for reel in ["R1", "R2"] {
       received = events.filter_map(event => {
         :delivered(message) = event else return none
-        :request(:store(record)) = message.body else return none
-        if message.peer == server.id and message.reel == reel { record } else { none }
+        :request(:store(records)) = message.body else return none
+        if message.peer == server.id and message.reel == reel { records.get(plain) } else { none }
       })
 
-      expect server.disk.entry(reel, plain).record == newest_of(received)
+      expect server.disk.entry(reel).records.get(plain) == newest_of(received)
     }
   }
 }
@@ -226,7 +227,7 @@ test "three writes of one version settle alike, though each server gets them in 
   }
 
   winner = writes[tasks.find_last_where(task => task == :hold) else 2]
-  expect cluster.servers.all(server => server.disk.entry("R1", plain).record.write == winner)
+  expect cluster.servers.all(server => server.disk.entry("R1").records.get(plain).write == winner)
 }
 
 test "the history's moments are in the order of the events" (
@@ -300,7 +301,7 @@ test "after any faults, any bare majority that can talk finishes its calls" (
 }
 
 fn Cluster.saved(self, server: ServerId) -> Record {
-  @servers[server].disk.entry("R1", plain).record
+  @servers[server].disk.entry("R1").records.get(plain)
 }
 
 test "a release is refused just if its majority has a newer record than its server began with" (
@@ -336,7 +337,13 @@ test "a release is refused just if its majority has a newer record than its serv
 
   release = Record { version: rests_on.version + 1, status: :released, write: call }
   is_refused = newest != rests_on
-  expect cluster.outcome(call) == if is_refused { :refused(newest) } else { :succeeded(release) }
+  expect cluster.outcome(call)
+    == if is_refused {
+      :refused(Records.of(plain, newest))
+    } else {
+      :succeeded(Records.of(plain, release))
+    }
+
   expect majority.all(server => cluster.saved(server) == if is_refused { newest } else { release })
 }
 

@@ -1,21 +1,27 @@
 // A server's saved copies of the records, and how it answers requests about them.
 import ./message { Reply, Request }
-import ./record { Record, Reel, blank, newer_of }
-import ./records { Reason }
+import ./record { Reel }
+import ./records { Reason, Records }
 
-// `highest` is the highest version number that's been reserved or stored here.
-pub data Entry { record: Record, highest: Size } where record.version <= highest
+// What's saved of one reel. `reserved` has each reason's highest reserved version number.
+pub data Entry { records: Records, reserved: Map<Reason, Size> }
 
-pub type Disk { entries: Map<(Reel, Reason), Entry> }
+const unwritten = Entry { records: Records.new(), reserved: Map() }
+
+// Returns the highest version number that's been reserved or stored here for this reason.
+pub fn Entry.highest(self, reason: Str) -> Size {
+  max(@reserved.get(reason) else 0, @records.get(reason).version)
+}
+
+pub type Disk { entries: Map<Reel, Entry> }
 
 pub fn Disk.new() -> Disk { Disk { entries: Map() } }
 
-pub fn Disk.entry(self, reel: Str, reason: Str) -> Entry {
-  @entries.get((reel, reason)) else Entry { record: blank, highest: 0 }
-}
+pub fn Disk.entry(self, reel: Str) -> read Entry { @entries.get(reel) else unwritten }
 
 pub spec fn Entry.has_reached(self, other: Entry) -> Bool {
-  not @record.is_older_than(other.record) and @highest >= other.highest
+  @records.covers(other.records)
+    and every reason: Reason { @highest(reason) >= other.highest(reason) }
 }
 
 pub spec fn Disk.serves(
@@ -26,46 +32,37 @@ pub spec fn Disk.serves(
   reply: Reply,
   next: Disk,
 ) -> Bool {
-  before = @entry(reel, reason)
-  after = next.entry(reel, reason)
-  record = if request is :store(given) { newer_of(before.record, given) } else { before.record }
+  before = @entry(reel)
+  after = next.entry(reel)
 
   // No request, however late or often it comes, takes a reel back or touches another reel.
   after.has_reached(before)
-    and (every other: Reel {
-      every other_reason: Reason {
-        (other == reel and other_reason == reason)
-          or next.entry(other, other_reason) == @entry(other, other_reason)
-      }
-    })
-    and after.record == record
+    and (every other: Reel { other == reel or identical(next.entry(other), @entry(other)) })
+    and (request is :store(_) or identical(after.records, before.records))
     and match request {
-      :ask_version => reply == :has_version(after.highest)
-      :reserve(version) => reply == :reserved(version) and after.highest >= version
-      :ask_record => reply == :has_record(after.record)
-      :store(given) => reply == :stored(given)
+      :ask_version => reply is :has_version(version) and version == after.highest(reason)
+      :reserve(version) => reply == :reserved(version) and after.highest(reason) >= version
+      :ask_record => identical(reply, :has_record(after.records))
+      :store(given) =>
+        identical(reply, :stored(given)) and after.records.is_merge_of(before.records, given)
     }
 }
 
-// Saves what the request asks for, and only then gives the reply.
+// Saves what the request asks for, all or nothing, and only then gives the reply.
 pub fn Disk.serve(edit self, reel: Str, reason: Str, request: Request) -> Reply {
   claim (old self).serves(reel, reason, request, result, self)
 
-  entry = @entry(reel, reason)
   match request {
-    :ask_version => :has_version(entry.highest)
+    :ask_version => :has_version(@entry(reel).highest(reason))
     :reserve(version) => {
-      @entries[(reel, reason)] = Entry { ..entry, highest: max(entry.highest, version) }
+      edit highest = @entries.get_or_insert(reel, unwritten).reserved.get_or_insert(reason, 0)
+      highest = max(highest, version)
       :reserved(version)
     }
-    :ask_record => :has_record(entry.record)
-    :store(record) => {
-      @entries[(reel, reason)] = Entry {
-        record: newer_of(entry.record, record),
-        highest: max(entry.highest, record.version),
-      }
-
-      :stored(record)
+    :ask_record => :has_record(@entry(reel).records)
+    :store(records) => {
+      @entries.get_or_insert(reel, unwritten).records.merge(records)
+      :stored(records)
     }
   }
 }

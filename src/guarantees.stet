@@ -2,12 +2,10 @@
 // losses, repeats, timeouts and crashes, in any order and with any number of servers.
 part of cluster
 
-// The call is about this reel and reason, and it succeeded with this record or was refused with it.
+// The call is about this reel, and it succeeded or was refused with this record for this reason. A
+// read or a release has one for every reason, whether or not its answer shows it.
 pub spec fn Cluster.answered(self, id: CallId, reel: Reel, reason: Reason, record: Record) -> Bool {
-  @history.get(id) is some(call)
-    and call.reel == reel
-    and call.reason == reason
-    and call.answer() == record
+  @history.get(id) is some(call) and call.reel == reel and call.answer_for(reason) == record
 }
 
 // The first call had ended, in success or not, when the second began.
@@ -52,9 +50,11 @@ pub proof fn answers_never_go_back(
 
   a = cluster.history[first]
   b = cluster.history[later]
-  majority_lasts(a.evidence.after, b.evidence.before, :has_stored, seen)
-  majorities_overlap(b.evidence.before, seen, answer)
-  majorities_overlap(b.evidence.before, seen, b.evidence.saved)
+  stored = a.answer() else return
+  found = b.answer() else return
+  majority_lasts(a.evidence.after, b.evidence.before, :has_stored(stored))
+  majorities_overlap(b.evidence.before, :has_stored(stored), :had_nothing_newer(found))
+  majorities_overlap(b.evidence.before, :has_stored(stored), :had_lower_version(reason, answer))
 }
 
 // Once anyone has seen a hold, a later call can only answer with a release that isn't an earlier
@@ -147,7 +147,7 @@ pub proof fn answers_were_written(
       and write.reel == reel
       and write.reason == reason
       and write.task.writes == answer.status)
-  claim if cluster.history[id].task != :read and not cluster.ended_as(id, :refused(answer)) {
+  claim if cluster.history[id].reason == reason and not cluster.history[id].counts_as_read() {
     answer.write == id and answer != blank
   }
 
@@ -159,28 +159,18 @@ pub proof fn answers_were_written(
   }
 }
 
-// How many servers have this record or a newer one saved.
-pub spec fn Cluster.holder_count(self, reel: Reel, reason: Reason, record: Record) -> Int {
-  @servers.count(server => not server.disk.entry(reel, reason).record.is_older_than(record))
+// How many servers have all of these records saved, or newer ones.
+pub spec fn Cluster.holder_count(self, reel: Reel, records: Records) -> Int {
+  @servers.count(server => server.disk.entry(reel).records.covers(records))
 }
 
-// After a success or a refusal, more than half of the servers hold that record, for good.
-pub proof fn success_means_a_majority(
-  cluster: Cluster,
-  reel: Reel,
-  reason: Reason,
-  id: CallId,
-  answer: Record,
-) {
-  require cluster.answered(id, reel, reason, answer)
-  claim 2 * cluster.holder_count(reel, reason, answer) > cluster.servers.size
+// After a success or a refusal, more than half of the servers hold its records, for good.
+pub proof fn success_means_a_majority(cluster: Cluster, id: CallId, answer: Records) {
+  require cluster.ended_as(id, :succeeded(answer)) or cluster.ended_as(id, :refused(answer))
+  claim 2 * cluster.holder_count(cluster.history[id].reel, answer) > cluster.servers.size
 
-  majority_lasts(
-    cluster.history[id].evidence.after,
-    entries(cluster.servers, reel, reason),
-    :has_stored,
-    answer,
-  )
+  call = cluster.history[id]
+  majority_lasts(call.evidence.after, entries(cluster.servers, call.reel), :has_stored(answer))
 }
 
 pub spec fn Cluster.has_saved(
@@ -190,10 +180,10 @@ pub spec fn Cluster.has_saved(
   reason: Reason,
   record: Record,
 ) -> Bool {
-  server < @servers.size and @servers[server].disk.entry(reel, reason).record == record
+  server < @servers.size and @servers[server].disk.entry(reel).records.get(reason) == record
 }
 
-// A request to store the record has reached the server, from its write or from a read.
+// A request to store the record has reached the server, from its write or from another call.
 pub spec fn Cluster.has_received(
   self,
   server: ServerId,
@@ -201,7 +191,7 @@ pub spec fn Cluster.has_received(
   reason: Reason,
   record: Record,
 ) -> Bool {
-  @arrivals.has(Arrival { server, reel, reason, record })
+  any arrival in @arrivals { arrival.brings(server, reel, reason, record) }
 }
 
 // A server that a hold has reached never has an earlier release saved, whichever of the two reached
@@ -224,7 +214,7 @@ pub proof fn a_release_never_overturns_a_later_hold(
   }
 }
 
-// The call's server had this record saved for its reel when the call began.
+// The call's server had this record saved for its reel and reason when the call began.
 pub spec fn Cluster.rests_on(self, id: CallId, record: Record) -> Bool {
   @history.get(id) is some(call) and call.evidence.saved == record
 }
@@ -243,17 +233,20 @@ pub proof fn a_release_takes_the_next_version(
   claim release.version == saved.version + 1
 }
 
-// Only a release is ever refused, and only with a newer record than the one it rests on. That
-// record is its answer, so every guarantee about answers covers it.
+// Only a release is ever refused, and only with a newer record for its own reason than the one it
+// rests on. That record is its answer, so every guarantee about answers covers it.
 pub proof fn a_refusal_shows_a_newer_record(
   cluster: Cluster,
   id: CallId,
   saved: Record,
-  shown: Record,
+  found: Records,
 ) {
-  require cluster.ended_as(id, :refused(shown)), cluster.rests_on(id, saved)
-  claim cluster.history[id].task == :release and saved.is_older_than(shown)
-  claim cluster.answered(id, cluster.history[id].reel, cluster.history[id].reason, shown)
+  spec call = cluster.history[id]
+
+  require cluster.ended_as(id, :refused(found)), cluster.rests_on(id, saved)
+
+  claim call.task == :release and saved.is_older_than(found.get(call.reason))
+  claim cluster.answered(id, call.reel, call.reason, found.get(call.reason))
 }
 
 // No record of a refused release ever reaches a server, is saved or is anyone's answer.
@@ -262,9 +255,9 @@ pub proof fn a_refused_release_never_takes_effect(
   reel: Reel,
   reason: Reason,
   record: Record,
-  shown: Record,
+  found: Records,
 ) {
-  require record != blank, cluster.ended_as(record.write, :refused(shown))
+  require record != blank, cluster.ended_as(record.write, :refused(found))
   claim every server: ServerId {
     not cluster.has_received(server, reel, reason, record)
       and not cluster.has_saved(server, reel, reason, record)
@@ -293,8 +286,9 @@ pub proof fn servers_settle_alike(
 
   // So do two that have received the same records, or none.
   claim if (every record: Record {
-    cluster.has_received(one, reel, reason, record)
-      == cluster.has_received(other, reel, reason, record)
+    record == blank
+      or cluster.has_received(one, reel, reason, record)
+        == cluster.has_received(other, reel, reason, record)
   }) {
     kept == other_kept
   }

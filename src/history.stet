@@ -2,16 +2,15 @@
 import ./disk { Entry }
 import ./operation { Task }
 import ./record { CallId, Record, Reel, blank }
-import ./records { Reason, plain }
+import ./records { Reason, Records, plain }
 
-// A refused release shows the newer record that it found. After a timeout or a crash, the caller
-// can't tell whether a write will take effect.
-pub type Outcome = succeeded(Record) | refused(Record) | timed_out | crashed
+// An answer has the records that the call's last round stored. After a timeout or a crash, the
+// caller can't tell whether a write will take effect.
+pub type Outcome = succeeded(Records) | refused(Records) | timed_out | crashed
 
-// Returns the record that the caller is told of, if there is one.
-pub fn Outcome.answer(self) -> Record? {
+pub fn Outcome.answer(self) -> read Records? {
   match self {
-    :succeeded(record) | :refused(record) => record
+    :succeeded(records) | :refused(records) => records
     :timed_out | :crashed => none
   }
 }
@@ -32,28 +31,34 @@ pub data End { at: Size, outcome: Outcome, support: Support = Support {} }
 // that the audit needn't take a server's word for its majority.
 pub data Support {
   acknowledged: Size = 0,  // The different servers whose `stored` reply had reached the call.
-  saved: Size = 0,         // The servers that had its record saved, or a newer one.
+  saved: Size = 0,         // The servers that had all of its records saved, or newer ones.
 }
 
 // What the proof remembers of a call. Each list has every server's entry for the call's reel.
 pub spec data Evidence {
-  saved: Record,              // What its own server had saved when it began.
+  saved: Record,              // What its own server had saved for its reason when it began.
   before: [Entry],            // When the call began.
   after: [Entry],             // When it began its last round, and then when it answered.
-  storing: Record? = none,    // What it sent out in its last round, if it got that far.
-  is_refusing: Bool = false,  // That round is a release's write-back of a newer record.
+  storing: Records? = none,   // What it sent out in its last round, if it got that far.
+  is_refusing: Bool = false,  // That round is a release's write-back of what it found.
 }
 
 pub type History = Map<CallId, Call>
 
-// Returns the record that the caller was told was read or written, or that a refusal showed.
-pub fn Call.answer(self) -> Record? {
+// Returns the records that were read or written, or that a refusal found.
+pub fn Call.answer(self) -> read Records? {
   if @end is some(end) { end.outcome.answer() } else { none }
 }
 
 pub fn Call.has_succeeded(self) -> Bool { @end is some(End { outcome: :succeeded(_), .. }) }
 
 pub fn Call.is_refused(self) -> Bool { @end is some(End { outcome: :refused(_), .. }) }
+
+// Returns the answer's record for this reason. A hold doesn't look at any reason but its own.
+pub fn Call.answer_for(self, reason: Str) -> Record? {
+  if @task == :hold and reason != @reason { return none }
+  (try @answer()).get(reason)
+}
 
 // A refusal shows a record and writes none of its own, so the rules take it for a read.
 pub fn Call.counts_as_read(self) -> Bool { @task == :read or @is_refused() }

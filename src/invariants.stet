@@ -1,38 +1,44 @@
 // What's true of a cluster between any two steps. Together, these facts give its guarantees.
 part of cluster
 
-spec fn entries(servers: [Server], reel: Reel, reason: Reason) -> [Entry] {
-  servers.map(server => server.disk.entry(reel, reason))
+spec fn entries(servers: [Server], reel: Reel) -> [Entry] {
+  servers.map(server => server.disk.entry(reel))
 }
 
 spec fn all_reached(later: [Entry], earlier: [Entry]) -> Bool {
   later.size == earlier.size and every i in 0..later.size { later[i].has_reached(earlier[i]) }
 }
 
-// What one server's entry can say about a record.
-type Fact = had_lower_version | has_reserved | had_nothing_newer | has_stored
+// What one server's entry can say about a reason's record, or about all of a reel's.
+type Fact =
+  | had_lower_version(Reason, Record)
+  | has_reserved(Reason, Record)
+  | had_nothing_newer_for(Reason, Record)
+  | had_nothing_newer(Records)
+  | has_stored(Records)
 
-spec fn shows(entry: Entry, fact: Fact, record: Record) -> Bool {
+spec fn shows(entry: Entry, fact: Fact) -> Bool {
   match fact {
-    :had_lower_version => entry.highest < record.version
-    :has_reserved => entry.highest >= record.version
-    :had_nothing_newer => not record.is_older_than(entry.record)
-    :has_stored => not entry.record.is_older_than(record)
+    :had_lower_version(reason, record) => entry.highest(reason) < record.version
+    :has_reserved(reason, record) => entry.highest(reason) >= record.version
+    :had_nothing_newer_for(reason, record) => not record.is_older_than(entry.records.get(reason))
+    :had_nothing_newer(records) => records.covers(entry.records)
+    :has_stored(records) => entry.records.covers(records)
   }
 }
 
-spec fn majority_shows(copies: [Entry], fact: Fact, record: Record) -> Bool {
+spec fn majority_shows(copies: [Entry], fact: Fact) -> Bool {
   opaque
-  2 * copies.count(entry => shows(entry, fact, record)) > copies.size
+  2 * copies.count(entry => shows(entry, fact)) > copies.size
 }
 
-spec fn heard_show(heard: [Bool], copies: [Entry], fact: Fact, record: Record) -> Bool {
+spec fn heard_show(heard: [Bool], copies: [Entry], fact: Fact) -> Bool {
   heard.size == copies.size and every i in 0..heard.size {
-    if heard[i] { shows(copies[i], fact, record) }
+    if heard[i] { shows(copies[i], fact) }
   }
 }
 
-// The record is blank, or it's the one that a write to this reel sent out.
+// The record is blank, or it's the one that a write to this reel and reason sent out.
 spec fn was_written(history: History, reel: Reel, reason: Reason, record: Record) -> Bool {
   record == blank
     or (history.get(record.write) is some(write)
@@ -40,20 +46,32 @@ spec fn was_written(history: History, reel: Reel, reason: Reason, record: Record
       and write.reason == reason
       and write.task != :read
       and not write.evidence.is_refusing
-      and write.evidence.storing == record)
+      and write.evidence.storing is some(sent)
+      and sent.get(reason) == record)
 }
 
-spec fn is_own_record(id: CallId, call: Call, record: Record) -> Bool {
-  record.write == id and call.task.writes == record.status
+spec fn were_written(history: History, reel: Reel, records: Records) -> Bool {
+  every reason: Reason { was_written(history, reel, reason, records.get(reason)) }
 }
 
-// What a write's first round has shown of the version that it chose.
-spec fn version_is_sound(call: Call, record: Record) -> Bool {
+// A write has its own record, along with any that it found for other reasons.
+spec fn is_own_write(history: History, id: CallId, call: Call, records: Records) -> Bool {
+  own = records.get(call.reason)
+  own.write == id and call.task.writes == own.status and every reason: Reason {
+    reason == call.reason or was_written(history, call.reel, reason, records.get(reason))
+  }
+}
+
+// What a write's first round has shown of the version that it chose, and of the other records.
+spec fn version_is_sound(call: Call, records: Records) -> Bool {
   Evidence { saved, before, .. } = call.evidence
+  own = records.get(call.reason)
   if call.task == :release {
-    record.version == saved.version + 1 and majority_shows(before, :had_nothing_newer, saved)
+    own.version == saved.version + 1
+      and majority_shows(before, :had_nothing_newer_for(call.reason, saved))
+      and majority_shows(before, :had_nothing_newer(records))
   } else {
-    majority_shows(before, :had_lower_version, record)
+    majority_shows(before, :had_lower_version(call.reason, own))
   }
 }
 
@@ -64,12 +82,12 @@ spec fn operation_is_sound(
   operation: Operation,
 ) -> Bool {
   call = history.get(id) else return false
-  Operation { record, heard, .. } = operation
+  Operation { reason, records, heard, .. } = operation
   Evidence { saved, before, storing, is_refusing, .. } = call.evidence
   call.end is none
     and id == operation.call
     and call.reel == operation.reel
-    and call.reason == operation.reason
+    and call.reason == reason
     and (if call.task == :release {
       operation.rests_on == saved
     } else {
@@ -80,17 +98,18 @@ spec fn operation_is_sound(
     and match operation.round {
       :ask_version => storing is none
         and call.task == :hold
-        and is_own_record(id, call, record)
-        and heard_show(heard, before, :had_lower_version, record)
+        and is_own_write(history, id, call, records)
+        and heard_show(heard, before, :had_lower_version(reason, operation.record()))
       :reserve => storing is none
-        and is_own_record(id, call, record)
-        and version_is_sound(call, record)
-        and heard_show(heard, now, :has_reserved, record)
+        and is_own_write(history, id, call, records)
+        and version_is_sound(call, records)
+        and heard_show(heard, now, :has_reserved(reason, operation.record()))
       :ask_record => storing is none
         and call.task != :hold
-        and was_written(history, call.reel, call.reason, record)
-        and heard_show(heard, before, :had_nothing_newer, record)
-      :store | :refuse => storing == record and heard_show(heard, now, :has_stored, record)
+        and were_written(history, call.reel, records)
+        and heard_show(heard, before, :had_nothing_newer(records))
+      :store | :refuse =>
+        identical(storing, some(records)) and heard_show(heard, now, :has_stored(records))
     }
 }
 
@@ -98,19 +117,10 @@ spec fn servers_are_sound(servers: [Server], history: History) -> Bool {
   every i, server in servers {
     server.id == i
       and server.server_count == servers.size
-      and (every reel: Reel {
-        every reason: Reason {
-          was_written(history, reel, reason, server.disk.entry(reel, reason).record)
-        }
-      })
+      and (every reel: Reel { were_written(history, reel, server.disk.entry(reel).records) })
       and every id, operation in server.running {
         id.server == i
-          and operation_is_sound(
-            entries(servers, operation.reel, operation.reason),
-            history,
-            id,
-            operation,
-          )
+          and operation_is_sound(entries(servers, operation.reel), history, id, operation)
       }
   }
 }
@@ -125,33 +135,36 @@ spec fn message_is_sound(servers: [Server], history: History, message: Message) 
   }
 
   before = call.evidence.before[message.peer]
-  now = servers[message.peer].disk.entry(message.reel, message.reason)
+  now = servers[message.peer].disk.entry(message.reel)
   match message.body {
-    :request(:store(record)) => was_written(history, message.reel, message.reason, record)
+    :request(:store(records)) => were_written(history, message.reel, records)
     :request(_) => true
-    :reply(:has_version(version)) => before.highest <= version
-    :reply(:reserved(version)) => now.highest >= version
-    :reply(:has_record(record)) => shows(before, :had_nothing_newer, record)
-      and was_written(history, message.reel, message.reason, record)
-    :reply(:stored(record)) => shows(now, :has_stored, record)
+    :reply(:has_version(version)) => before.highest(message.reason) <= version
+    :reply(:reserved(version)) => now.highest(message.reason) >= version
+    :reply(:has_record(records)) =>
+      shows(before, :had_nothing_newer(records)) and were_written(history, message.reel, records)
+    :reply(:stored(records)) => shows(now, :has_stored(records))
   }
 }
 
 spec fn call_is_sound(history: History, id: CallId, call: Call) -> Bool {
   Evidence { saved, before, after, storing, is_refusing } = call.evidence
-  record = storing else return call.answer() is none
-  was_written(history, call.reel, call.reason, record)
+  records = storing else return call.answer() is none
+  were_written(history, call.reel, records)
     and (call.answer() is none
-      or (call.answer() == record
+      or (call.answer() is some(answer)
+        and identical(answer, records)
         and call.is_refused() == is_refusing
-        and majority_shows(after, :has_stored, record)))
-    and (if is_refusing { call.task == :release and saved.is_older_than(record) })
+        and majority_shows(after, :has_stored(records))))
+    and (if is_refusing {
+      call.task == :release and saved.is_older_than(records.get(call.reason))
+    })
     and if call.task == :read or is_refusing {
-      majority_shows(before, :had_nothing_newer, record)
+      majority_shows(before, :had_nothing_newer(records))
     } else {
-      is_own_record(id, call, record)
-        and version_is_sound(call, record)
-        and majority_shows(after, :has_reserved, record)
+      is_own_write(history, id, call, records)
+        and version_is_sound(call, records)
+        and majority_shows(after, :has_reserved(call.reason, records.get(call.reason)))
     }
 }
 
@@ -160,13 +173,11 @@ spec fn history_is_sound(servers: [Server], history: History, clock: Int) -> Boo
     id.server < servers.size
       and id.number <= servers[id.server].calls_begun
       and call.began < clock
-      and all_reached(entries(servers, call.reel, call.reason), call.evidence.before)
-      and all_reached(entries(servers, call.reel, call.reason), call.evidence.after)
+      and all_reached(entries(servers, call.reel), call.evidence.before)
+      and all_reached(entries(servers, call.reel), call.evidence.after)
       and call_is_sound(history, id, call)
       and every _, earlier in history {
-        if earlier.reel == call.reel
-            and earlier.reason == call.reason
-            and earlier.ended_before(call) {
+        if earlier.reel == call.reel and earlier.ended_before(call) {
           all_reached(call.evidence.before, earlier.evidence.after)
         }
       }
@@ -177,11 +188,9 @@ spec fn history_is_sound(servers: [Server], history: History, clock: Int) -> Boo
 // later call began.
 spec fn beginnings_are_sound(history: History) -> Bool {
   every _, call in history {
-    majority_shows(call.evidence.before, :has_reserved, call.evidence.saved)
+    majority_shows(call.evidence.before, :has_reserved(call.reason, call.evidence.saved))
       and every _, earlier in history {
-        if earlier.reel == call.reel
-            and earlier.reason == call.reason
-            and earlier.began < call.began {
+        if earlier.reel == call.reel and earlier.began < call.began {
           all_reached(call.evidence.before, earlier.evidence.before)
         }
       }
@@ -195,8 +204,8 @@ spec fn evidence_now(servers: [Server], id: CallId, call: Call) -> Evidence {
       and call.evidence.storing is none {
     return Evidence {
       ..call.evidence,
-      after: entries(servers, call.reel, call.reason),
-      storing: operation.record,
+      after: entries(servers, call.reel),
+      storing: operation.records,
       is_refusing: operation.round == :refuse,
     }
   }
@@ -209,10 +218,10 @@ spec fn may_end(servers: [Server], history: History, id: CallId, outcome: Outcom
   call.end is none
     and id.server < servers.size
     and not servers[id.server].running.has(id)
-    and if outcome.answer() is some(record) {
-      call.evidence.storing == record
+    and if outcome.answer() is some(records) {
+      identical(call.evidence.storing, some(records))
         and call.evidence.is_refusing == (outcome is :refused(_))
-        and majority_shows(entries(servers, call.reel, call.reason), :has_stored, record)
+        and majority_shows(entries(servers, call.reel), :has_stored(records))
     } else {
       true
     }
@@ -226,8 +235,8 @@ spec fn reaction_is_sound(
 ) -> Bool {
   match reaction {
     :send(messages) => every sent in messages { message_is_sound(servers, history, sent) }
-    :confirm(record) => may_end(servers, history, id, :succeeded(record))
-    :refuse(record) => may_end(servers, history, id, :refused(record))
+    :confirm(records) => may_end(servers, history, id, :succeeded(records))
+    :refuse(records) => may_end(servers, history, id, :refused(records))
   }
 }
 
@@ -250,17 +259,14 @@ spec fn moments_are_in_order(history: History, clock: Int) -> Bool {
 spec fn disks_hold_the_newest(servers: [Server], arrivals: [Arrival]) -> Bool {
   (every arrival in arrivals {
     arrival.server < servers.size
-      and shows(
-        servers[arrival.server].disk.entry(arrival.reel, arrival.reason),
-        :has_stored,
-        arrival.record,
-      )
+      and shows(servers[arrival.server].disk.entry(arrival.reel), :has_stored(arrival.records))
   })
     and every server in servers {
       every reel: Reel {
         every reason: Reason {
-          record = server.disk.entry(reel, reason).record
-          record == blank or arrivals.has(Arrival { server: server.id, reel, reason, record })
+          record = server.disk.entry(reel).records.get(reason)
+          record == blank
+            or any arrival in arrivals { arrival.brings(server.id, reel, reason, record) }
         }
       }
     }

@@ -1,23 +1,19 @@
 // Why each step of a cluster keeps its invariants.
 part of cluster
 
-proof fn heard_count_is_a_lower_bound(heard: [Bool], copies: [Entry], fact: Fact, record: Record) {
-  require heard_show(heard, copies, fact, record)
-  claim heard.count(has_replied => has_replied) <= copies.count(entry => shows(entry, fact, record))
+proof fn heard_count_is_a_lower_bound(heard: [Bool], copies: [Entry], fact: Fact) {
+  require heard_show(heard, copies, fact)
+  claim heard.count(has_replied => has_replied) <= copies.count(entry => shows(entry, fact))
 
   if heard.size > 0 {
-    heard_count_is_a_lower_bound(heard[..heard.size - 1], copies[..heard.size - 1], fact, record)
+    heard_count_is_a_lower_bound(heard[..heard.size - 1], copies[..heard.size - 1], fact)
   }
 }
 
-proof fn majority_was_heard(heard: [Bool], copies: [Entry], fact: Fact, record: Record) {
-  claim if is_majority(heard) and heard_show(heard, copies, fact, record) {
-    majority_shows(copies, fact, record)
-  }
+proof fn majority_was_heard(heard: [Bool], copies: [Entry], fact: Fact) {
+  claim if is_majority(heard) and heard_show(heard, copies, fact) { majority_shows(copies, fact) }
 
-  if heard_show(heard, copies, fact, record) {
-    heard_count_is_a_lower_bound(heard, copies, fact, record)
-  }
+  if heard_show(heard, copies, fact) { heard_count_is_a_lower_bound(heard, copies, fact) }
 }
 
 // Everything about a cluster that the invariants read, apart from the messages in flight.
@@ -42,25 +38,20 @@ spec fn State.receives(self, message: Message, reaction: Reaction, next: State) 
     and (every id: CallId {
       id == message.call or identical(next.history.get(id), @history.get(id))
     })
-    and (next_call.reel, next_call.reason, next_call.task, next_call.began, next_call.end)
-      == (call.reel, call.reason, call.task, call.began, call.end)
-    and next_call.evidence == evidence_now(next.servers, message.call, call)
+    and (next_call.reel, next_call.reason, next_call.task, next_call.began)
+      == (call.reel, call.reason, call.task, call.began)
+    and identical(next_call.end, call.end)
+    and identical(next_call.evidence, evidence_now(next.servers, message.call, call))
 }
 
 // No disk goes back, and no write is forgotten.
 spec fn State.leads_to(self, next: State) -> Bool {
   (every reel: Reel {
-    every reason: Reason {
-      all_reached(entries(next.servers, reel, reason), entries(@servers, reel, reason))
-    }
+    all_reached(entries(next.servers, reel), entries(@servers, reel))
   })
     and every reel: Reel {
-      every reason: Reason {
-        every record: Record {
-          if was_written(@history, reel, reason, record) {
-            was_written(next.history, reel, reason, record)
-          }
-        }
+      every records: Records {
+        if were_written(@history, reel, records) { were_written(next.history, reel, records) }
       }
     }
 }
@@ -81,12 +72,12 @@ proof fn reply_is_counted(
   continued: Operation,
   next_call: Call,
 ) {
-  require state.receives(message, reaction, next), message.body == :reply(reply)
-  require state.servers[message.call.server].running.get(message.call) == operation
-  require next.servers[message.call.server].running.get(message.call) == continued
+  require state.receives(message, reaction, next), identical(message.body, :reply(reply))
+  require identical(state.servers[message.call.server].running.get(message.call), some(operation))
+  require identical(next.servers[message.call.server].running.get(message.call), some(continued))
   require identical(next.history.get(message.call), some(next_call))
   claim operation_is_sound(
-    entries(next.servers, continued.reel, continued.reason),
+    entries(next.servers, continued.reel),
     next.history,
     message.call,
     continued,
@@ -95,25 +86,27 @@ proof fn reply_is_counted(
 
   nothing_goes_back(state, message, reaction, next)
   heard = operation.heard.with_item_at(message.peer, true)
-  now = entries(state.servers, message.reel, message.reason)
+  now = entries(state.servers, message.reel)
   before = next_call.evidence.before
   prove operation_is_sound(now, state.history, message.call, operation)
   prove operation.continues_as(continued, message.peer, reply)
-  prove entries(next.servers, message.reel, message.reason) == now
-  if continued != operation {
+  prove identical(entries(next.servers, message.reel), now)
+  Operation { reason, records, .. } = continued
+  if not identical(continued, operation) {
     match operation.round {
-      :ask_version => majority_was_heard(heard, before, :had_lower_version, continued.record)
-      :reserve => majority_was_heard(heard, now, :has_reserved, continued.record)
-      :ask_record if continued.round == :reserve => {
-        saved = next_call.evidence.saved
-        prove heard_show(heard, before, :had_nothing_newer, saved)
-        majority_was_heard(heard, before, :had_nothing_newer, saved)
-      }
+      :ask_version =>
+        majority_was_heard(heard, before, :had_lower_version(reason, continued.record()))
+      :reserve => majority_was_heard(heard, now, :has_reserved(reason, continued.record()))
       :ask_record => {
-        prove heard_show(heard, before, :had_nothing_newer, continued.record)
-        majority_was_heard(heard, before, :had_nothing_newer, continued.record)
+        prove heard_show(heard, before, :had_nothing_newer(records))
+        majority_was_heard(heard, before, :had_nothing_newer(records))
+        if continued.round == :reserve {
+          saved = next_call.evidence.saved
+          prove heard_show(heard, before, :had_nothing_newer_for(reason, saved))
+          majority_was_heard(heard, before, :had_nothing_newer_for(reason, saved))
+        }
       }
-      :store | :refuse => prove heard_show(heard, now, :has_stored, continued.record)
+      :store | :refuse => prove heard_show(heard, now, :has_stored(records))
     }
   }
 }
@@ -124,12 +117,7 @@ proof fn own_call_stays_sound(state: State, message: Message, reaction: Reaction
   claim next.history.get(message.call) is some(call)
     and call_is_sound(next.history, message.call, call)
   claim if next.servers[message.call.server].running.get(message.call) is some(operation) {
-    operation_is_sound(
-      entries(next.servers, operation.reel, operation.reason),
-      next.history,
-      message.call,
-      operation,
-    )
+    operation_is_sound(entries(next.servers, operation.reel), next.history, message.call, operation)
   }
 
   nothing_goes_back(state, message, reaction, next)
@@ -147,18 +135,8 @@ proof fn own_call_stays_sound(state: State, message: Message, reaction: Reaction
 
 proof fn operation_stays_sound(state: State, next: State, id: CallId, operation: Operation) {
   require state.leads_to(next), identical(next.history.get(id), state.history.get(id))
-  require operation_is_sound(
-    entries(state.servers, operation.reel, operation.reason),
-    state.history,
-    id,
-    operation,
-  )
-  claim operation_is_sound(
-    entries(next.servers, operation.reel, operation.reason),
-    next.history,
-    id,
-    operation,
-  )
+  require operation_is_sound(entries(state.servers, operation.reel), state.history, id, operation)
+  claim operation_is_sound(entries(next.servers, operation.reel), next.history, id, operation)
 }
 
 proof fn servers_stay_sound(state: State, message: Message, reaction: Reaction, next: State) {
@@ -171,12 +149,7 @@ proof fn servers_stay_sound(state: State, message: Message, reaction: Reaction, 
     every id, operation in server.running {
       if id != message.call {
         id.server == i
-          and operation_is_sound(
-            entries(next.servers, operation.reel, operation.reason),
-            next.history,
-            id,
-            operation,
-          )
+          and operation_is_sound(entries(next.servers, operation.reel), next.history, id, operation)
       }
     }
   } by {
@@ -193,12 +166,11 @@ proof fn history_stays_sound(state: State, message: Message, reaction: Reaction,
   own_call_stays_sound(state, message, reaction, next)
   prove every id, call in next.history {
     state.history.get(id) is some(was)
-      and (was.reel, was.reason, was.began, was.end)
-        == (call.reel, call.reason, call.began, call.end)
-      and was.evidence.before == call.evidence.before
-      and (was.evidence.after == call.evidence.after
-        or (call.end is none
-          and call.evidence.after == entries(next.servers, call.reel, call.reason)))
+      and (was.reel, was.began) == (call.reel, call.began)
+      and identical(was.end, call.end)
+      and identical(was.evidence.before, call.evidence.before)
+      and (identical(was.evidence.after, call.evidence.after)
+        or (call.end is none and identical(call.evidence.after, entries(next.servers, call.reel))))
   }
 
   prove every id, call in next.history { call_is_sound(next.history, id, call) }
@@ -210,12 +182,12 @@ proof fn reaction_follows(state: State, message: Message, reaction: Reaction, ne
 
   nothing_goes_back(state, message, reaction, next)
   own_call_stays_sound(state, message, reaction, next)
-  if reaction is :confirm(record) | :refuse(record)
+  if reaction is :confirm(records) | :refuse(records)
       and state.servers[message.call.server].running.get(message.call) is some(operation) {
     heard = operation.heard.with_item_at(message.peer, true)
-    now = entries(next.servers, message.reel, message.reason)
+    now = entries(next.servers, message.reel)
     prove operation_is_sound(now, state.history, message.call, operation)
-    majority_was_heard(heard, now, :has_stored, record)
+    majority_was_heard(heard, now, :has_stored(records))
   }
 }
 
@@ -245,42 +217,31 @@ proof fn newest_is_kept(
   claim disks_hold_the_newest(next.servers, arrivals_after(arrivals, message))
 }
 
-proof fn majority_lasts(earlier: [Entry], later: [Entry], fact: Fact, record: Record) {
-  require fact is :has_reserved | :has_stored
-  require majority_shows(earlier, fact, record), all_reached(later, earlier)
-  claim majority_shows(later, fact, record)
+proof fn majority_lasts(earlier: [Entry], later: [Entry], fact: Fact) {
+  require fact is :has_reserved(_, _) | :has_stored(_)
+  require majority_shows(earlier, fact), all_reached(later, earlier)
+  claim majority_shows(later, fact)
 }
 
 // No record is sent out until a majority knows its version number.
 proof fn written_is_reserved(state: State, reel: Reel, reason: Reason, record: Record) {
   require state.is_sound(), state.servers.size > 0, was_written(state.history, reel, reason, record)
-  claim majority_shows(entries(state.servers, reel, reason), :has_reserved, record)
+  claim majority_shows(entries(state.servers, reel), :has_reserved(reason, record))
 
   if record != blank {
     reserved = state.history[record.write].evidence.after
-    majority_lasts(reserved, entries(state.servers, reel, reason), :has_reserved, record)
+    majority_lasts(reserved, entries(state.servers, reel), :has_reserved(reason, record))
   }
 }
 
-// Two majorities have a server in common, and its entry lies between the two records.
-proof fn majorities_overlap(copies: [Entry], earlier: Record, later: Record) {
-  claim if majority_shows(copies, :has_stored, earlier)
-      and majority_shows(copies, :had_nothing_newer, later) {
-    not later.is_older_than(earlier)
+// Two majorities have a server in common.
+proof fn majorities_overlap(copies: [Entry], one: Fact, other: Fact) {
+  claim if majority_shows(copies, one) and majority_shows(copies, other) {
+    any entry in copies { shows(entry, one) and shows(entry, other) }
   }
 
-  claim if (majority_shows(copies, :has_stored, earlier)
-        or majority_shows(copies, :has_reserved, earlier))
-      and majority_shows(copies, :had_lower_version, later) {
-    earlier.version < later.version
-  }
-
-  // Two counts that add up to more than the whole share an item. The other pairs go the same way.
-  counts_overlap(
-    copies,
-    entry => shows(entry, :has_stored, earlier),
-    entry => shows(entry, :had_lower_version, later),
-  )
+  // Two counts that add up to more than the whole share an item.
+  counts_overlap(copies, entry => shows(entry, one), entry => shows(entry, other))
 }
 
 // A write's version is above that of any record which an earlier call answered with. A hold's is
@@ -305,18 +266,20 @@ proof fn a_later_write_is_newer(
 
   a = cluster.history[first]
   b = cluster.history[later.write]
-  fact: Fact = if cluster.answered(first, reel, reason, earlier) {
-    :has_stored
+  known: Fact = if a.answer() is some(records) {
+    :has_stored(records)
   } else {
-    :has_reserved
+    :has_reserved(reason, earlier)
   }
 
-  majority_lasts(a.evidence.after, b.evidence.before, fact, earlier)
-  majorities_overlap(
-    b.evidence.before,
-    earlier,
-    if b.task == :hold { later } else { b.evidence.saved },
-  )
+  found: Fact = if b.task == :hold {
+    :had_lower_version(reason, later)
+  } else {
+    :had_nothing_newer_for(reason, b.evidence.saved)
+  }
+
+  majority_lasts(a.evidence.after, b.evidence.before, known)
+  majorities_overlap(b.evidence.before, known, found)
 }
 
 // A hold's version is above the one that an earlier release rests on, so it at least ties.
@@ -334,7 +297,11 @@ proof fn an_earlier_release_is_older(
   a = cluster.history[release.write]
   b = cluster.history[hold.write]
   if a.began < b.began {
-    majority_lasts(a.evidence.before, b.evidence.before, :has_reserved, a.evidence.saved)
-    majorities_overlap(b.evidence.before, a.evidence.saved, hold)
+    majority_lasts(a.evidence.before, b.evidence.before, :has_reserved(reason, a.evidence.saved))
+    majorities_overlap(
+      b.evidence.before,
+      :has_reserved(reason, a.evidence.saved),
+      :had_lower_version(reason, hold),
+    )
   }
 }

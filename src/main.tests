@@ -1,7 +1,8 @@
 // These tests run the real main on a simulated machine.
 import server/scenarios { CommandResult, run_command }
 import ./history { Call, End }
-import ./record { CallId, blank }
+import ./record { CallId }
+import ./records { Records }
 
 const half_written_hold: [u8] = embed "../examples/half-written-hold.txt"
 const abandoned_release: [u8] = embed "../examples/abandoned-release.txt"
@@ -384,7 +385,7 @@ test "simulate refuses numbers that are out of range" with scenarios {
 // No input can make the servers break a rule, so main's claims cover the exit code.
 test "a broken rule fails the audit, and is reported" {
   var history: History = Map()
-  end = End { at: 1, outcome: :succeeded(blank) }
+  end = End { at: 1, outcome: :succeeded(Records.new()) }
   history[CallId { server: 0, number: 1 }] = Call { reel: "R1", task: :read, began: 0, end }
   Stderr.write.answer_next(:done)
   expect not passes_audit(history, 3)

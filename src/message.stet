@@ -1,11 +1,12 @@
 // What servers say to each other.
-import ./record { CallId, Record, Reel, ServerId }
-import ./records { Reason }
+import ./record { CallId, Reel, ServerId }
+import ./records { Reason, Records }
 
-pub type Request = ask_version | reserve(Size) | ask_record | store(Record)
+// Version numbers are those of the message's reason. Records may be for any of its reel's reasons.
+pub type Request = ask_version | reserve(Size) | ask_record | store(Records)
 
 // An acknowledgment repeats what it acknowledges, so it can't be taken for another round's.
-pub type Reply = has_version(Size) | reserved(Size) | has_record(Record) | stored(Record)
+pub type Reply = has_version(Size) | reserved(Size) | has_record(Records) | stored(Records)
 
 pub type Body = request(Request) | reply(Reply)
 

@@ -11,9 +11,12 @@
 // A release rests on the record that its server had saved when it began, and takes the next version
 // number. That record's number was already reserved, so a hold that begins later at least ties with
 // the release, and a hold wins a tie.
+//
+// A read or a release asks for all of the reel's records, and stores them all together. So wherever
+// a release goes, the holds that it found go with it, and nobody can read it without them.
 import ./message { Reply, Request }
-import ./record { CallId, Record, Reel, ServerId, Status, blank, newer_of }
-import ./records { Reason }
+import ./record { CallId, Record, Reel, ServerId, Status, newer_of }
+import ./records { Reason, Records }
 
 pub table Task | writes: Status? {
   read         | none
@@ -21,17 +24,17 @@ pub table Task | writes: Status? {
   hold         | :on_hold
 }
 
-// In the `refuse` round, a release writes back the newer record that it found.
+// In the `refuse` round, a release writes back what it found, and no record of its own.
 pub type Round = ask_version | reserve | ask_record | store | refuse
-pub type Progress = waiting | next_round | succeeded(Record) | refused(Record)
+pub type Progress = waiting | next_round | succeeded(Records) | refused(Records)
 
 pub type Operation {
   pub readonly call: CallId,
   pub readonly reel: Reel,
-  pub readonly reason: Reason,
+  pub readonly reason: Reason,     // A read's is plain, though it covers them all.
   pub readonly rests_on: Record?,  // Only a release has one.
   pub readonly round: Round,
-  pub readonly record: Record,     // What it will store, going by the replies so far.
+  pub readonly records: Records,   // What it will store, going by the replies so far.
   pub readonly heard: List<Bool>,  // For each server, whether it has replied in this round.
 }
 
@@ -51,47 +54,52 @@ pub fn Operation.new(
     reason,
     rests_on: none,
     round: :ask_record,
-    record: blank,
+    records: Records.new(),
     heard,
   }
 
   match task {
     :read => reading
-    :release => Operation { ..reading, rests_on: saved, record: saved }
+    :release => Operation { ..reading, rests_on: saved }
     :hold => {
       record = Record { version: 1, status: :on_hold, write: call }
-      Operation { ..reading, round: :ask_version, record }
+      Operation { ..reading, round: :ask_version, records: Records.of(reason, record) }
     }
   }
 }
+
+// Returns the record that it has so far for its own reason.
+pub fn Operation.record(self) -> Record { @records.get(@reason) }
 
 pub fn Operation.request(self) -> Request {
   match @round {
     :ask_version => :ask_version
-    :reserve => :reserve(@record.version)
+    :reserve => :reserve(@record().version)
     :ask_record => :ask_record
-    :store | :refuse => :store(@record)
+    :store | :refuse => :store(@records)
   }
 }
 
-// Returns the record with this reply taken into account, or none if it isn't for this round.
-fn Operation.record_after(self, reply: Reply) -> Record? {
+// Takes the reply into account, or returns false if it isn't for this round.
+fn Operation.take_in(edit self, reply: Reply) -> Bool {
   match (@round, reply) {
     (:ask_version, :has_version(version)) => {
-      Record { ..@record, version: max(@record.version, version + 1) }
+      @records.keep(@reason, Record { ..@record(), version: version + 1 })
     }
-    (:reserve, :reserved(version)) if version == @record.version => @record
-    (:ask_record, :has_record(record)) => newer_of(@record, record)
-    (:store | :refuse, :stored(record)) if record == @record => @record
-    else => none
+    (:reserve, :reserved(version)) if version == @record().version => {}
+    (:ask_record, :has_record(records)) => @records.merge(records)
+    (:store | :refuse, :stored(records)) if records == @records => {}
+    else => return false
   }
+
+  true
 }
 
 pub fn Operation.hear(edit self, peer: ServerId, reply: Reply) -> Progress {
   require peer < @heard.size
 
   // A repeated reply changes nothing.
-  claim if (old @heard)[peer] { result == :waiting and self == old self }
+  claim if (old @heard)[peer] { result == :waiting and identical(self, old self) }
 
   // A round ends only once more than half of the servers have replied in it.
   claim if result != :waiting {
@@ -112,16 +120,15 @@ pub fn Operation.hear(edit self, peer: ServerId, reply: Reply) -> Progress {
   claim (result == :next_round) == (@round != old @round)
 
   // Only the store round ends in success, for a read as for a write.
-  claim if result is :succeeded(record) { old @round == :store and reply == :stored(record) }
+  claim if result is :succeeded(records) { old @round == :store and reply == :stored(records) }
 
   claim match result {
     :waiting | :next_round => (old self).continues_as(self, peer, reply)
-    :succeeded(record) => (old self).ends_in(:store, record, peer, reply)
-    :refused(record) => (old self).ends_in(:refuse, record, peer, reply)
+    :succeeded(records) => (old self).ends_in(:store, records, peer, reply)
+    :refused(records) => (old self).ends_in(:refuse, records, peer, reply)
   }
 
-  if @heard[peer] { return :waiting }
-  @record = @record_after(reply) else return :waiting
+  if @heard[peer] or not @take_in(reply) { return :waiting }
   @heard[peer] = true
   if 2 * @heard.count(has_replied => has_replied) <= @heard.size { return :waiting }
 
@@ -130,14 +137,15 @@ pub fn Operation.hear(edit self, peer: ServerId, reply: Reply) -> Progress {
     :reserve => @round = :store
     :ask_record => match @rests_on {
       none => @round = :store
-      some(saved) if saved.is_older_than(@record) => @round = :refuse
+      some(saved) if saved.is_older_than(@record()) => @round = :refuse
       some(saved) => {
-        @record = Record { version: saved.version + 1, status: :released, write: @call }
+        release = Record { version: saved.version + 1, status: :released, write: @call }
+        @records.keep(@reason, release)
         @round = :reserve
       }
     }
-    :store => return :succeeded(@record)
-    :refuse => return :refused(@record)
+    :store => return :succeeded(@records)
+    :refuse => return :refused(@records)
   }
 
   @heard = List.filled(@heard.size, false)
@@ -154,53 +162,61 @@ pub spec fn Operation.awaits(self, peer: ServerId, reply: Reply) -> Bool {
     :ask_version => reply is :has_version(_)
     :reserve(version) => reply == :reserved(version)
     :ask_record => reply is :has_record(_)
-    :store(record) => reply == :stored(record)
+    :store(records) => reply == :stored(records)
   }
 }
 
-// The reply is for this round, and `record` takes it into account.
-pub spec fn Operation.accepts(self, reply: Reply, record: Record) -> Bool {
+// The reply is for this round, and `records` take it into account.
+pub spec fn Operation.accepts(self, reply: Reply, records: Records) -> Bool {
+  own = records.get(@reason)
   match (@round, reply) {
     (:ask_version, :has_version(version)) => {
-      record.version == max(@record.version, version + 1)
-        and record.status == @record.status
-        and record.write == @record.write
+      own.version == max(@record().version, version + 1)
+        and own.status == @record().status
+        and own.write == @record().write
+        and every other: Reason {
+          other == @reason or records.get(other) == @records.get(other)
+        }
     }
-    (:reserve, :reserved(version)) => version == @record.version and record == @record
-    (:ask_record, :has_record(other)) => record == newer_of(@record, other)
-    (:store | :refuse, :stored(other)) => other == @record and record == @record
+    (:reserve, :reserved(version)) => version == own.version and identical(records, @records)
+    (:ask_record, :has_record(other)) => records.is_merge_of(@records, other)
+    (:store | :refuse, :stored(other)) => other == @records and identical(records, @records)
     else => false
   }
 }
 
 // The reply is ignored, or it's counted, and then it may complete a majority and end the round.
 pub spec fn Operation.continues_as(self, next: Operation, peer: ServerId, reply: Reply) -> Bool {
-  if next == self { return true }
+  if identical(next, self) { return true }
   if peer >= @heard.size
       or (next.call, next.reel, next.reason, next.rests_on) != (@call, @reel, @reason, @rests_on) {
     return false
   }
 
   heard = @heard.with_item_at(peer, true)
-  if next.round == @round { return @accepts(reply, next.record) and next.heard == heard }
+  if next.round == @round { return @accepts(reply, next.records) and next.heard == heard }
   is_majority(heard)
     and @moves_on_to(next, reply)
     and next.heard.size == heard.size
     and every has_replied in next.heard { not has_replied }
 }
 
-// The round that comes next, and its record, once this reply has completed a majority.
+// The round that comes next, and its records, once this reply has completed a majority.
 pub spec fn Operation.moves_on_to(self, next: Operation, reply: Reply) -> Bool {
   match (@round, next.round, @rests_on) {
     (:ask_version, :reserve, _) | (:reserve, :store, _) | (:ask_record, :store, none) =>
-      @accepts(reply, next.record)
+      @accepts(reply, next.records)
     (:ask_record, :refuse, some(saved)) =>
-      @accepts(reply, next.record) and saved.is_older_than(next.record)
+      @accepts(reply, next.records) and saved.is_older_than(next.record())
     (:ask_record, :reserve, some(saved)) => reply is :has_record(last)
-      and not saved.is_older_than(newer_of(@record, last))
-      and next.record.version == saved.version + 1
-      and next.record.status == :released
-      and next.record.write == @call
+      and not saved.is_older_than(newer_of(@record(), last.get(@reason)))
+      and next.record().version == saved.version + 1
+      and next.record().status == :released
+      and next.record().write == @call
+      and every other: Reason {
+        other == @reason
+          or next.records.get(other) == newer_of(@records.get(other), last.get(other))
+      }
     else => false
   }
 }
@@ -209,12 +225,12 @@ pub spec fn Operation.moves_on_to(self, next: Operation, reply: Reply) -> Bool {
 pub spec fn Operation.ends_in(
   self,
   round: Round,
-  record: Record,
+  records: Records,
   peer: ServerId,
   reply: Reply,
 ) -> Bool {
   @round == round
-    and @accepts(reply, record)
+    and @accepts(reply, records)
     and peer < @heard.size
     and is_majority(@heard.with_item_at(peer, true))
 }

@@ -1,8 +1,11 @@
+import ./record { blank }
 import ./records { plain }
 
 const call = CallId { server: 0, number: 1 }
 const release = Record { version: 1, status: :released, write: CallId { server: 1, number: 1 } }
 const hold = Record { version: 2, status: :on_hold, write: CallId { server: 2, number: 1 } }
+
+fn only(record: Record) -> Records { Records.of(plain, record) }
 
 test "a hold reserves and then stores a version above all that it heard" {
   var write = Operation.new(call, "R1", plain, :hold, blank, 3)
@@ -17,59 +20,83 @@ test "a hold reserves and then stores a version above all that it heard" {
   expect write.hear(1, :reserved(8)) == :next_round
 
   record = Record { version: 8, status: :on_hold, write: call }
-  expect write.request() == :store(record)
+  expect write.request() == :store(only(record))
   expect write.hear(2, :reserved(8)) == :waiting
-  expect write.hear(1, :stored(record)) == :waiting
-  expect write.hear(2, :stored(record)) == :succeeded(record)
+  expect write.hear(1, :stored(only(record))) == :waiting
+  expect write.hear(2, :stored(only(record))) == :succeeded(only(record))
 }
 
 test "a read writes the newest record back before it answers" {
   (first, second) = each((release, hold), (hold, release))
   var reader = Operation.new(call, "R1", plain, :read, blank, 3)
   expect reader.request() == :ask_record
-  expect reader.hear(0, :has_record(first)) == :waiting
-  expect reader.hear(1, :has_record(second)) == :next_round
-  expect reader.request() == :store(hold)
-  expect reader.hear(2, :stored(release)) == :waiting
-  expect reader.hear(0, :stored(hold)) == :waiting
-  expect reader.hear(1, :stored(hold)) == :succeeded(hold)
+  expect reader.hear(0, :has_record(only(first))) == :waiting
+  expect reader.hear(1, :has_record(only(second))) == :next_round
+  expect reader.request() == :store(only(hold))
+  expect reader.hear(2, :stored(only(release))) == :waiting
+  expect reader.hear(0, :stored(only(hold))) == :waiting
+  expect reader.hear(1, :stored(only(hold))) == :succeeded(only(hold))
 }
 
 test "a release takes the version after the record that it rests on, if it finds none newer" {
   var write = Operation.new(call, "R1", plain, :release, hold, 3)
   expect write.request() == :ask_record
-  expect write.hear(1, :has_record(each(blank, release, hold))) == :waiting
-  expect write.hear(2, :has_record(each(blank, release, hold))) == :next_round
+  expect write.hear(1, :has_record(only(each(blank, release, hold)))) == :waiting
+  expect write.hear(2, :has_record(only(each(blank, release, hold)))) == :next_round
   expect write.request() == :reserve(3)
 
   // A newer record from the third server is too late to matter.
-  expect write.hear(0, :has_record(Record { ..hold, version: 9 })) == :waiting
+  expect write.hear(0, :has_record(only(Record { ..hold, version: 9 }))) == :waiting
   expect write.hear(0, :reserved(3)) == :waiting
   expect write.hear(1, :reserved(3)) == :next_round
 
   record = Record { version: 3, status: :released, write: call }
-  expect write.request() == :store(record)
-  expect write.hear(1, :stored(record)) == :waiting
-  expect write.hear(2, :stored(record)) == :succeeded(record)
+  expect write.request() == :store(only(record))
+  expect write.hear(1, :stored(only(record))) == :waiting
+  expect write.hear(2, :stored(only(record))) == :succeeded(only(record))
 }
 
 test "a release that finds a newer record, even of the same version, writes it back and refuses" {
   newer = each(hold, Record { ..hold, version: 1 }, Record { ..release, write: hold.write })
   (first, second) = each((release, newer), (newer, release))
   var write = Operation.new(call, "R1", plain, :release, release, 3)
-  expect write.hear(0, :has_record(first)) == :waiting
-  expect write.hear(1, :has_record(second)) == :next_round
-  expect write.request() == :store(newer)
-  expect write.hear(0, :stored(newer)) == :waiting
-  expect write.hear(2, :stored(newer)) == :refused(newer)
+  expect write.hear(0, :has_record(only(first))) == :waiting
+  expect write.hear(1, :has_record(only(second))) == :next_round
+  expect write.request() == :store(only(newer))
+  expect write.hear(0, :stored(only(newer))) == :waiting
+  expect write.hear(2, :stored(only(newer))) == :refused(only(newer))
+}
+
+test "a release stores what it found for other reasons, and is refused only for its own" {
+  rests_on = each(blank, release)
+  var write = Operation.new(call, "R1", "moisture", :release, rests_on, 3)
+  var found = Records.of("caliper", hold)
+  expect write.hear(0, :has_record(found)) == :waiting
+  expect write.hear(1, :has_record(Records.of("moisture", release))) == :next_round
+  if rests_on == release {
+    expect write.hear(0, :reserved(2)) == :waiting
+    expect write.hear(1, :reserved(2)) == :next_round
+    found.keep("moisture", Record { version: 2, status: :released, write: call })
+  } else {
+    found.keep("moisture", release)
+  }
+
+  // An acknowledgment of only some of the records doesn't count.
+  expect write.request() == :store(found)
+  expect write.hear(2, :stored(Records.of("caliper", hold))) == :waiting
+  expect write.hear(0, :stored(found)) == :waiting
+  expect write.hear(1, :stored(found))
+    == if rests_on == release { :succeeded(found) } else { :refused(found) }
 }
 
 test "a round needs more than half of the servers, however often the others repeat themselves" {
   (server_count, majority) = each((1, 1), (2, 2), (3, 2), (4, 3), (5, 3), (6, 4))
   var reader = Operation.new(call, "R1", plain, :read, blank, server_count)
   for peer in 0..majority - 1 {
-    for _ in 0..10 { expect reader.hear(peer, :has_record(blank)) == :waiting }
+    for _ in 0..10 {
+      expect reader.hear(peer, :has_record(only(blank))) == :waiting
+    }
   }
 
-  expect reader.hear(majority - 1, :has_record(blank)) == :next_round
+  expect reader.hear(majority - 1, :has_record(only(blank))) == :next_round
 }

@@ -2,7 +2,7 @@
 // commands.
 import unicode
 import ./cluster { Cluster, ServerCount }
-import ./message { Message, MessageId }
+import ./message { MessageId }
 import ./operation { Task }
 import ./record { CallId, ServerId, server_name }
 import ./records { plain }
@@ -62,7 +62,7 @@ fn obey(edit cluster: Cluster, words: [Str], print: fn(Str)) {
       check_reel_name(reel)
       for server in cluster.servers {
         print(
-          "{server_name(server.id)} has {reel} saved as {server.disk.entry(reel, plain).record}"
+          "{server_name(server.id)} has {reel} saved as {server.disk.entry(reel).records.get(plain)}"
         )
       }
     }
@@ -81,9 +81,9 @@ fn deliver_round(edit cluster: Cluster, group: [ServerId]) {
 
 // Copies that are already in flight aren't copied again, or each `repeat` would double them.
 fn repeat_once_each(edit cluster: Cluster, ids: [MessageId]) {
-  var repeated = Set<Message>()
+  var repeated = Set<Text>()
   for id in ids {
-    if repeated.add(cluster.in_flight[id]) { cluster.repeat(id) }
+    if repeated.add(transcript.describe_message(cluster.in_flight[id])) { cluster.repeat(id) }
   }
 }
 

@@ -2,8 +2,8 @@
 import ./disk { Disk }
 import ./message { Body, Message, Reply, Request }
 import ./operation { Operation, Task, is_majority }
-import ./record { CallId, Record, ServerId }
-import ./records { plain }
+import ./record { CallId, ServerId }
+import ./records { Records, plain }
 
 pub type Server {
   pub readonly id: ServerId,
@@ -19,7 +19,7 @@ pub type Server {
 }
 
 // What a server does about a message: it sends others, maybe none, or answers a caller.
-pub type Reaction = send(List<Message>) | confirm(Record) | refuse(Record)
+pub type Reaction = send(List<Message>) | confirm(Records) | refuse(Records)
 
 pub fn Server.new(id: ServerId, server_count: Size) -> Server {
   Server { id, server_count, disk: Disk.new() }
@@ -29,7 +29,7 @@ pub fn Server.new(id: ServerId, server_count: Size) -> Server {
 pub fn Server.begin(edit self, reel: Str, task: Task, reason: Str = plain) -> CallId {
   @calls_begun += 1
   call = CallId { server: @id, number: @calls_begun }
-  saved = @disk.entry(reel, reason).record
+  saved = @disk.entry(reel).records.get(reason)
   @running[call] = Operation.new(call, reel, reason, task, saved, @server_count)
   call
 }
@@ -39,7 +39,7 @@ pub spec fn is_request_of(operation: Operation, call: CallId, message: Message) 
     and message.reel == operation.reel
     and message.reason == operation.reason
     and message.peer < operation.heard.size
-    and message.body == :request(operation.request())
+    and identical(message.body, :request(operation.request()))
 }
 
 // Returns this round's request for each server that hasn't replied yet, this one included.
@@ -73,7 +73,7 @@ pub fn Server.receive(edit self, message: Message) -> Reaction {
   claim if message.body is :reply(reply) and (old @running).get(message.call) is some(before) {
     (if before.awaits(message.peer, reply) { @has_counted(before, message, result) })
       and if before.heard[message.peer] {
-        @running.get(message.call) == before and result is :send([])
+        identical(@running.get(message.call), some(before)) and result is :send([])
       }
   }
 
@@ -87,13 +87,13 @@ pub fn Server.receive(edit self, message: Message) -> Reaction {
       match operation.hear(message.peer, reply) {
         :waiting => :send([])
         :next_round => :send(@requests(message.call))
-        :succeeded(record) => {
+        :succeeded(records) => {
           _ = @running.swap_remove(message.call)
-          :confirm(record)
+          :confirm(records)
         }
-        :refused(record) => {
+        :refused(records) => {
           _ = @running.swap_remove(message.call)
-          :refuse(record)
+          :refuse(records)
         }
       }
     }
@@ -176,9 +176,9 @@ pub spec fn Server.reacts_to_reply(
       :send(messages) => next.running.get(call) is some(after)
         and before.continues_as(after, message.peer, reply)
         and every sent in messages { is_request_of(after, call, sent) }
-      :confirm(record) =>
-        not next.running.has(call) and before.ends_in(:store, record, message.peer, reply)
-      :refuse(record) =>
-        not next.running.has(call) and before.ends_in(:refuse, record, message.peer, reply)
+      :confirm(records) =>
+        not next.running.has(call) and before.ends_in(:store, records, message.peer, reply)
+      :refuse(records) =>
+        not next.running.has(call) and before.ends_in(:refuse, records, message.peer, reply)
     }
 }

@@ -1,5 +1,5 @@
 import ./message { Reply }
-import ./record { blank }
+import ./record { Record }
 
 fn reply(call: CallId, peer: ServerId, body: Reply) -> Message {
   Message { call, reel: "R1", reason: plain, peer, body: :reply(body) }
@@ -13,7 +13,7 @@ fn run_alone(edit server: Server, task: Task) -> Record {
     [message] = messages else panic("one server has one message in flight")
     match server.receive(message) {
       :send(next) => messages = next
-      :confirm(record) => return record
+      :confirm(records) => return records.get(plain)
       :refuse(_) => panic("a server that's alone can't fall behind")
     }
   }
@@ -32,7 +32,7 @@ test "a retry goes only to the servers that haven't replied" {
   var server = Server.new(0, 5)
   call = server.begin("R1", :read)
   expect server.requests(call).map(message => message.receiver()) == [0, 1, 2, 3, 4]
-  expect server.receive(reply(call, 3, :has_record(blank))) == :send([])
+  expect server.receive(reply(call, 3, :has_record(Records.new()))) == :send([])
   expect server.requests(call).map(message => message.receiver()) == [0, 1, 2, 4]
 }
 
@@ -42,7 +42,7 @@ test "replies to a call that has ended don't count for it, or for the next one" 
   if each(true, false) { server.crash() } else { server.give_up(ended) }
   next = server.begin("R1", :read)
   for peer in 0..3 {
-    expect server.receive(reply(ended, peer, :has_record(blank))) == :send([])
+    expect server.receive(reply(ended, peer, :has_record(Records.new()))) == :send([])
   }
 
   expect server.requests(ended) == []

@@ -1,6 +1,7 @@
 import ./audit
 import ./history { Call, End }
-import ./record { Record, blank }
+import ./record { Record }
+import ./records { Records, plain }
 
 type FewServers = Int where 1 <= it <= 7
 
@@ -84,7 +85,7 @@ fn fits_one_card(history: History, left: [CallId], on_card: CallId?) -> Bool {
 
     if writes(call) {
       if fits_one_card(history, rest, id) { return true }
-    } else if call.answer() is some(answer) and shows(history, on_card, answer) {
+    } else if call.answer_for(plain) is some(answer) and shows(history, on_card, answer) {
       if fits_one_card(history, rest, on_card) { return true }
     }
   }
@@ -118,7 +119,8 @@ fn shows(history: History, on_card: CallId?, answer: Record) -> Bool {
 fn calls_with_effect(history: History) -> List<CallId> {
   history.keys().filter(id => {
     history.any(
-      (other, call) => call.answer() is some(answer) and (other == id or answer.write == id)
+      (other, call) => call.answer_for(plain) is some(answer)
+        and (other == id or answer.write == id)
     )
   })
 }
@@ -134,7 +136,7 @@ test "the cluster looks like a single card" {
 test "the single card refuses a read that has gone back" {
   var history = quiet_run(Settings { reels: 1, calls: 10, crashes: 0 }, 1).history
   expect fits_one_card(history, history.keys(), none)
-  end = End { at: 101, outcome: :succeeded(blank) }
+  end = End { at: 101, outcome: :succeeded(Records.new()) }
   history[CallId { server: 0, number: 99 }] = Call { reel: "R1", task: :read, began: 100, end }
   expect not fits_one_card(history, history.keys(), none)
 }

@@ -11,7 +11,7 @@ pub spec fn Cluster.has_ended(self, id: CallId) -> Bool {
 }
 
 pub spec fn Cluster.ended_as(self, id: CallId, outcome: Outcome) -> Bool {
-  @history.get(id) is some(call) and call.end is some(end) and end.outcome == outcome
+  @history.get(id) is some(call) and call.end is some(end) and identical(end.outcome, outcome)
 }
 
 // `next` can come after this state, by any number of steps.
@@ -27,7 +27,7 @@ pub spec fn Cluster.keeps_calls(self, next: Cluster) -> Bool {
       and kept.reason == call.reason
       and kept.task == call.task
       and kept.evidence.saved == call.evidence.saved
-      and (call.end is none or kept.end == call.end)
+      and (call.end is none or identical(kept.end, call.end))
   }
 }
 
@@ -51,18 +51,18 @@ pub spec fn Cluster.keeps_order(self, next: Cluster) -> Bool {
 pub spec fn Cluster.keeps_records(self, next: Cluster) -> Bool {
   next.servers.size == @servers.size and every i, server in @servers {
     every reel: Reel {
-      every reason: Reason {
-        kept = next.servers[i].disk.entry(reel, reason).record
-        not kept.is_older_than(server.disk.entry(reel, reason).record)
-      }
+      next.servers[i].disk.entry(reel).records.covers(server.disk.entry(reel).records)
     }
   }
 }
 
+spec fn Arrival.brings(self, server: ServerId, reel: Reel, reason: Reason, record: Record) -> Bool {
+  @server == server and @reel == reel and @records.get(reason) == record
+}
+
 spec fn arrivals_after(arrivals: [Arrival], delivered: Message) -> [Arrival] {
-  :request(:store(record)) = delivered.body else return arrivals
-  arrivals
-    + [Arrival { server: delivered.peer, reel: delivered.reel, reason: delivered.reason, record }]
+  :request(:store(records)) = delivered.body else return arrivals
+  arrivals + [Arrival { server: delivered.peer, reel: delivered.reel, records }]
 }
 
 // A call never stops running without the history's saying that it has ended.

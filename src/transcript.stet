@@ -3,6 +3,7 @@ import ./cluster { Cluster, Event }
 import ./history { Call }
 import ./message { Message }
 import ./record { CallId, server_name }
+import ./records { joined }
 
 // Returns the event's line, or none if it has none. Messages are left out unless they're asked for.
 pub fn describe(cluster: Cluster, event: Event, with_messages: Bool) -> Text? {
@@ -22,8 +23,8 @@ pub fn describe_call(id: CallId, call: Call) -> Text {
   end = call.end else return "{title(id, call)}: still waiting for a majority"
   doubt = if call.task == :read { "no answer" } else { "unconfirmed" }
   outcome = match end.outcome {
-    :succeeded(record) => "ok, {record}"
-    :refused(record) => "refused, as the newest record is {record}"
+    :succeeded(records) => "ok, {joined(records.list())}"
+    :refused(records) => "refused, as the newest record is {joined(records.list())}"
     :timed_out => "{doubt}, as no majority replied in time"
     :crashed => "{doubt}, as its server crashed"
   }
@@ -33,16 +34,17 @@ pub fn describe_call(id: CallId, call: Call) -> Text {
 
 fn title(id: CallId, call: Call) -> Text { "{id} {call.task.name} {call.reel}" }
 
-fn describe_message(message: Message) -> Text {
+// Different messages have different texts, which a script's `repeat` relies on.
+pub fn describe_message(message: Message) -> Text {
   content = match message.body {
     :request(:ask_version) => "ask for version"
     :request(:reserve(version)) => "reserve v{version}"
     :request(:ask_record) => "ask for record"
-    :request(:store(record)) => "store {record}"
+    :request(:store(records)) => "store {joined(records.list())}"
     :reply(:has_version(version)) => "has v{version}"
     :reply(:reserved(version)) => "reserved v{version}"
-    :reply(:has_record(record)) => "has {record}"
-    :reply(:stored(record)) => "stored {record}"
+    :reply(:has_record(records)) => "has {joined(records.list())}"
+    :reply(:stored(records)) => "stored {joined(records.list())}"
   }
 
   route = "{server_name(message.sender())} > {server_name(message.receiver())}"
