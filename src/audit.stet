@@ -1,22 +1,27 @@
 // Checks a finished run from the outside, going by what its callers were told, and by how many
 // servers stood behind each answer. README.md says which rules that covers.
 import ./history { Call, End, History, Support }
-import ./record { CallId, Record, Reel, blank, newer_of }
-import ./records { plain }
+import ./record { CallId, Record, Reel, blank }
+import ./records { Reason, ReasonRecord, Records }
 
 pub type Violation =
-  | not_written(call: CallId, answer: Record)
-  | went_back(call: CallId, answer: Record, earlier: Record)
-  | outranked(write: CallId, record: Record, earlier: Record)
+  | not_written(call: CallId, Reason, answer: Record)
+  | went_back(call: CallId, Reason, answer: Record, earlier: Record)
+  | outranked(write: CallId, Reason, record: Record, earlier: Record)
   | no_majority(call: CallId, Support, server_count: Size)
 
 Violation is Shown {
   fn text(self) -> Text {
     match self {
-      :not_written(call, answer) => "{call} answered {answer}, which no write accounts for"
-      :went_back(call, answer, earlier) => "{call} answered {answer} after {earlier} had been seen"
-      :outranked(write, record, earlier) => {
-        "{write} wrote {record}, which isn't newer than the earlier {earlier}"
+      :not_written(call, reason, answer) => {
+        "{call} answered {named(reason, answer)}, which no write accounts for"
+      }
+      :went_back(call, reason, answer, earlier) => {
+        "{call} answered {named(reason, answer)} after {named(reason, earlier)} had been seen"
+      }
+      :outranked(write, reason, record, earlier) => {
+        "{write} wrote {named(reason, record)}, "
+          + "which isn't newer than the earlier {named(reason, earlier)}"
       }
       :no_majority(call, support, server_count) => {
         "{call} succeeded without a majority: {support.acknowledged} of {server_count} servers "
@@ -25,6 +30,8 @@ Violation is Shown {
     }
   }
 }
+
+fn named(reason: Str, record: Record) -> ReasonRecord { ReasonRecord { reason, record } }
 
 // Fails with the first Violation that it finds.
 pub fn check(history: History, server_count: Size) {
@@ -50,24 +57,43 @@ fn check_majorities(history: History, server_count: Size) {
 fn check_answers(history: History) {
   written = records_written(history)
 
-  // For each reel, the newest record that a caller was told, and the newest that's known to be
-  // earlier than a hold that begins now. That's the record of a call that has ended, confirmed or
-  // not, or of a release that has begun.
-  var seen = Map<Reel, Record>(), earlier = Map<Reel, Record>()
+  // For each reel and reason, the newest record that a caller was shown, and the newest that's
+  // known to be earlier than a hold that begins now. That's the record of a call that has ended,
+  // confirmed or not, or of a release that has begun.
+  var seen = Map<Reel, Records>(), earlier = Map<Reel, Records>()
   for (at, id) in timeline(history) {
     call = history[id]
-    record = call.answer_for(plain) else written.get(id) else continue
-    edit newest_seen = seen.get_or_insert(call.reel, blank)
-    edit newest_earlier = earlier.get_or_insert(call.reel, blank)
+    edit newest_seen = seen.get_or_insert(call.reel, Records.new())
+    edit newest_earlier = earlier.get_or_insert(call.reel, Records.new())
     if at != call.began {
-      newest_earlier = newer_of(newest_earlier, record)
-      if call.answer_for(plain) is not none { newest_seen = newer_of(newest_seen, record) }
-    } else if call.counts_as_read() {
-      if record.is_older_than(newest_seen) { fail Violation.went_back(id, record, newest_seen) }
-    } else {
-      to_outrank = if call.task == :hold { newest_earlier } else { newest_seen }
-      if not to_outrank.is_older_than(record) { fail Violation.outranked(id, record, to_outrank) }
-      if call.task == :release { newest_earlier = newer_of(newest_earlier, record) }
+      if written.get(id) is some(record) { newest_earlier.keep(call.reason, record) }
+      for item in call.shown() {
+        newest_earlier.keep(item.reason, item.record)
+        newest_seen.keep(item.reason, item.record)
+      }
+
+      continue
+    }
+
+    if written.get(id) is some(record) {
+      to_outrank = if call.task == :hold {
+        newest_earlier.get(call.reason)
+      } else {
+        newest_seen.get(call.reason)
+      }
+
+      if not to_outrank.is_older_than(record) {
+        fail Violation.outranked(id, call.reason, record, to_outrank)
+      }
+
+      if call.task == :release { newest_earlier.keep(call.reason, record) }
+    }
+
+    // A release reads all of the reel's records too.
+    if call.task != :hold
+        and call.answer() is some(answer)
+        and answer.reason_behind(newest_seen) is some(reason) {
+      fail Violation.went_back(id, reason, answer.get(reason), newest_seen.get(reason))
     }
   }
 }
@@ -76,21 +102,27 @@ fn check_answers(history: History) {
 fn records_written(history: History) -> Map<CallId, Record> {
   var written = Map<CallId, Record>()
   for id, call in history {
-    answer = call.answer_for(plain) else continue
-    if call.counts_as_read() and answer == blank { continue }
+    answer = call.answer() else continue
+    own = answer.get(call.reason)
+    if not call.counts_as_read() and (own == blank or own.write != id) {
+      fail Violation.not_written(id, call.reason, own)
+    }
 
-    is_accounted_for = history.get(answer.write) is some(write)
-      and could_have_written(write, call, answer)
-      and (call.counts_as_read() or answer.write == id)
-      and written.get_or_insert(answer.write, answer) == answer
-    if not is_accounted_for { fail Violation.not_written(id, answer) }
+    for ReasonRecord { reason, record } in answer.list() {
+      if record == blank { continue }
+      is_accounted_for = history.get(record.write) is some(write)
+        and could_have_written(write, call, reason, record)
+        and written.get_or_insert(record.write, record) == record
+      if not is_accounted_for { fail Violation.not_written(id, reason, record) }
+    }
   }
 
   written
 }
 
-fn could_have_written(write: Call, call: Call, answer: Record) -> Bool {
+fn could_have_written(write: Call, call: Call, reason: Str, answer: Record) -> Bool {
   write.reel == call.reel
+    and write.reason == reason
     and write.task.writes == answer.status
     and not write.is_refused()
     and call.end is some(end)

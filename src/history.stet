@@ -2,7 +2,7 @@
 import ./disk { Entry }
 import ./operation { Task }
 import ./record { CallId, Record, Reel, blank }
-import ./records { Reason, Records, plain }
+import ./records { Reason, ReasonRecord, Records, plain }
 
 // An answer has the records that the call's last round stored. After a timeout or a crash, the
 // caller can't tell whether a write will take effect.
@@ -58,6 +58,20 @@ pub fn Call.is_refused(self) -> Bool { @end is some(End { outcome: :refused(_), 
 pub fn Call.answer_for(self, reason: Str) -> Record? {
   if @task == :hold and reason != @reason { return none }
   (try @answer()).get(reason)
+}
+
+// Returns the records that the caller is shown, in order. Those are the ones that count as seen.
+pub fn Call.shown(self) -> List<ReasonRecord> {
+  records = @answer() else return []
+  var listed = records.list()
+  if @task != :read {
+    listed.retain(item => item.record.status == :on_hold and item.reason != @reason)
+    listed.insert(0, ReasonRecord { reason: @reason, record: records.get(@reason) })
+  } else if listed.any(item => item.record.status == :on_hold) {
+    listed.retain(item => item.record.status == :on_hold)
+  }
+
+  listed
 }
 
 // A refusal shows a record and writes none of its own, so the rules take it for a read.
