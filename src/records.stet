@@ -87,4 +87,6 @@ pub fn Records.list(self) -> List<ReasonRecord> {
   listed
 }
 
-pub fn joined(listed: [ReasonRecord]) -> Text { listed.map(item => "{item}").join("; ") }
+pub fn joined(listed: [ReasonRecord], separator: Str = "; ") -> Text {
+  listed.map(item => "{item}").join(separator)
+}

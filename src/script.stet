@@ -5,7 +5,7 @@ import ./cluster { Cluster, ServerCount }
 import ./message { MessageId }
 import ./operation { Task }
 import ./record { CallId, ServerId, server_name }
-import ./records { plain }
+import ./records { joined }
 import ./transcript
 
 pub data Mistake { line_number: Int, problem: Text }
@@ -42,8 +42,17 @@ fn obey(edit cluster: Cluster, words: [Str], print: fn(Str)) {
   match words {
     [] => {}
     [verb, reel, "at", name] if Task.from_name(verb) is some(task) => {
-      check_reel_name(reel)
+      check_name("a reel's name", reel)
       cluster.begin(running_server(cluster, name), reel, task)
+    }
+    [verb, reel, "for", reason, "at", name] if Task.from_name(verb) is some(task) => {
+      if task == :read {
+        fail Problem { text: "a read covers the whole reel, and takes no reason" }
+      }
+
+      check_name("a reel's name", reel)
+      check_name("a reason", reason)
+      cluster.begin(running_server(cluster, name), reel, task, reason)
     }
     ["settle", ..] => cluster.settle(group(cluster, words[1..]))
     ["round", ..] => deliver_round(edit cluster, group(cluster, words[1..]))
@@ -59,11 +68,10 @@ fn obey(edit cluster: Cluster, words: [Str], print: fn(Str)) {
       cluster.restart(server)
     }
     ["show", reel] => {
-      check_reel_name(reel)
+      check_name("a reel's name", reel)
       for server in cluster.servers {
-        print(
-          "{server_name(server.id)} has {reel} saved as {server.disk.entry(reel).records.get(plain)}"
-        )
+        saved = joined(server.disk.entry(reel).records.list())
+        print("{server_name(server.id)} has {reel} saved as {saved}")
       }
     }
     else => fail Problem { text: "can't understand '{words.join(" ")}'" }
@@ -87,12 +95,12 @@ fn repeat_once_each(edit cluster: Cluster, ids: [MessageId]) {
   }
 }
 
-// A hidden character would let one reel pass for another in the transcript, or control a terminal.
-fn check_reel_name(reel: Str) {
-  for char in reel.chars {
+// A hidden character would let one name pass for another in the transcript, or control a terminal.
+fn check_name(what: Str, name: Str) {
+  for char in name.chars {
     if not unicode.is_printable(char) or unicode.is_default_ignorable(char) {
       code = Int(char).hex(4).upper_ascii()
-      fail Problem { text: "a reel's name can't contain U+{code}, which doesn't show" }
+      fail Problem { text: "{what} can't contain U+{code}, which doesn't show" }
     }
   }
 }

@@ -65,6 +65,21 @@ test "each repeat adds one copy of a message" {
   expect play(script, 1, false, _ => {}).in_flight.size == 2 * 101
 }
 
+test "repeat tells apart two replies that differ only in one reason's record" {
+  script = """
+    read R at s1
+    deliver s1 to s2
+    hold R for a at s2
+    settle s2 s3
+    retry s1
+    deliver s1 to s2
+    """
+
+  in_flight = play(script, 3, false, _ => {}).routes.between([1], [0]).size
+  repeated = play(script + "\nrepeat s2 to s1", 3, false, _ => {}).routes.between([1], [0]).size
+  expect repeated == 2 * in_flight
+}
+
 fn transcript_of(script: Str) -> List<Text> {
   var lines = List<Text>()
   _ = play(script, 3, true, line => lines.push(line.trim()))
@@ -100,6 +115,11 @@ test "a reel's name is printed as it's written if all of it shows, and is refuse
     expect printed.is_empty() == is_hidden
     expect printed.all(line => line.contains(name))
   }
+}
+
+test "a reason can be any word that a reel's name can" {
+  word = each("for", "at", "s1", "all", "PM#2", "é")
+  expect transcript_of("hold {word} for {word} at s1")[0] == "s1#1 hold {word} for {word}: begins"
 }
 
 test "a comment begins at the start of a word, so a reel's name can have a # in it" {

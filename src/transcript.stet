@@ -2,8 +2,8 @@
 import ./cluster { Cluster, Event }
 import ./history { Call }
 import ./message { Message }
-import ./record { CallId, server_name }
-import ./records { joined }
+import ./record { CallId, blank, server_name }
+import ./records { Records, for_reason, joined }
 
 // Returns the event's line, or none if it has none. Messages are left out unless they're asked for.
 pub fn describe(cluster: Cluster, event: Event, with_messages: Bool) -> Text? {
@@ -23,8 +23,8 @@ pub fn describe_call(id: CallId, call: Call) -> Text {
   end = call.end else return "{title(id, call)}: still waiting for a majority"
   doubt = if call.task == :read { "no answer" } else { "unconfirmed" }
   outcome = match end.outcome {
-    :succeeded(records) => "ok, {joined(records.list())}"
-    :refused(records) => "refused, as the newest record is {joined(records.list())}"
+    :succeeded(_) => "ok, {describe_answer(call)}"
+    :refused(_) => "refused, as the newest record is {describe_answer(call)}"
     :timed_out => "{doubt}, as no majority replied in time"
     :crashed => "{doubt}, as its server crashed"
   }
@@ -32,7 +32,21 @@ pub fn describe_call(id: CallId, call: Call) -> Text {
   "{title(id, call)}: {outcome}"
 }
 
-fn title(id: CallId, call: Call) -> Text { "{id} {call.task.name} {call.reel}" }
+fn describe_answer(call: Call) -> Text {
+  // After its own record, a release only shows holds.
+  joined(call.shown(), if call.task == :release { "; still " } else { "; " })
+}
+
+fn title(id: CallId, call: Call) -> Text {
+  "{id} {call.task.name} {call.reel}{for_reason(call.reason)}"
+}
+
+// Lists just the records that a message carries, so that a hold doesn't seem to store "ungraded".
+fn carried(records: Records) -> Text {
+  var listed = records.list()
+  if listed.size > 1 { listed.retain(item => item.record != blank) }
+  joined(listed)
+}
 
 // Different messages have different texts, which a script's `repeat` relies on.
 pub fn describe_message(message: Message) -> Text {
@@ -40,13 +54,13 @@ pub fn describe_message(message: Message) -> Text {
     :request(:ask_version) => "ask for version"
     :request(:reserve(version)) => "reserve v{version}"
     :request(:ask_record) => "ask for record"
-    :request(:store(records)) => "store {joined(records.list())}"
+    :request(:store(records)) => "store {carried(records)}"
     :reply(:has_version(version)) => "has v{version}"
     :reply(:reserved(version)) => "reserved v{version}"
-    :reply(:has_record(records)) => "has {joined(records.list())}"
-    :reply(:stored(records)) => "stored {joined(records.list())}"
+    :reply(:has_record(records)) => "has {carried(records)}"
+    :reply(:stored(records)) => "stored {carried(records)}"
   }
 
   route = "{server_name(message.sender())} > {server_name(message.receiver())}"
-  "{route} for {message.call} {message.reel}: {content}"
+  "{route} for {message.call} {message.reel}{for_reason(message.reason)}: {content}"
 }
