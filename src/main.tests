@@ -619,6 +619,18 @@ test "simulate sums up each run, and a run doesn't depend on those before it" wi
   })
 }
 
+test "with no reasons, a seed's run is what it was before there were any" with scenarios {
+  with_tool(() => {
+    expect run_command("simulate --seed 7 --runs 2 --reasons 0") == CommandResult {
+      stdout: "seed 7: 161 of 200 calls succeeded; refused 4; crashes 44; "
+        + "messages delivered 4710, lost 1211, repeated 456; fingerprint 38e37460b2950dd4\n"
+        + "seed 8: 158 of 200 calls succeeded; refused 7; crashes 41; "
+        + "messages delivered 4920, lost 1236, repeated 514; fingerprint 75bb58a61e1a5e20\n"
+        + "No rule was broken in 2 runs.\n",
+    }
+  })
+}
+
 test "--trace prints the calls, and --messages adds the messages" with scenarios {
   with_tool(() => {
     traced = run_command("simulate --calls 8 --trace").stdout
@@ -638,7 +650,14 @@ test "simulate refuses numbers that are out of range" with scenarios {
   with_tool(() => {
     last_seed = "--seed 18446744073709551615"
     expect run_command("simulate --calls 0 {last_seed}").exit_code == 0
-    for options in ["--servers 0", "--reels 0", "--runs 0", "--loss 101", "{last_seed} --runs 2"] {
+    for options in [
+      "--servers 0",
+      "--reels 0",
+      "--reasons -1",
+      "--runs 0",
+      "--loss 101",
+      "{last_seed} --runs 2",
+    ] {
       result = run_command("simulate {options}")
       expect result.exit_code == 2 and result.stdout == ""
     }

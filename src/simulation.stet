@@ -8,6 +8,7 @@ import ./history { History }
 import ./message { MessageId }
 import ./operation { Task }
 import ./record { CallId, ServerId }
+import ./records { Reason, plain }
 import ./transcript
 
 pub type Percent = Int where 0 <= it <= 100
@@ -16,6 +17,7 @@ pub type ReelCount = Int where it >= 1
 pub data Settings {
   servers: ServerCount = 5,  // how many servers there are
   reels: ReelCount = 2,      // how many reels the calls are spread over
+  reasons: Size = 0,         // how many reasons a write can name, besides being plain
   calls: Size = 200,         // how many reads and writes a run makes
   loss: Percent = 15,        // percent of messages that are lost
   repeats: Percent = 10,     // percent of delivered messages that arrive again
@@ -120,8 +122,16 @@ fn Simulation.try_to_call(edit self) -> Bool {
 
   tasks: [Task; 4] = [:read, :read, :hold, :release]
   task = tasks[@rng.below(tasks.size)]
-  @cluster.begin(server, "R{@rng.between(1, @settings.reels)}", task)
+  reel = "R{@rng.between(1, @settings.reels)}"
+  @cluster.begin(server, reel, task, @choose_reason(task))
   true
+}
+
+// With no choice to make, this draws no number, which would change every seed's run.
+fn Simulation.choose_reason(edit self, task: Task) -> Reason {
+  if task == :read or @settings.reasons == 0 { return plain }
+  number = @rng.between(0, @settings.reasons)
+  if number == 0 { plain } else { "Q{number}" }
 }
 
 fn Simulation.react(edit self, event: Event) {

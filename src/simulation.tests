@@ -1,9 +1,10 @@
 import ./audit
 import ./history { Call, End }
 import ./record { Record }
-import ./records { Records, plain }
+import ./records { Records }
 
 type FewServers = Int where 1 <= it <= 7
+type FewReasons = Int where 0 <= it <= 3
 
 fn quiet_run(settings: Settings, seed: u64) -> Run {
   run(settings, seed, :nothing, _ => {})
@@ -14,12 +15,14 @@ fn success_count(history: History) -> Int { history.count((_, call) => call.has_
 test "every call ends and no rule is broken, whatever the faults" (
   seed: u64,
   servers: FewServers,
+  reasons: FewReasons,
   loss: Percent,
   repeats: Percent,
   late: Percent,
   crashes: Percent,
 ) {
-  history = quiet_run(Settings { servers, calls: 20, loss, repeats, late, crashes }, seed).history
+  history =
+    quiet_run(Settings { servers, reasons, calls: 20, loss, repeats, late, crashes }, seed).history
   expect history.size == 20 and history.all((_, call) => call.end is not none)
   audit.check(history, servers)
 }
@@ -34,12 +37,23 @@ test "the default faults all occur, and most calls succeed anyway" {
 test "every call succeeds, or is a refused release, if messages are only repeated and reordered" (
   seed: u64,
   servers: FewServers,
+  reasons: FewReasons,
   repeats: Percent,
 ) {
-  settings = Settings { servers, calls: 20, loss: 0, repeats, late: 0, crashes: 0 }
+  settings = Settings { servers, reasons, calls: 20, loss: 0, repeats, late: 0, crashes: 0 }
   history = quiet_run(settings, seed).history
   refusal_count = history.count((_, call) => call.task == :release and call.is_refused())
   expect success_count(history) + refusal_count == 20
+}
+
+test "a write is plain or for one of the reasons, all about equally often, and a read is plain" {
+  var counts = Map<Reason, Int>()
+  for _, call in quiet_run(Settings { servers: 1, reasons: 2, calls: 3000 }, 1).history {
+    if call.task == :read { expect call.reason == plain } else { counts.increment(call.reason) }
+  }
+
+  expect counts.keys().sorted() == ["", "Q1", "Q2"]
+  expect counts.all((_, count) => 430 < count < 570)
 }
 
 test "a call times out if its messages are too late, though none is lost" {
@@ -52,12 +66,15 @@ test "no call is answered if every message is lost" {
   expect quiet_run(Settings { loss: 100 }, 1).history.all((_, call) => call.answer() is none)
 }
 
-fn visible_calls(history: History) -> List<(CallId, Text, Task, Size, End?)> {
-  history.map((id, call) => (id, call.reel, call.task, call.began, call.end))
+fn visible_calls(history: History) -> List<(CallId, Text, Text, Task, Size, End?)> {
+  history.map((id, call) => (id, call.reel, call.reason, call.task, call.began, call.end))
 }
 
-test "a seed repeats its run, and the fingerprint is that of the transcript" (seed: u64) {
-  settings = Settings { calls: 10 }
+test "a seed repeats its run, and the fingerprint is that of the transcript" (
+  seed: u64,
+  reasons: FewReasons,
+) {
+  settings = Settings { reasons, calls: 10 }
   var printed = ""
   first = run(settings, seed, :messages, line => printed.add(line))
   expect first.fingerprint == fnv.hash_64(printed)
@@ -85,7 +102,7 @@ fn fits_one_card(history: History, left: [CallId], on_card: CallId?) -> Bool {
 
     if writes(call) {
       if fits_one_card(history, rest, id) { return true }
-    } else if call.answer_for(plain) is some(answer) and shows(history, on_card, answer) {
+    } else if call.answer_for(call.reason) is some(answer) and shows(history, on_card, answer) {
       if fits_one_card(history, rest, on_card) { return true }
     }
   }
@@ -119,7 +136,7 @@ fn shows(history: History, on_card: CallId?, answer: Record) -> Bool {
 fn calls_with_effect(history: History) -> List<CallId> {
   history.keys().filter(id => {
     history.any(
-      (other, call) => call.answer_for(plain) is some(answer)
+      (other, call) => call.answer_for(call.reason) is some(answer)
         and (other == id or answer.write == id)
     )
   })
@@ -130,6 +147,39 @@ test "the cluster looks like a single card" {
   for seed in 0..300 {
     history = quiet_run(settings, u64(seed)).history
     expect fits_one_card(history, calls_with_effect(history), none)
+  }
+}
+
+// The calls as one reason's card sees them. A release for another reason just reads it.
+fn history_of_card(history: History, reason: Str) -> History {
+  var calls: History = Map()
+  for id, call in history {
+    if call.reason == reason {
+      calls[id] = call
+    } else if call.task != :hold {
+      calls[id] = Call { ..call, task: :read, reason }
+    }
+  }
+
+  calls
+}
+
+test "each reason looks like a single card of its own" {
+  settings = Settings {
+    servers: each(3, 4),
+    reels: 1,
+    reasons: 2,
+    calls: 60,
+    loss: 30,
+    crashes: 40,
+  }
+
+  for seed in 0..150 {
+    whole = quiet_run(settings, u64(seed)).history
+    for reason in ["", "Q1", "Q2"] {
+      history = history_of_card(whole, reason)
+      expect fits_one_card(history, calls_with_effect(history), none)
+    }
   }
 }
 
