@@ -8,6 +8,7 @@ pub type Violation =
   | not_written(call: CallId, Reason, answer: Record)
   | went_back(call: CallId, Reason, answer: Record, earlier: Record)
   | outranked(write: CallId, Reason, record: Record, earlier: Record)
+  | missed_hold(call: CallId, release: CallId, Reason, hold: Record)
   | no_majority(call: CallId, Support, server_count: Size)
 
 Violation is Shown {
@@ -23,6 +24,10 @@ Violation is Shown {
         "{write} wrote {named(reason, record)}, "
           + "which isn't newer than the earlier {named(reason, earlier)}"
       }
+      :missed_hold(call, release, reason, hold) => {
+        "{call} showed {release}'s release without {named(reason, hold)}, "
+          + "which had been seen before that release began"
+      }
       :no_majority(call, support, server_count) => {
         "{call} succeeded without a majority: {support.acknowledged} of {server_count} servers "
           + "had acknowledged its record, and {support.saved} had it saved"
@@ -36,7 +41,9 @@ fn named(reason: Str, record: Record) -> ReasonRecord { ReasonRecord { reason, r
 // Fails with the first Violation that it finds.
 pub fn check(history: History, server_count: Size) {
   check_majorities(history, server_count)
-  check_answers(history)
+  moments = timeline(history)
+  check_answers(history, moments)
+  check_earlier_holds(history, moments)
 }
 
 fn check_majorities(history: History, server_count: Size) {
@@ -54,14 +61,14 @@ fn check_majorities(history: History, server_count: Size) {
   }
 }
 
-fn check_answers(history: History) {
+fn check_answers(history: History, moments: [(Size, CallId)]) {
   written = records_written(history)
 
   // For each reel and reason, the newest record that a caller was shown, and the newest that's
   // known to be earlier than a hold that begins now. That's the record of a call that has ended,
   // confirmed or not, or of a release that has begun.
   var seen = Map<Reel, Records>(), earlier = Map<Reel, Records>()
-  for (at, id) in timeline(history) {
+  for (at, id) in moments {
     call = history[id]
     edit newest_seen = seen.get_or_insert(call.reel, Records.new())
     edit newest_earlier = earlier.get_or_insert(call.reel, Records.new())
@@ -94,6 +101,33 @@ fn check_answers(history: History) {
         and call.answer() is some(answer)
         and answer.reason_behind(newest_seen) is some(reason) {
       fail Violation.went_back(id, reason, answer.get(reason), newest_seen.get(reason))
+    }
+  }
+}
+
+// An answer that shows a release has each hold that had been seen before that release began, or a
+// newer record for its reason. This expects `check_answers` to have accounted for every record.
+fn check_earlier_holds(history: History, moments: [(Size, CallId)]) {
+  var holds_seen = Map<Reel, Records>(), holds_before = Map<CallId, Records>()
+  for (at, id) in moments {
+    call = history[id]
+    edit holds = holds_seen.get_or_insert(call.reel, Records.new())
+    if at == call.began {
+      if call.task == :release { holds_before[id] = holds }
+      continue
+    }
+
+    answer = call.answer() else continue
+    var releases = List<CallId>()
+    for ReasonRecord { reason, record } in call.shown() {
+      if record.status == :on_hold { holds.keep(reason, record) }
+      if record.status == :released { releases.push(record.write) }
+    }
+
+    // What was seen before any of the releases was seen before the last of them.
+    last = releases.max_by(release => history[release].began) else continue
+    if answer.reason_behind(holds_before[last]) is some(reason) {
+      fail Violation.missed_hold(id, last, reason, holds_before[last].get(reason))
     }
   }
 }

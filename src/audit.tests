@@ -167,6 +167,28 @@ test "a hold that a release showed has been seen, and no later read or release m
   expect check_calls(writes + [later]) fails Violation.went_back(id(2), "Q2", blank, hold)
 }
 
+test "a slow read can't show a release without a hold that was seen before that release began" {
+  (lifted, held) = each(("Q1", "Q2"), ("", "Q2"), ("Q1", ""))
+  unconfirmed = Call { ..call(:release, 4, 5, :crashed), reason: lifted }
+  confirmed = call_for(held, :hold, 2, 3, [(held, hold)])
+  reader = call_for(plain, :read, 0, 9, [(lifted, release)])
+  expect check_calls([unconfirmed, confirmed, reader]) fails Violation.missed_hold(
+    id(2),
+    id(0),
+    held,
+    hold,
+  )
+
+  // It's fine if the read has the hold, if the two writes overlap, or if nobody had seen the hold.
+  check_calls([
+    unconfirmed,
+    confirmed,
+    call_for(plain, :read, 0, 9, [(lifted, release), (held, hold)]),
+  ])
+  check_calls([unconfirmed, call_for(held, :hold, 2, 6, [(held, hold)]), reader])
+  check_calls([unconfirmed, Call { ..call(:hold, 2, 3, :crashed), reason: held }, reader])
+}
+
 test "an answer needs more than half of the servers to have acknowledged it, and to have it saved" {
   (server_count, majority) = each((1, 1), (2, 2), (3, 2), (4, 3), (5, 3))
   support = Support { acknowledged: each(0..=server_count), saved: each(0..=server_count) }
@@ -205,9 +227,13 @@ expect "{Violation.went_back(id(5), plain, release, hold)}"
 expect "{Violation.went_back(id(5), "Q1", blank, hold)}"
   == "s1#5 answered ungraded for Q1 after on hold for Q1 (v2 by s1#1) had been seen"
 
+expect "{Violation.missed_hold(id(5), id(0), "Q1", hold)}"
+  == "s1#5 showed s1#0's release without on hold for Q1 (v2 by s1#1), "
+    + "which had been seen before that release began"
+
 // A slow model of the checks on answers, which compares every two calls. It shares no code with the
 // audit, or with the order of records.
-type Verdict = fine | not_written | out_of_order
+type Verdict = fine | not_written | out_of_order | missed_hold
 
 const reasons: List<Text> = ["", "Q1", "Q2"]
 
@@ -267,7 +293,29 @@ fn model_verdict(calls: [Call]) -> Verdict {
   }
 
   if not reasons.all(reason => is_in_order(calls, reason)) { return :out_of_order }
+  if calls.any(made => misses_a_hold(calls, made)) { return :missed_hold }
   :fine
+}
+
+fn misses_a_hold(calls: [Call], made: Call) -> Bool {
+  for lifted in reasons {
+    shown = told(made, lifted) else continue
+    if shown.status != :released or not is_shown(made, lifted) { continue }
+
+    for witness in calls {
+      end = witness.end else continue
+      if witness.reel != made.reel or end.at > calls[shown.write.number].began { continue }
+      for held in reasons {
+        if is_held(witness, held)
+            and told(witness, held) is some(seen)
+            and rank(told(made, held) else blank) < rank(seen) {
+          return true
+        }
+      }
+    }
+  }
+
+  false
 }
 
 fn is_in_order(calls: [Call], reason: Str) -> Bool {
@@ -341,7 +389,11 @@ fn made_up_calls(edit rng: random.Rng, reason_count: Size) -> List<Call> {
 
 fn audit_verdict(calls: [Call]) -> Verdict {
   check_calls(calls) catch violation {
-    return if violation is :not_written(_, _, _) { :not_written } else { :out_of_order }
+    return match violation {
+      :not_written(_, _, _) => :not_written
+      :missed_hold(_, _, _, _) => :missed_hold
+      else => :out_of_order
+    }
   }
 
   :fine
@@ -357,5 +409,50 @@ test "the audit agrees with a model that compares every two calls" {
     counts.increment(verdict)
   }
 
-  expect Verdict.all.all(verdict => (counts.get(verdict) else 0) > 3000)
+  common: List<Verdict> = [:fine, :not_written, :out_of_order]
+  expect common.all(verdict => (counts.get(verdict) else 0) > 3000)
+}
+
+// A hold, three unconfirmed releases and a read, in any order. One slow read overlaps them all.
+fn calls_around_a_slow_read(edit rng: random.Rng) -> List<Call> {
+  var moments = List.filled_by(10, moment => moment + 1)
+  rng.shuffle(edit moments)
+  writes: List<(Text, Record)> = [
+    ("Q1", release),
+    ("Q2", hold),
+    ("Q2", Record { ..high_release, write: id(2) }),
+    ("", Record { ..release, write: id(3) }),
+  ]
+
+  var calls = List.filled_by(5, number => {
+    (a, b) = (moments[2 * number], moments[2 * number + 1])
+    (began, ended) = (min(a, b), max(a, b))
+    if number == 4 {
+      return call_for(plain, :read, began, ended, writes.filter(_ => rng.chance(0.4)))
+    }
+
+    task: Task = if number == 1 { :hold } else { :release }
+    reason = writes[number].0
+    if task == :hold and rng.chance(0.8) {
+      return call_for(reason, task, began, ended, [writes[1]])
+    }
+
+    Call { ..call(task, began, ended, :crashed), reason }
+  })
+
+  calls.push(call_for(plain, :read, 0, 11, writes.filter(_ => rng.chance(0.4))))
+  calls
+}
+
+// The histories above seldom miss a hold, which takes three calls in just the right order.
+test "the audit agrees with the model on which holds a slow read may miss" {
+  var rng = random.new(1), counts = Map<Verdict, Int>()
+  for _ in 0..20_000 {
+    calls = calls_around_a_slow_read(edit rng)
+    verdict = model_verdict(calls)
+    expect audit_verdict(calls) == verdict
+    counts.increment(verdict)
+  }
+
+  expect counts[:fine] > 1000 and counts[:missed_hold] > 500
 }
