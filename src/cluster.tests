@@ -125,9 +125,11 @@ test "a read's support counts the acknowledgments of its write-back, and not the
 
 type FewServers = Int where 1 <= it <= 5
 
+const reasons: List<Text> = ["", "Q1"]
+
 // Each number picks one of the servers, messages or calls that there are by then.
 type Step =
-  | begin(u8, Task, is_other_reel: Bool)
+  | begin(u8, Task, is_other_reel: Bool, has_reason: Bool)
   | deliver(u8)
   | deliver_avoiding(u8)
   | lose(u8)
@@ -147,8 +149,9 @@ fn Cluster.try_step(edit self, step: Step) -> ignorable Bool? {
   up = servers.filter(server => @is_up[server])
   messages = @find_messages(_ => true)
   match step {
-    :begin(n, task, is_other_reel) => {
-      @begin(try pick(up, n), if is_other_reel { "R2" } else { "R1" }, task)
+    :begin(n, task, is_other_reel, has_reason) => {
+      reason = reasons[Int(has_reason and task != :read)]
+      @begin(try pick(up, n), if is_other_reel { "R2" } else { "R1" }, task, reason)
     }
     :deliver(n) => @deliver(try pick(messages, n))
     :deliver_avoiding(n) => {
@@ -197,10 +200,13 @@ test "each server has the newest record that has reached it" (
       received = events.filter_map(event => {
         :delivered(message) = event else return none
         :request(:store(records)) = message.body else return none
-        if message.peer == server.id and message.reel == reel { records.get(plain) } else { none }
+        if message.peer == server.id and message.reel == reel { records } else { none }
       })
 
-      expect server.disk.entry(reel).records.get(plain) == newest_of(received)
+      for reason in reasons {
+        newest = newest_of(received.map(records => records.get(reason)))
+        expect server.disk.entry(reel).records.get(reason) == newest
+      }
     }
   }
 }
@@ -300,8 +306,8 @@ test "after any faults, any bare majority that can talk finishes its calls" (
   audit.check(cluster.history, servers)
 }
 
-fn Cluster.saved(self, server: ServerId) -> Record {
-  @servers[server].disk.entry("R1").records.get(plain)
+fn Cluster.saved(self, server: ServerId, reason: Str) -> Record {
+  @servers[server].disk.entry("R1").records.get(reason)
 }
 
 test "a release is refused just if its majority has a newer record than its server began with" (
@@ -310,14 +316,15 @@ test "a release is refused just if its majority has a newer record than its serv
   meanwhile: List<Step>,
   seed: u64,
 ) {
+  (reason, other) = each(("", "Q1"), ("Q1", ""))
   var cluster = Cluster.new(servers), rng = random.new(seed)
   for step in steps { cluster.try_step(step) }
 
   // Its first requests are lost, so that other writes can overtake it. Its own server may get them.
   own = ServerId(rng.below(servers))
   cluster.restart(own)
-  rests_on = cluster.saved(own)
-  call = cluster.begin(own, "R1", :release)
+  rests_on = cluster.saved(own, reason)
+  call = cluster.begin(own, "R1", :release, reason)
   for id in cluster.find_messages(message => message.call == call) { cluster.lose(id) }
   for step in meanwhile {
     if step is not (:retry(_) | :time_out(_) | :crash(_)) { cluster.try_step(step) }
@@ -328,7 +335,8 @@ test "a release is refused just if its majority has a newer record than its serv
   rng.shuffle(edit majority)
   majority.truncate(servers / 2 + 1)
   for server in majority { cluster.restart(server) }
-  newest = newest_of(majority.map(server => cluster.saved(server)) + [rests_on])
+  newest = newest_of(majority.map(server => cluster.saved(server, reason)) + [rests_on])
+  newest_other = newest_of(majority.map(server => cluster.saved(server, other)))
   cluster.send_requests(call)
   for _ in 0..6 {
     ids = cluster.find_messages(message => message.call == call and majority.has(message.peer))
@@ -337,14 +345,46 @@ test "a release is refused just if its majority has a newer record than its serv
 
   release = Record { version: rests_on.version + 1, status: :released, write: call }
   is_refused = newest != rests_on
-  expect cluster.outcome(call)
-    == if is_refused {
-      :refused(Records.of(plain, newest))
-    } else {
-      :succeeded(Records.of(plain, release))
+  var stored = Records.of(reason, if is_refused { newest } else { release })
+  stored.keep(other, newest_other)
+  expect cluster.outcome(call) == if is_refused { :refused(stored) } else { :succeeded(stored) }
+  expect majority.all(server => cluster.servers[server].disk.entry("R1").records == stored)
+}
+
+test "a reel that passes from one hold to another never reads as released in between" (
+  seed: u64,
+  servers: FewServers,
+) {
+  (first, second) = each(("Q1", "Q2"), ("", "Q2"), ("Q1", ""))
+  var cluster = Cluster.new(servers), rng = random.new(seed)
+  var writes: Deque<(Task, Text)> = Deque()
+  for write in [(Task.hold, first), (Task.hold, second), (Task.release, first)] {
+    writes.push_back(write)
+  }
+
+  cluster.begin(0, "R1", :release)
+  cluster.settle(cluster.servers.map(server => server.id))
+
+  // Each write begins once the last has ended. Reads begin from the first hold's end, and any
+  // message may take any time.
+  var write: CallId? = none
+  while not writes.is_empty() or not cluster.in_flight.is_empty() {
+    is_idle = if write is some(id) { not cluster.is_running(id) } else { true }
+    if is_idle and writes.pop_front() is some((task, reason)) {
+      write = cluster.begin(rng.below(servers), "R1", task, reason)
     }
 
-  expect majority.all(server => cluster.saved(server) == if is_refused { newest } else { release })
+    if writes.size == 1 and rng.below(8) == 0 and cluster.history.size < 12 {
+      cluster.begin(rng.below(servers), "R1", :read)
+    }
+
+    cluster.deliver(cluster.in_flight.key_at(rng.below(cluster.in_flight.size)))
+  }
+
+  for _, call in cluster.history {
+    if call.task != :read { continue }
+    expect call.has_succeeded() and call.shown().all(item => item.record.status == :on_hold)
+  }
 }
 
 test "the last bare majority of a large cluster succeeds, and one server fewer doesn't" {

@@ -5,6 +5,7 @@ type Name = s1 | s2 | s3
 
 type Line =
   | call(Task, Name)
+  | call_for_reason(Task, Name)
   | round(Name, Name)
   | settle(Name, Name)
   | deliver(Name, Name)
@@ -18,6 +19,7 @@ type Line =
 fn text_of(line: Line) -> Text {
   match line {
     :call(task, server) => "{task.name} R1 at {server.name}"
+    :call_for_reason(task, server) => "{task.name} R1 for Q1 at {server.name}"
     :round(a, b) => "round {a.name} {b.name}"
     :settle(a, b) => "settle {a.name} {b.name}"
     :deliver(from, to) => "deliver {from.name} to {to.name}"
