@@ -351,39 +351,40 @@ test "a release is refused just if its majority has a newer record than its serv
   expect majority.all(server => cluster.servers[server].disk.entry("R1").records == stored)
 }
 
-test "a reel that passes from one hold to another never reads as released in between" (
-  seed: u64,
-  servers: FewServers,
-) {
-  (first, second) = each(("Q1", "Q2"), ("", "Q2"), ("Q1", ""))
+// Hands a released reel from one hold to another, with reads all the while, and returns those.
+fn reads_between_holds(servers: ServerCount, first: Str, second: Str, seed: u64) -> List<Call> {
   var cluster = Cluster.new(servers), rng = random.new(seed)
-  var writes: Deque<(Task, Text)> = Deque()
-  for write in [(Task.hold, first), (Task.hold, second), (Task.release, first)] {
-    writes.push_back(write)
-  }
+  everyone = cluster.servers.map(server => server.id)
+  _ = cluster.run(everyone, "R1", :release)
+  cluster.begin(0, "R1", :hold, first)
+  cluster.settle(everyone)
 
-  cluster.begin(0, "R1", :release)
-  cluster.settle(cluster.servers.map(server => server.id))
-
-  // Each write begins once the last has ended. Reads begin from the first hold's end, and any
-  // message may take any time.
-  var write: CallId? = none
-  while not writes.is_empty() or not cluster.in_flight.is_empty() {
-    is_idle = if write is some(id) { not cluster.is_running(id) } else { true }
-    if is_idle and writes.pop_front() is some((task, reason)) {
-      write = cluster.begin(rng.below(servers), "R1", task, reason)
+  // Each message draws its place in the queue just once, so some wait until the very end.
+  var places = Map<MessageId, u64>()
+  var write = cluster.begin(rng.below(servers), "R1", :hold, second)
+  loop {
+    if cluster.history[write].task == :hold and not cluster.is_running(write) {
+      write = cluster.begin(rng.below(servers), "R1", :release, first)
     }
 
-    if writes.size == 1 and rng.below(8) == 0 and cluster.history.size < 12 {
+    if cluster.history.size < 12 and rng.below(4) == 0 {
       cluster.begin(rng.below(servers), "R1", :read)
     }
 
-    cluster.deliver(cluster.in_flight.key_at(rng.below(cluster.in_flight.size)))
+    ids = cluster.in_flight.keys()
+    for id in ids { _ = places.get_or_insert(id, rng.next()) }
+    cluster.deliver(ids.min_by(id => places[id]) else break)
   }
 
-  for _, call in cluster.history {
-    if call.task != :read { continue }
-    expect call.has_succeeded() and call.shown().all(item => item.record.status == :on_hold)
+  cluster.history.values().filter(call => call.task == :read)
+}
+
+test "a reel that passes from one hold to another never reads as released in between" {
+  (first, second) = each(("Q1", "Q2"), ("", "Q2"), ("Q1", ""))
+  for seed in 0..500 {
+    for call in reads_between_holds(3, first, second, u64(seed)) {
+      expect call.has_succeeded() and call.shown().all(item => item.record.status == :on_hold)
+    }
   }
 }
 
