@@ -6,18 +6,19 @@ import ./records { Reason, Records }
 // What's saved of one reel. `reserved` has each reason's highest reserved version number.
 pub data Entry { records: Records, reserved: Map<Reason, Size> }
 
-const unwritten = Entry { records: Records.new(), reserved: Map() }
-
 // Returns the highest version number that's been reserved or stored here for this reason.
 pub fn Entry.highest(self, reason: Str) -> Size {
   max(@reserved.get(reason) else 0, @records.get(reason).version)
 }
 
-pub type Disk { entries: Map<Reel, Entry> }
+// `unwritten` stands in for each reel with no entry. It's a field as no constant can hold Records.
+pub type Disk { entries: Map<Reel, Entry>, unwritten: Entry }
 
-pub fn Disk.new() -> Disk { Disk { entries: Map() } }
+pub fn Disk.new() -> Disk {
+  Disk { entries: Map(), unwritten: Entry { records: Records.new(), reserved: Map() } }
+}
 
-pub fn Disk.entry(self, reel: Str) -> read Entry { @entries.get(reel) else unwritten }
+pub fn Disk.entry(self, reel: Str) -> read Entry { @entries.get(reel) else @unwritten }
 
 pub spec fn Entry.has_reached(self, other: Entry) -> Bool {
   @records.covers(other.records)
@@ -55,13 +56,13 @@ pub fn Disk.serve(edit self, reel: Str, reason: Str, request: Request) -> Reply 
   match request {
     :ask_version => :has_version(@entry(reel).highest(reason))
     :reserve(version) => {
-      edit highest = @entries.get_or_insert(reel, unwritten).reserved.get_or_insert(reason, 0)
+      edit highest = @entries.get_or_insert(reel, @unwritten).reserved.get_or_insert(reason, 0)
       highest = max(highest, version)
       :reserved(version)
     }
     :ask_record => :has_record(@entry(reel).records)
     :store(records) => {
-      @entries.get_or_insert(reel, unwritten).records.merge(records)
+      @entries.get_or_insert(reel, @unwritten).records.merge(records)
       :stored(records)
     }
   }

@@ -20,12 +20,13 @@ ReasonRecord is Shown {
   }
 }
 
-pub type Records { by_reason: Map<Reason, Record> }
+// Messages, disks and the history mostly have the same records, so they share one map.
+pub type Records { by_reason: Frozen<Map<Reason, Record>> }
 
 pub fn Records.new() -> Records {
   claim every reason: Reason { result.get(reason) == blank }
 
-  Records { by_reason: Map() }
+  Records { by_reason: Frozen.of(Map()) }
 }
 
 pub fn Records.of(reason: Str, record: Record) -> Records {
@@ -46,11 +47,19 @@ pub fn Records.keep(edit self, reason: Str, record: Record) {
   claim @get(reason) == newer_of((old self).get(reason), record)
   claim every other: Reason { other == reason or @get(other) == (old self).get(other) }
 
-  if @get(reason).is_older_than(record) { @by_reason[reason] = record }
+  if @get(reason).is_older_than(record) {
+    @by_reason.edit_value(by_reason => by_reason[reason] = record)
+  }
 }
 
 pub fn Records.merge(edit self, other: Records) {
   claim @is_merge_of(old self, other)
+
+  // If this has nothing to add, it can share the other's map.
+  if other.reason_behind(self) is none {
+    self = other
+    return
+  }
 
   for reason, record in other.by_reason { @keep(reason, record) }
 }
@@ -88,5 +97,11 @@ pub fn Records.list(self) -> List<ReasonRecord> {
 }
 
 pub fn joined(listed: [ReasonRecord], separator: Str = "; ") -> Text {
-  listed.map(item => "{item}").join(separator)
+  var text = ""
+  for at, item in listed {
+    if at > 0 { text.add(separator) }
+    text.add("{item}")
+  }
+
+  text
 }
