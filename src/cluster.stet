@@ -7,7 +7,7 @@ import ./history { Call, End, Evidence, History, Outcome, Support }
 import ./message { Message, MessageId, Reply }
 import ./operation { Operation, Task, is_majority }
 import ./record { CallId, Record, Reel, ServerId, blank }
-import ./records { Reason, Records, plain }
+import ./records { Reason, Records, equal_records_agree, plain }
 import ./routes { Routes }
 import ./server { Reaction, Server }
 
@@ -94,6 +94,10 @@ pub fn Cluster.begin(
   spec evidence = Evidence { saved, before: now, after: now }
   @history[call] = Call { reel, reason, task, began: @clock, evidence: proof_only(evidence) }
   @clock += 1
+  spec after = State { servers: @servers, history: @history, clock: @clock }
+  prove not before.history.has(call)
+  proof other_calls_stay_sound(before, call, after)
+  prove operation_is_sound(now, @history, call, @servers[server].running[call])
   @events.push(:began(call))
   @send_requests(call)
   call
@@ -241,17 +245,18 @@ fn Cluster.end(edit self, id: CallId, outcome: Outcome) {
     other == id or identical(@history.get(other), (old @history).get(other))
   }
 
+  spec before = State { servers: @servers, history: @history, clock: @clock }
   call = @history[id]
-  spec after = if outcome.answer() is not none {
-    entries(@servers, call.reel)
-  } else {
-    call.evidence.after
-  }
-
-  spec evidence = Evidence { ..call.evidence, after }
+  spec evidence = evidence_at_end(@servers, call, outcome)
   end = End { at: @clock, outcome, support: @support(id, call.reel, outcome) }
   @history[id] = Call { ..call, end, evidence: proof_only(evidence) }
   @clock += 1
+  proof after_ending(before, id, outcome, State {
+    servers: @servers,
+    history: @history,
+    clock: @clock,
+  })
+
   _ = @acknowledgers.swap_remove(id)
   @events.push(:ended(id))
 }

@@ -213,6 +213,11 @@ spec fn evidence_now(servers: [Server], id: CallId, call: Call) -> Evidence {
   call.evidence
 }
 
+spec fn evidence_at_end(servers: [Server], call: Call, outcome: Outcome) -> Evidence {
+  if outcome.answer() is none { return call.evidence }
+  Evidence { ..call.evidence, after: entries(servers, call.reel) }
+}
+
 spec fn may_end(servers: [Server], history: History, id: CallId, outcome: Outcome) -> Bool {
   call = history.get(id) else return false
   call.end is none

@@ -48,12 +48,28 @@ spec fn State.receives(self, message: Message, reaction: Reaction, next: State) 
 spec fn State.leads_to(self, next: State) -> Bool {
   (every reel: Reel {
     all_reached(entries(next.servers, reel), entries(@servers, reel))
-  })
-    and every reel: Reel {
-      every records: Records {
-        if were_written(@history, reel, records) { were_written(next.history, reel, records) }
-      }
+  }) and keeps_writes(@history, next.history)
+}
+
+spec fn keeps_writes(history: History, next: History) -> Bool {
+  every id, call in history {
+    if call.evidence.storing is not none {
+      next.get(id) is some(kept)
+        and (kept.reel, kept.reason, kept.task) == (call.reel, call.reason, call.task)
+        and kept.evidence.is_refusing == call.evidence.is_refusing
+        and identical(kept.evidence.storing, call.evidence.storing)
     }
+  }
+}
+
+proof fn call_stays_sound(history: History, next: History, id: CallId, call: Call) {
+  require keeps_writes(history, next), call_is_sound(history, id, call)
+  claim call_is_sound(next, id, call)
+}
+
+proof fn reaching_adds_up(first: [Entry], second: [Entry], third: [Entry]) {
+  require all_reached(second, first), all_reached(third, second)
+  claim all_reached(third, first)
 }
 
 proof fn nothing_goes_back(state: State, message: Message, reaction: Reaction, next: State) {
@@ -106,7 +122,10 @@ proof fn reply_is_counted(
           majority_was_heard(heard, before, :had_nothing_newer_for(reason, saved))
         }
       }
-      :store | :refuse => prove heard_show(heard, now, :has_stored(records))
+      :store | :refuse => {
+        if reply is :stored(stored) { equal_records_agree(stored, records) }
+        prove heard_show(heard, now, :has_stored(records))
+      }
     }
   }
 }
@@ -173,7 +192,47 @@ proof fn history_stays_sound(state: State, message: Message, reaction: Reaction,
         or (call.end is none and identical(call.evidence.after, entries(next.servers, call.reel))))
   }
 
-  prove every id, call in next.history { call_is_sound(next.history, id, call) }
+  prove every id, call in next.history { call_is_sound(next.history, id, call) } by {
+    if id != message.call { call_stays_sound(state.history, next.history, id, call) }
+  }
+
+  prove every id, call in next.history {
+    all_reached(entries(next.servers, call.reel), call.evidence.before)
+      and all_reached(entries(next.servers, call.reel), call.evidence.after)
+  } by {
+    was = state.history[id].evidence
+    reaching_adds_up(
+      was.before,
+      entries(state.servers, call.reel),
+      entries(next.servers, call.reel),
+    )
+    reaching_adds_up(was.after, entries(state.servers, call.reel), entries(next.servers, call.reel))
+  }
+}
+
+proof fn sent_is_sound(
+  state: State,
+  message: Message,
+  reaction: Reaction,
+  next: State,
+  sent: Message,
+) {
+  require state.receives(message, reaction, next)
+  require reaction is :send(messages) and any one in messages { identical(one, sent) }
+  claim message_is_sound(next.servers, next.history, sent)
+
+  servers_stay_sound(state, message, reaction, next)
+  history_stays_sound(state, message, reaction, next)
+  call = next.history[message.call]
+  if message.body is :request(_) {
+    entry = next.servers[message.peer].disk.entry(message.reel)
+    prove identical(entries(next.servers, message.reel)[message.peer], entry)
+    prove entry.has_reached(call.evidence.before[message.peer])
+    prove were_written(next.history, message.reel, entry.records)
+  } else {
+    own_call_stays_sound(state, message, reaction, next)
+    prove call.evidence.before.size == next.servers.size
+  }
 }
 
 proof fn reaction_follows(state: State, message: Message, reaction: Reaction, next: State) {
@@ -182,11 +241,22 @@ proof fn reaction_follows(state: State, message: Message, reaction: Reaction, ne
 
   nothing_goes_back(state, message, reaction, next)
   own_call_stays_sound(state, message, reaction, next)
+  if reaction is :send(messages) {
+    prove every sent in messages { message_is_sound(next.servers, next.history, sent) } by {
+      sent_is_sound(state, message, reaction, next, sent)
+    }
+  }
+
   if reaction is :confirm(records) | :refuse(records)
       and state.servers[message.call.server].running.get(message.call) is some(operation) {
     heard = operation.heard.with_item_at(message.peer, true)
     now = entries(next.servers, message.reel)
     prove operation_is_sound(now, state.history, message.call, operation)
+    prove identical(records, operation.records)
+    prove identical(next.history[message.call].evidence, state.history[message.call].evidence)
+    if message.body is :reply(:stored(stored)) { equal_records_agree(stored, records) }
+    prove shows(now[message.peer], :has_stored(records))
+    prove heard_show(heard, now, :has_stored(records))
     majority_was_heard(heard, now, :has_stored(records))
   }
 }
@@ -215,6 +285,68 @@ proof fn newest_is_kept(
 ) {
   require state.receives(message, reaction, next), disks_hold_the_newest(state.servers, arrivals)
   claim disks_hold_the_newest(next.servers, arrivals_after(arrivals, message))
+}
+
+// The history differs in just this call, and no write is forgotten.
+spec fn State.changes_call(self, id: CallId, next: State) -> Bool {
+  keeps_writes(@history, next.history)
+    and (every reel: Reel {
+      identical(entries(next.servers, reel), entries(@servers, reel))
+    })
+    and every other: CallId {
+      other == id or identical(next.history.get(other), @history.get(other))
+    }
+}
+
+proof fn other_calls_stay_sound(state: State, changed: CallId, next: State) {
+  require state.is_sound(), state.changes_call(changed, next)
+  claim every id, call in next.history {
+    id == changed or call_is_sound(next.history, id, call)
+  } by {
+    if id != changed { call_stays_sound(state.history, next.history, id, call) }
+  }
+
+  claim every server in state.servers {
+    every id, operation in server.running {
+      id == changed
+        or operation_is_sound(entries(next.servers, operation.reel), next.history, id, operation)
+    }
+  } by {
+    if id != changed { operation_stays_sound(state, next, id, operation) }
+  }
+}
+
+// The call's end has been noted, along with its evidence.
+spec fn State.ends(self, id: CallId, outcome: Outcome, next: State) -> Bool {
+  call = @history.get(id) else return false
+  ended = next.history.get(id) else return false
+  may_end(@servers, @history, id, outcome)
+    and identical(next.servers, @servers)
+    and next.clock == @clock + 1
+    and @changes_call(id, next)
+    and (ended.reel, ended.reason, ended.task, ended.began)
+      == (call.reel, call.reason, call.task, call.began)
+    and identical(ended.evidence, evidence_at_end(@servers, call, outcome))
+    and ended.end is some(end)
+    and end.at == @clock
+    and identical(end.outcome, outcome)
+}
+
+proof fn after_ending(state: State, id: CallId, outcome: Outcome, next: State) {
+  require state.is_sound(), state.ends(id, outcome, next)
+  claim next.is_sound()
+
+  other_calls_stay_sound(state, id, next)
+  call = state.history[id]
+  prove call_is_sound(next.history, id, next.history[id]) by {
+    call_stays_sound(state.history, next.history, id, call)
+    if call.evidence.storing is some(records)
+        and call.task != :read
+        and not call.evidence.is_refusing {
+      reserved: Fact = :has_reserved(call.reason, records.get(call.reason))
+      majority_lasts(call.evidence.after, entries(state.servers, call.reel), reserved)
+    }
+  }
 }
 
 proof fn majority_lasts(earlier: [Entry], later: [Entry], fact: Fact) {
@@ -278,6 +410,9 @@ proof fn a_later_write_is_newer(
     :had_nothing_newer_for(reason, b.evidence.saved)
   }
 
+  prove call_is_sound(cluster.history, first, a)
+  prove call_is_sound(cluster.history, later.write, b)
+  prove majority_shows(b.evidence.before, found) by { cases b.task }
   majority_lasts(a.evidence.after, b.evidence.before, known)
   majorities_overlap(b.evidence.before, known, found)
 }

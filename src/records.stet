@@ -73,6 +73,13 @@ pub spec fn Records.covers(self, other: Records) -> Bool {
   every reason: Reason { not @get(reason).is_older_than(other.get(reason)) }
 }
 
+// `==` ignores the order in which the reasons were first written, and so does `get`.
+pub proof fn equal_records_agree(a: Records, b: Records) {
+  claim if a == b {
+    every reason: Reason { a.get(reason) == b.get(reason) }
+  }
+}
+
 // Returns a reason whose record is older here than in `other`, if there is one.
 pub fn Records.reason_behind(self, other: Records) -> Reason? {
   claim (result is none) == @covers(other)
