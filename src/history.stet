@@ -62,6 +62,32 @@ pub fn Call.answer_for(self, reason: Str) -> Record? {
 
 // Returns the records that the caller is shown, in order. Those are the ones that count as seen.
 pub fn Call.shown(self) -> List<ReasonRecord> {
+  claim every item in result {
+    @answer() is some(answer) and answer.get(item.reason) == item.record
+  }
+
+  // No hold is ever left out.
+  claim if @answer() is some(answer) {
+    every reason: Reason {
+      if answer.get(reason).status == :on_hold {
+        any item in result { item.reason == reason }
+      }
+    }
+  }
+
+  // A read shows nothing but holds if there's one, and otherwise it shows every record.
+  claim if @task == :read and @answer() is some(answer) {
+    if any item in result { item.record.status == :on_hold } {
+      every item in result { item.record.status == :on_hold }
+    } else {
+      every reason: Reason {
+        if reason == plain or answer.get(reason) != blank {
+          any item in result { item.reason == reason }
+        }
+      }
+    }
+  }
+
   records = @answer() else return []
   var listed = records.list()
   if @task != :read {

@@ -94,6 +94,13 @@ pub fn Records.reason_behind(self, other: Records) -> Reason? {
 
 // Returns the plain record, even if it's blank, and then the others in order of character code.
 pub fn Records.list(self) -> List<ReasonRecord> {
+  claim every item in result { item.record == @get(item.reason) }
+  claim every reason: Reason {
+    if reason == plain or @get(reason) != blank {
+      any item in result { item.reason == reason }
+    }
+  }
+
   var listed: List<ReasonRecord> = [ReasonRecord { reason: plain, record: @get(plain) }]
   for reason, record in @by_reason {
     if reason != plain { listed.push(ReasonRecord { reason, record }) }
