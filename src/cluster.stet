@@ -44,7 +44,7 @@ pub type Cluster {
   claim moments_are_in_order(@history, @clock)
   claim beginnings_are_sound(@history)
   claim disks_hold_the_newest(@servers, @arrivals)
-  claim every arrival in @arrivals { were_written(@history, arrival.reel, arrival.records) }
+  claim every arrival in @arrivals { records_are_sound(@history, arrival.reel, arrival.records) }
   claim every method { (old self).leads_to(self) }
   claim every pub method { (old self).notes_each_end(self) }
   claim every method except [deliver, settle, hand_over] { identical(@arrivals, old @arrivals) }

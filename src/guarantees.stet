@@ -159,6 +159,55 @@ pub proof fn answers_were_written(
   }
 }
 
+// The call's answer shows this record, so it counts as seen.
+pub spec fn Cluster.showed(self, id: CallId, reel: Reel, reason: Reason, record: Record) -> Bool {
+  @history.get(id) is some(call)
+    and call.reel == reel
+    and call.shown() returns _
+    and any item in call.shown() { item.reason == reason and item.record == record }
+}
+
+// So each guarantee about answers covers every record that a caller is shown.
+pub proof fn shown_records_are_answers(
+  cluster: Cluster,
+  reel: Reel,
+  reason: Reason,
+  id: CallId,
+  record: Record,
+) {
+  require cluster.showed(id, reel, reason, record)
+  claim cluster.answered(id, reel, reason, record)
+}
+
+// A read shows a release only if every hold that had been confirmed or seen before that release
+// began has been lifted, by a newer release for the hold's own reason that began after the hold
+// did.
+pub proof fn a_shown_release_means_earlier_holds_are_lifted(
+  cluster: Cluster,
+  reel: Reel,
+  witness: CallId,
+  held_for: Reason,
+  hold: Record,
+  reader: CallId,
+  released_for: Reason,
+  release: Record,
+) {
+  require cluster.answered(witness, reel, held_for, hold), hold.status == :on_hold
+  require cluster.showed(reader, reel, released_for, release), release.status == :released
+  require cluster.history[reader].task == :read, cluster.came_before(witness, release.write)
+  claim cluster.history[reader].answer_for(held_for) is some(lifted)
+    and cluster.showed(reader, reel, held_for, lifted)
+    and lifted.status == :released
+    and hold.is_older_than(lifted)
+    and cluster.began_before(hold.write, lifted.write)
+
+  answer = cluster.history[reader].answer() else return
+  a_release_carries_what_was_seen(cluster, reel, witness, released_for, answer)
+  prove not answer.get(held_for).is_older_than(hold)
+  prove answer.get(held_for).status == :released
+  an_earlier_release_is_older(cluster, reel, held_for, answer.get(held_for), hold)
+}
+
 // How many servers have all of these records saved, or newer ones.
 pub spec fn Cluster.holder_count(self, reel: Reel, records: Records) -> Int {
   @servers.count(server => server.disk.entry(reel).records.covers(records))

@@ -50,15 +50,28 @@ spec fn was_written(history: History, reel: Reel, reason: Reason, record: Record
       and sent.get(reason) == record)
 }
 
-spec fn were_written(history: History, reel: Reel, records: Records) -> Bool {
-  every reason: Reason { was_written(history, reel, reason, records.get(reason)) }
+// This reason's record was written, and if it's a release, all that it was stored with is here too.
+spec fn record_is_sound(history: History, reel: Reel, reason: Reason, records: Records) -> Bool {
+  record = records.get(reason)
+  was_written(history, reel, reason, record)
+    and if record.status == :released {
+      history.get(record.write) is some(write)
+        and write.evidence.storing is some(sent)
+        and records.covers(sent)
+    }
 }
 
-// A write has its own record, along with any that it found for other reasons.
+spec fn records_are_sound(history: History, reel: Reel, records: Records) -> Bool {
+  every reason: Reason { record_is_sound(history, reel, reason, records) }
+}
+
+// A write has its own record. A hold has no other, and a release has those that it found.
 spec fn is_own_write(history: History, id: CallId, call: Call, records: Records) -> Bool {
   own = records.get(call.reason)
   own.write == id and call.task.writes == own.status and every reason: Reason {
-    reason == call.reason or was_written(history, call.reel, reason, records.get(reason))
+    reason == call.reason
+      or records.get(reason) == blank
+      or (call.task == :release and record_is_sound(history, call.reel, reason, records))
   }
 }
 
@@ -106,7 +119,7 @@ spec fn operation_is_sound(
         and heard_show(heard, now, :has_reserved(reason, operation.record()))
       :ask_record => storing is none
         and call.task != :hold
-        and were_written(history, call.reel, records)
+        and records_are_sound(history, call.reel, records)
         and heard_show(heard, before, :had_nothing_newer(records))
       :store | :refuse =>
         identical(storing, some(records)) and heard_show(heard, now, :has_stored(records))
@@ -117,7 +130,9 @@ spec fn servers_are_sound(servers: [Server], history: History) -> Bool {
   every i, server in servers {
     server.id == i
       and server.server_count == servers.size
-      and (every reel: Reel { were_written(history, reel, server.disk.entry(reel).records) })
+      and (every reel: Reel {
+        records_are_sound(history, reel, server.disk.entry(reel).records)
+      })
       and every id, operation in server.running {
         id.server == i
           and operation_is_sound(entries(servers, operation.reel), history, id, operation)
@@ -137,12 +152,12 @@ spec fn message_is_sound(servers: [Server], history: History, message: Message) 
   before = call.evidence.before[message.peer]
   now = servers[message.peer].disk.entry(message.reel)
   match message.body {
-    :request(:store(records)) => were_written(history, message.reel, records)
+    :request(:store(records)) => records_are_sound(history, message.reel, records)
     :request(_) => true
     :reply(:has_version(version)) => before.highest(message.reason) <= version
     :reply(:reserved(version)) => now.highest(message.reason) >= version
-    :reply(:has_record(records)) =>
-      shows(before, :had_nothing_newer(records)) and were_written(history, message.reel, records)
+    :reply(:has_record(records)) => shows(before, :had_nothing_newer(records))
+      and records_are_sound(history, message.reel, records)
     :reply(:stored(records)) => shows(now, :has_stored(records))
   }
 }
@@ -150,7 +165,7 @@ spec fn message_is_sound(servers: [Server], history: History, message: Message) 
 spec fn call_is_sound(history: History, id: CallId, call: Call) -> Bool {
   Evidence { saved, before, after, storing, is_refusing } = call.evidence
   records = storing else return call.answer() is none
-  were_written(history, call.reel, records)
+  records_are_sound(history, call.reel, records)
     and (call.answer() is none
       or (call.answer() is some(answer)
         and identical(answer, records)

@@ -158,12 +158,54 @@ proof fn operation_stays_sound(state: State, next: State, id: CallId, operation:
   claim operation_is_sound(entries(next.servers, operation.reel), next.history, id, operation)
 }
 
+// A merge takes each release from one side, along with all that it has on that side.
+proof fn a_merge_is_sound(history: History, reel: Reel, a: Records, b: Records, merged: Records) {
+  require records_are_sound(history, reel, a), records_are_sound(history, reel, b)
+  require merged.is_merge_of(a, b)
+  claim records_are_sound(history, reel, merged)
+}
+
+proof fn records_stay_sound(history: History, next: History, reel: Reel, records: Records) {
+  require keeps_writes(history, next), records_are_sound(history, reel, records)
+  claim records_are_sound(next, reel, records)
+}
+
+proof fn disks_stay_sound(
+  state: State,
+  message: Message,
+  reaction: Reaction,
+  next: State,
+  reel: Reel,
+) {
+  require state.receives(message, reaction, next)
+  claim every i, server in next.servers {
+    records_are_sound(next.history, reel, server.disk.entry(reel).records)
+  } by {
+    nothing_goes_back(state, message, reaction, next)
+    had = state.servers[i].disk.entry(reel).records
+    has = server.disk.entry(reel).records
+    if i == message.peer and reel == message.reel and message.body is :request(:store(given)) {
+      a_merge_is_sound(state.history, reel, had, given, has)
+    }
+
+    records_stay_sound(state.history, next.history, reel, has)
+  }
+}
+
 proof fn servers_stay_sound(state: State, message: Message, reaction: Reaction, next: State) {
   require state.receives(message, reaction, next)
   claim servers_are_sound(next.servers, next.history)
 
   nothing_goes_back(state, message, reaction, next)
   own_call_stays_sound(state, message, reaction, next)
+  prove every reel: Reel {
+    every server in next.servers {
+      records_are_sound(next.history, reel, server.disk.entry(reel).records)
+    }
+  } by {
+    disks_stay_sound(state, message, reaction, next, reel)
+  }
+
   prove every i, server in next.servers {
     every id, operation in server.running {
       if id != message.call {
@@ -228,7 +270,7 @@ proof fn sent_is_sound(
     entry = next.servers[message.peer].disk.entry(message.reel)
     prove identical(entries(next.servers, message.reel)[message.peer], entry)
     prove entry.has_reached(call.evidence.before[message.peer])
-    prove were_written(next.history, message.reel, entry.records)
+    prove records_are_sound(next.history, message.reel, entry.records)
   } else {
     own_call_stays_sound(state, message, reaction, next)
     prove call.evidence.before.size == next.servers.size
@@ -439,4 +481,29 @@ proof fn an_earlier_release_is_older(
       :had_lower_version(reason, hold),
     )
   }
+}
+
+// A release's majority had all that was seen before it began, and it's never stored without that.
+proof fn a_release_carries_what_was_seen(
+  cluster: Cluster,
+  reel: Reel,
+  witness: CallId,
+  reason: Reason,
+  records: Records,
+) {
+  spec release = records.get(reason)
+
+  require record_is_sound(cluster.history, reel, reason, records), release.status == :released
+  require cluster.came_before(witness, release.write), cluster.history[witness].reel == reel
+
+  claim if cluster.history[witness].answer() is some(seen) { records.covers(seen) }
+
+  a = cluster.history[witness]
+  b = cluster.history[release.write]
+  stored = a.answer() else return
+  sent = b.evidence.storing else return
+  prove call_is_sound(cluster.history, witness, a)
+  prove call_is_sound(cluster.history, release.write, b)
+  majority_lasts(a.evidence.after, b.evidence.before, :has_stored(stored))
+  majorities_overlap(b.evidence.before, :has_stored(stored), :had_nothing_newer(sent))
 }
