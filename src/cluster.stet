@@ -7,7 +7,7 @@ import ./history { Call, End, Evidence, History, Outcome, Support }
 import ./message { Message, MessageId, Reply }
 import ./operation { Operation, Task, is_majority }
 import ./record { CallId, Record, Reel, ServerId, blank }
-import ./records { Reason, Records, equal_records_agree, plain }
+import ./records { Reason, ReasonRecord, Records, equal_records_agree, plain }
 import ./routes { Routes }
 import ./server { Reaction, Server }
 

@@ -208,6 +208,66 @@ pub proof fn a_shown_release_means_earlier_holds_are_lifted(
   an_earlier_release_is_older(cluster, reel, held_for, answer.get(held_for), hold)
 }
 
+// The call is a release for this reel and reason, however it has ended, or if it hasn't.
+pub spec fn Cluster.releases(self, id: CallId, reel: Reel, reason: Reason) -> Bool {
+  @history.get(id) is some(call)
+    and call.task == :release
+    and call.reel == reel
+    and call.reason == reason
+}
+
+// A reel passes from one hold to another if nobody sets out to lift the first until the second has
+// been seen. Until someone sets out to lift the second, each later read shows holds and nothing
+// else.
+pub proof fn a_reel_between_holds_stays_on_hold(
+  cluster: Cluster,
+  reel: Reel,
+  first_witness: CallId,
+  first: ReasonRecord,
+  second_witness: CallId,
+  second: ReasonRecord,
+  reader: CallId,
+  shown: ReasonRecord,
+) {
+  require cluster.answered(first_witness, reel, first.reason, first.record)
+  require cluster.answered(second_witness, reel, second.reason, second.record)
+  require first.record.status == :on_hold, second.record.status == :on_hold
+  require every id: CallId {
+    if cluster.releases(id, reel, first.reason) and cluster.began_before(first.record.write, id) {
+      cluster.came_before(second_witness, id)
+    }
+  }
+
+  require every id: CallId {
+    if cluster.releases(id, reel, second.reason) {
+      not cluster.began_before(second.record.write, id)
+    }
+  }
+
+  require cluster.showed(reader, reel, shown.reason, shown.record)
+  require cluster.history[reader].task == :read, cluster.came_before(first_witness, reader)
+  claim shown.record.status == :on_hold
+
+  answer = cluster.history[reader].answer() else return
+  for_first = answer.get(first.reason)
+  for_second = answer.get(second.reason)
+  a_seen_hold_never_reverts(
+    cluster, reel, first.reason, first_witness, first.record, reader, for_first,
+  )
+  if for_first.status == :released {
+    answers_were_written(cluster, reel, first.reason, reader, for_first)
+    answers_were_written(cluster, reel, second.reason, reader, for_second)
+    prove cluster.releases(for_first.write, reel, first.reason)
+    a_release_carries_what_was_seen(cluster, reel, second_witness, first.reason, answer)
+    if for_second.status == :released {
+      prove cluster.releases(for_second.write, reel, second.reason)
+      an_earlier_release_is_older(cluster, reel, second.reason, for_second, second.record)
+    }
+
+    prove for_second.status == :on_hold
+  }
+}
+
 // How many servers have all of these records saved, or newer ones.
 pub spec fn Cluster.holder_count(self, reel: Reel, records: Records) -> Int {
   @servers.count(server => server.disk.entry(reel).records.covers(records))
@@ -257,6 +317,9 @@ pub proof fn a_release_never_overturns_a_later_hold(
   require cluster.has_saved(server, reel, reason, kept)
   claim kept.status == :on_hold
     or (kept.status == :released and cluster.began_before(hold.write, kept.write))
+
+  // Only a release for the hold's own reason can lift it.
+  claim kept.status == :on_hold or cluster.releases(kept.write, reel, reason)
 
   if kept.status == :released {
     an_earlier_release_is_older(cluster, reel, reason, kept, hold)
