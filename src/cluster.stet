@@ -132,15 +132,17 @@ pub fn Cluster.deliver(edit self, id: MessageId) {
     return
   }
 
-  @events.push(:delivered(message))
   if message.body is :reply(:stored(_)) and @is_running(message.call) {
     @acknowledgers.get_or_insert(message.call, Set()).add(message.peer)
   }
 
-  match @hand_over(message) {
+  call = message.call
+  reaction = @hand_over(message)
+  @events.push(:delivered(message))
+  match take reaction {
     :send(messages) => @send_all(messages)
-    :confirm(records) => @end(message.call, :succeeded(records))
-    :refuse(records) => @end(message.call, :refused(records))
+    :confirm(records) => @end(call, :succeeded(records))
+    :refuse(records) => @end(call, :refused(records))
   }
 }
 
@@ -197,6 +199,11 @@ fn Cluster.hand_over(edit self, message: Message) -> Reaction {
   proved require message_is_sound(@servers, @history, message)
   claim reaction_is_sound(@servers, @history, message.call, result)
   claim identical(@arrivals, arrivals_after(old @arrivals, message))
+  claim every id: CallId {
+    if (old self).is_waiting(id) {
+      @is_waiting(id) or (id == message.call and result is not :send(_))
+    }
+  }
 
   spec before = State { servers: @servers, history: @history, clock: @clock }
   reaction = @servers[message.receiver()].receive(message)
@@ -209,22 +216,22 @@ fn Cluster.hand_over(edit self, message: Message) -> Reaction {
   reaction
 }
 
-fn Cluster.send_all(edit self, messages: [Message]) {
+fn Cluster.send_all(edit self, take messages: List<Message>) {
   proved require every message in messages { message_is_sound(@servers, @history, message) }
 
-  for message in messages {
+  for message in take messages {
     id = @put_in_flight(message)
     @events.push(:sent(id))
   }
 }
 
-fn Cluster.put_in_flight(edit self, message: Message) -> MessageId {
+fn Cluster.put_in_flight(edit self, take message: Message) -> MessageId {
   proved require message_is_sound(@servers, @history, message)
 
   id = @sent_count
   @sent_count += 1
-  @in_flight[id] = message
   @routes.add(id, message)
+  @in_flight[id] = message
   id
 }
 
