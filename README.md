@@ -2,14 +2,15 @@
 
 A simulated cluster of paper mill servers. They keep each reel's quality record, *released* or *on
 hold*, through majority reads and writes, so a hold that anyone has seen never reverts to an earlier
-release. The network loses, delays and repeats messages, and servers crash and return with their
-saved data.
+release. A reel can be held for several reasons, and each hold is lifted separately. The network
+loses, delays and repeats messages, and servers crash and return with their saved data.
 
     stet build -o tmp/reels
 
     tmp/reels play examples/half-written-hold.txt    # follow a script
     tmp/reels simulate --runs 100                    # random calls and faults, from seeds 1 to 100
     tmp/reels simulate --seed 7 --calls 10 --trace   # watch one run
+    tmp/reels simulate --reasons 2                   # each write is plain, or for Q1 or Q2
 
 Add `--messages` to either command to see each message, or `--help` for the other options. The same
 seed and options repeat a run exactly, and each run prints a fingerprint of its whole transcript to
@@ -17,17 +18,49 @@ compare. Every run is audited when it ends, unless a mistake in its script cuts 
 code is 1 if the audit finds a broken rule, 2 for a mistake in the options or the script, 101 if
 output can't be written, and 102 if a run is too large for memory.
 
+## Holds for separate reasons
+A reel has a *plain* record, which calls without `for` write, and one for each reason that's been
+written. In examples/two-labs.txt, the moisture lab and the caliper lab both hold a released reel:
+
+    release R7 at s1
+    hold R7 for moisture at s1
+    hold R7 for caliper at s2
+    read R7 at s3
+    release R7 for moisture at s1
+    read R7 at s3
+    release R7 for caliper at s2
+    read R7 at s3
+
+With a `settle` after each call, the answers are:
+
+    s1#1 release R7: ok, released (v1 by s1#1)
+    s1#2 hold R7 for moisture: ok, on hold for moisture (v1 by s1#2)
+    s2#1 hold R7 for caliper: ok, on hold for caliper (v1 by s2#1)
+    s3#1 read R7: ok, on hold for caliper (v1 by s2#1); on hold for moisture (v1 by s1#2)
+    s1#3 release R7 for moisture: ok, released for moisture (v2 by s1#3); still on hold for caliper (v1 by s2#1)
+    s3#2 read R7: ok, on hold for caliper (v1 by s2#1)
+    s2#2 release R7 for caliper: ok, released for caliper (v2 by s2#2)
+    s3#3 read R7: ok, released (v1 by s1#1); released for caliper (v2 by s2#2); released for moisture (v2 by s1#3)
+
+- A read lists every hold and nothing else. If there's none, it lists every record, beginning with
+  the plain one even if that's `ungraded`. So lifting a hold never makes an ungraded reel fit to ship.
+- A release, confirmed or refused, shows its own reason's record, and then each other hold that it
+  found. A plain release lifts only a plain hold.
+- A read or a release carries all of its reel's records, and the history keeps them for the audit. So
+  its time and memory grow with the number of reasons that the reel has ever had.
+
 ## The rules that a server follows
 Any server can run a call. Each round goes to all the servers, and needs replies from a majority.
 
-- A **hold** asks for version numbers, reserves a higher one, and then stores its record.
-- A **release** rests on the record that its own server had saved when it began, and asks for
-  records. If none is newer, it reserves the version one above the record that it rests on, and then
-  stores its own. Otherwise it stores the newest back, and is *refused*, with that record for an
+- A **hold** asks for its reason's version numbers, reserves a higher one, and then stores its record.
+- A **release** rests on the record that its own server had saved for its reason when it began, and
+  asks for all of the reel's records. If none for that reason is newer, it reserves the version one
+  above the record that it rests on, and then stores its own, together with the newest for each other
+  reason. Otherwise it stores the newest of each back, and is *refused*, with the newer record for an
   answer. It never tries again by itself.
-- A **read** asks for records, stores the newest back, and then answers with it.
-- A server keeps the newer of two records: the higher version, then a hold over a release, and then
-  the higher server and call number.
+- A **read** asks for all of the reel's records, stores the newest of each back, and then answers.
+- A server saves a request's records all or nothing, and keeps the newer for each reason: the higher
+  version, then a hold over a release, and then the higher server and call number.
 
 So `on hold (v2 by s1#3)` is version 2, written by server s1's third call. NOTES.md says why a write
 reserves its version. The rules are in src/server.stet, src/operation.stet and src/disk.stet.
@@ -49,35 +82,52 @@ loses it.
 | Command | What it does |
 |-|-|
 | `hold R7 at s1`, `release R7 at s1`, `read R7 at s1` | Begins a call about reel R7 at that server. |
+| `hold R7 for moisture at s1`, `release R7 for moisture at s1` | The same for one reason, which is any word that could be a reel's name. A read takes none. |
 | `settle`, `settle s1 s2` | Delivers messages until none is left, or only those among these servers. |
 | `round`, `round s1 s2` | The same for one round: the requests in flight, and then the replies. |
 | `deliver s1 to s2`, `lose s1 to s2`, `repeat s1 to s2` | Does that to the messages in flight on that route. Either end can be `all`. |
 | `retry s1`, `timeout s1` | The server sends its unanswered requests again, or gives up on its calls. |
 | `crash s1`, `restart s1` | The server goes down, or comes back with its saved data. |
-| `show R7` | Prints what each server has saved. |
+| `show R7` | Prints every record that each server has saved for the reel. |
 
 ## The audit
 "No rule was broken", and `play`'s exit code 0, mean that the run passed these checks. The numbers
-are those of the rules in NOTES.md. A refusal counts as a read, and isn't a broken rule.
+are those of the rules in NOTES.md. Each reason's record is checked separately, and every record
+that an answer shows counts as read. A refusal isn't a broken rule.
 
 - No read answered with a record older than one that had been read or confirmed before it began, and
   each release's record is newer than all of those. Each hold's record is newer than that of every
   call that had ended before it began, and of every release that had begun (1, 2 and 8).
-- Every answer is "ungraded", or comes from a write of that status to that reel, which wasn't
-  refused (3 and 8).
-- At the moment of each answer, more than half of the servers had acknowledged its record, counting
-  each once, and more than half had it or a newer one saved (5). Earlier rounds aren't counted.
+- Every answer is "ungraded", or comes from a write of that status to that reel and reason, which
+  wasn't refused (3, 8 and 10).
+- At the moment of each answer, more than half of the servers had acknowledged its records, counting
+  each once, and more than half had them or newer ones saved (5). Earlier rounds aren't counted.
+- An answer that shows a release has each hold that had been confirmed or seen before that release
+  began, or a newer record for that hold's reason (11).
 
-The audit only knows a write's record if it was confirmed or read. It doesn't check that the servers
-settle alike (4), that calls succeed (6), that a run repeats (7) or that a refusal had cause (9), so
-a run in which every call times out passes.
+The audit only knows a write's record if it was confirmed, or found by a call that answered. It
+doesn't check that the servers settle alike (4), that calls succeed (6), that a run repeats (7) or
+that a refusal had cause (9 and 10), so a run in which every call times out passes.
 
 ## What's proved
 ### Of the cluster
 These hold for any number of servers, and any order of calls, deliveries, losses, repeats, timeouts
 and crashes. They're about the code that both commands run, and are in src/guarantees.stet,
-src/steps.stet and src/cluster.stet. The record that a refusal shows counts as read, and as that
-call's answer.
+src/steps.stet, src/cluster.stet and src/history.stet. Every record that a success or a refusal shows
+counts as read, and as that call's answer for the record's reason.
+
+Of a reel's records together:
+
+- Only a release for a hold's own reason ever replaces it with "released", on any server.
+- A read shows a release only if it also shows that each hold which had been confirmed or seen before
+  that release began has been lifted, by a newer release that began after the hold did.
+- A reel that passes from one hold to another stays on hold. Say that the first has been seen, and
+  that since it began, no release for its reason began until the second had been seen. Then each
+  later read shows nothing but holds, until a release for the second's reason begins after that hold.
+- An answer shows every hold that its call stored. A read that shows a hold shows nothing but holds,
+  and otherwise it shows every record that it stored, and the plain one even if that's ungraded.
+
+Of the plain record, and of each reason's separately:
 
 - A release never overturns a hold that began after it did. Once such a hold has reached a server,
   that server never has the release saved, whichever of the two reached it first.
@@ -90,9 +140,9 @@ call's answer.
 - Only a release is refused, and only with a newer record than the one it rests on. No record of a
   refused release ever reaches a server or is an answer.
 - "Later" means what it says. A call is later than just those that had ended when it began, and
-  begins after just those that had begun. The history has each call's reel and task as they were
-  given, has its end once it stops running, and never forgets or changes those.
-- An answer is "ungraded", or a status that some write asked for on that reel.
+  begins after just those that had begun. The history has each call's reel, reason and task as they
+  were given, has its end once it stops running, and never forgets or changes those.
+- An answer is "ungraded", or a status that some write asked for on that reel and reason.
 - After an answer, more than half of the servers have that record or a newer one saved.
 - A server that has crashed saves nothing and answers nothing until it restarts.
 - Concurrent writes settle in the same order on every server. Each has the newest of the records
@@ -103,8 +153,8 @@ call's answer.
 ### Of one server
 - A round ends when more than half of the servers have replied in it, and no sooner. Each server's
   first reply to the round counts, and a repeated one changes nothing.
-- A release goes from its first round to refusing if that round's majority had a newer record than
-  the one it rests on, and to reserving if it didn't.
+- A release goes from its first round to refusing if that round's majority had a newer record for its
+  own reason than the one it rests on, and to reserving if it didn't.
 - A round's requests, and each retry's, are addressed to every server that hasn't replied.
 
 ### Of the commands
@@ -115,8 +165,8 @@ call's answer.
 - A simulation can't read the real clock or draw fresh random numbers. The compiler checks that.
 
 The proofs take it that a save is all or nothing and survives a crash, and that no message is
-corrupted or forged. They stop at the history and the disks, and don't cover what's printed of them,
-or rule out a panic.
+corrupted or forged. They stop at the history, the disks and the choice of records that an answer
+shows. They don't cover the text that's printed, or rule out a panic.
 
 ## What's only tested
 - That calls do succeed while a majority is up and can talk in time, apart from a release at a
@@ -126,7 +176,8 @@ or rule out a panic.
   it's given the right count of acknowledgments. The guarantees above don't rely on the audit.
 - That a run returns its whole history, and that the transcript prints it faithfully and in order.
 - That a run looks like a single copy of each record, to a model that knows nothing of versions.
-- That a seed repeats its run, and that the simulation's faults and retries occur.
+- The order of an answer's records, and that a write shows its own and no other release.
+- That a seed repeats its run, and that the simulation's faults, retries and reasons occur.
 - The script language and the options, and that messages delayed on one route don't slow down a
   script's commands about another.
 
