@@ -8,6 +8,8 @@ pub data Entry { records: Records, reserved: Map<Reason, Size> }
 
 // Returns the highest version number that's been reserved or stored here for this reason.
 pub fn Entry.highest(self, reason: Str) -> Size {
+  claim @records.get(reason).version <= result
+
   max(@reserved.get(reason) else 0, @records.get(reason).version)
 }
 
