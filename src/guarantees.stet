@@ -257,13 +257,15 @@ pub proof fn a_reel_between_holds_stays_on_hold(
   if for_first.status == :released {
     answers_were_written(cluster, reel, first.reason, reader, for_first)
     answers_were_written(cluster, reel, second.reason, reader, for_second)
+
+    // Whoever lifted the first hold began after the second was seen, and so passed the second on.
     prove cluster.releases(for_first.write, reel, first.reason)
     a_release_carries_what_was_seen(cluster, reel, second_witness, first.reason, answer)
     if for_second.status == :released {
-      prove cluster.releases(for_second.write, reel, second.reason)
       an_earlier_release_is_older(cluster, reel, second.reason, for_second, second.record)
     }
 
+    // No release that could lift the second has begun, so the read shows it, and only holds.
     prove for_second.status == :on_hold
   }
 }

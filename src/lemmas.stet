@@ -124,7 +124,6 @@ proof fn reply_is_counted(
       }
       :store | :refuse => {
         if reply is :stored(stored) { equal_records_agree(stored, records) }
-        prove heard_show(heard, now, :has_stored(records))
       }
     }
   }
@@ -181,7 +180,6 @@ proof fn disks_stay_sound(
   claim every i, server in next.servers {
     records_are_sound(next.history, reel, server.disk.entry(reel).records)
   } by {
-    nothing_goes_back(state, message, reaction, next)
     had = state.servers[i].disk.entry(reel).records
     has = server.disk.entry(reel).records
     if i == message.peer and reel == message.reel and message.body is :request(:store(given)) {
@@ -273,7 +271,6 @@ proof fn sent_is_sound(
     prove records_are_sound(next.history, message.reel, entry.records)
   } else {
     own_call_stays_sound(state, message, reaction, next)
-    prove call.evidence.before.size == next.servers.size
   }
 }
 
@@ -294,11 +291,8 @@ proof fn reaction_follows(state: State, message: Message, reaction: Reaction, ne
     heard = operation.heard.with_item_at(message.peer, true)
     now = entries(next.servers, message.reel)
     prove operation_is_sound(now, state.history, message.call, operation)
-    prove identical(records, operation.records)
     prove identical(next.history[message.call].evidence, state.history[message.call].evidence)
     if message.body is :reply(:stored(stored)) { equal_records_agree(stored, records) }
-    prove shows(now[message.peer], :has_stored(records))
-    prove heard_show(heard, now, :has_stored(records))
     majority_was_heard(heard, now, :has_stored(records))
   }
 }
@@ -454,7 +448,7 @@ proof fn a_later_write_is_newer(
 
   prove call_is_sound(cluster.history, first, a)
   prove call_is_sound(cluster.history, later.write, b)
-  prove majority_shows(b.evidence.before, found) by { cases b.task }
+  prove majority_shows(b.evidence.before, found)
   majority_lasts(a.evidence.after, b.evidence.before, known)
   majorities_overlap(b.evidence.before, known, found)
 }
@@ -502,7 +496,6 @@ proof fn a_release_carries_what_was_seen(
   b = cluster.history[release.write]
   stored = a.answer() else return
   sent = b.evidence.storing else return
-  prove call_is_sound(cluster.history, witness, a)
   prove call_is_sound(cluster.history, release.write, b)
   majority_lasts(a.evidence.after, b.evidence.before, :has_stored(stored))
   majorities_overlap(b.evidence.before, :has_stored(stored), :had_nothing_newer(sent))
