@@ -1,7 +1,19 @@
 # Notes
 
 ## Open questions
-None.
+**Is it all right that a quick read needs the same records, and not just the same status?** The
+ticket for `--quick-reads` lets a read skip its write-back when its majority agrees on the reel's
+status. But if their records differ, the newest may be on one server alone, where a later read can
+miss it. The rules below outrank the ticket, so such a read still writes back. If it didn't:
+
+- With hold v1 on s1, hold v3 on s2 and release v2 on s3, a read of s1 and s2 would show hold v3, and
+  then a read of s1 and s3 would show the earlier release. That breaks rule 1.
+- With two different releases, a read would show the newer and the next could show the older. The
+  audit counts that as a broken rule, as it does any answer that no majority has saved (rule 5).
+- With the same hold, and a half-written release for a second reason, the second reason's hold would
+  vanish from one read and be back in the next. No clerk would ship the reel, so this is the case
+  that could be relaxed, but the audit and the guarantee that answers never go back would have to
+  leave out the records that a read doesn't print.
 
 ## Rules that must always hold
 A reel has a *plain* record, and one for each reason that's been written. Rules 1 to 9 hold for each
@@ -28,6 +40,9 @@ of the other holds that it lists, and of its own reason's record if it's refused
 11. A reel that passes from one hold to another never reads as released in between. A read shows a
     release only if every hold on that reel that had been confirmed or seen before that release
     began has been lifted.
+12. With `--quick-reads`, a read of a reel whose writes have all reached every server answers after
+    one round.
+13. A quick read's answer is the one that a full read would have given from the same replies.
 
 ## Other rules
 - A write *reserves* its version number on a majority before it stores its record, so every hold
@@ -42,7 +57,11 @@ of the other holds that it lists, and of its own reason's record if it's refused
 - A write that times out or is cut short by a crash may still take effect, when a read or a release
   finds it, even a release for another reason. A release that's cut short is `unconfirmed`, even if
   it was about to be refused.
-- A read of an ungraded reel, or one whose majority already agrees, still writes back.
+- Without `--quick-reads`, a read of an ungraded reel, or one whose majority already agrees, still
+  writes back.
+- With it, a read whose first majority all reply with the same records answers at once, and sends
+  nothing more. Only each server's first reply counts. Any other read writes back, without waiting
+  for more replies.
 - A server's messages to itself cross the network too, and can be lost. A message is lost if its
   server is down when it arrives.
 - In `simulate`, a server resends its unanswered requests every 150 ms, and gives up after 10
