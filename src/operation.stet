@@ -4,6 +4,7 @@
 //     release:          ask_record, reserve, store
 //     refused release:  ask_record, refuse
 //     read:             ask_record, store
+//     quick read:       ask_record
 //
 // Reserving means that no record is stored anywhere until a majority knows its version number. So
 // even a write that crashes halfway can't outrank a hold that begins later.
@@ -14,6 +15,10 @@
 //
 // A read or a release asks for all of the reel's records, and stores them all together. So wherever
 // a release goes, the holds that it found go with it, and nobody can read it without them.
+//
+// A quick read needn't store what a majority already has. That takes replies with the very same
+// records. If they only had the same status, the newest might be on one server, and be missed
+// later.
 import ./message { Reply, Request }
 import ./record { CallId, Record, Reel, ServerId, Status, newer_of }
 import ./records { Reason, Records }
@@ -36,6 +41,7 @@ pub type Operation {
   pub readonly round: Round,
   pub readonly records: Records,   // What it will store, going by the replies so far.
   pub readonly heard: List<Bool>,  // For each server, whether it has replied in this round.
+  pub readonly is_quick: Bool,     // It's a quick read, and no two of its replies have differed.
 }
 
 // `saved` is this reason's record on the call's own server.
@@ -46,6 +52,7 @@ pub fn Operation.new(
   task: Task,
   saved: Record,
   server_count: Size,
+  quick_reads: Bool = false,
 ) -> Operation {
   heard = List.filled(server_count, false)
   reading = Operation {
@@ -56,6 +63,7 @@ pub fn Operation.new(
     round: :ask_record,
     records: Records.new(),
     heard,
+    is_quick: quick_reads and task == :read,
   }
 
   match task {
@@ -87,7 +95,10 @@ fn Operation.take_in(edit self, reply: Reply) -> Bool {
       @records.keep(@reason, Record { ..@record(), version: version + 1 })
     }
     (:reserve, :reserved(version)) if version == @record().version => {}
-    (:ask_record, :has_record(records)) => @records.merge(records)
+    (:ask_record, :has_record(records)) => {
+      if @is_quick and @heard.has(true) { @is_quick = records.agrees_with(@records) }
+      @records.merge(records)
+    }
     (:store | :refuse, :stored(records)) if records == @records => {}
     else => return false
   }
@@ -136,6 +147,7 @@ pub fn Operation.hear(edit self, peer: ServerId, reply: Reply) -> Progress {
     :ask_version => @round = :reserve
     :reserve => @round = :store
     :ask_record => match @rests_on {
+      none if @is_quick => return :succeeded(@records)
       none => @round = :store
       some(saved) if saved.is_older_than(@record()) => @round = :refuse
       some(saved) => {

@@ -100,3 +100,47 @@ test "a round needs more than half of the servers, however often the others repe
 
   expect reader.hear(majority - 1, :has_record(only(blank))) == :next_round
 }
+
+fn with_quick_reads(task: Task, server_count: Size) -> Operation {
+  Operation.new(call, "R1", plain, task, blank, server_count, quick_reads: true)
+}
+
+test "a quick read answers as soon as a majority has replied with the same records" {
+  (server_count, majority) = each((1, 1), (2, 2), (3, 2), (4, 3), (5, 3))
+  records = only(each(blank, release, hold))
+  var reader = with_quick_reads(:read, server_count)
+  for peer in 0..majority - 1 {
+    expect reader.hear(peer, :has_record(records)) == :waiting
+
+    // A server's second reply neither counts nor spoils the agreement.
+    expect reader.hear(peer, :has_record(records)) == :waiting
+    expect reader.hear(peer, :has_record(Records.of("tear", hold))) == :waiting
+  }
+
+  expect reader.hear(majority - 1, :has_record(records)) == :succeeded(records)
+}
+
+test "a quick read writes back if any one reply differs, even with the same status" {
+  var newest = only(hold)
+  (reason, record) = each(("", Record { ..hold, version: 4 }), ("tear", hold), ("tear", release))
+  newest.keep(reason, record)
+  (usual, odd) = each((only(hold), newest), (newest, only(hold)))
+  odd_peer = each(0..3)
+  var reader = with_quick_reads(:read, 5)
+  for peer in 0..3 {
+    progress = reader.hear(peer, :has_record(if peer == odd_peer { odd } else { usual }))
+    expect progress == if peer < 2 { :waiting } else { :next_round }
+  }
+
+  // A majority has now agreed, but too late.
+  expect reader.hear(3, :has_record(usual)) == :waiting
+  expect reader.request() == :store(newest)
+}
+
+test "a release goes on to its next round though its replies agree, refused or not" {
+  (found, next) = each((blank, Round.reserve), (hold, Round.refuse))
+  var write = with_quick_reads(:release, 3)
+  expect write.hear(0, :has_record(only(found))) == :waiting
+  expect write.hear(1, :has_record(only(found))) == :next_round
+  expect write.round == next
+}

@@ -92,6 +92,12 @@ pub fn Records.reason_behind(self, other: Records) -> Reason? {
   none
 }
 
+pub fn Records.agrees_with(self, other: Records) -> Bool {
+  claim result == (@covers(other) and other.covers(self))
+
+  @reason_behind(other) is none and other.reason_behind(self) is none
+}
+
 // Returns the plain record, even if it's blank, and then the others in order of character code.
 pub fn Records.list(self) -> List<ReasonRecord> {
   claim every item in result { item.record == @get(item.reason) }
