@@ -29,6 +29,7 @@ data Arrival { server: ServerId, reel: Reel, records: Records }
 pub type Cluster {
   pub readonly servers: List<Server>,
   pub readonly is_up: List<Bool>,
+  pub readonly quick_reads: Bool,
   pub readonly in_flight: Map<MessageId, Message> = Map(),
   pub readonly routes: Routes = Routes.new(),  // An index of `in_flight`.
   pub readonly history: History = Map(),
@@ -50,13 +51,14 @@ pub type Cluster {
   claim every method except [deliver, settle, hand_over] { identical(@arrivals, old @arrivals) }
   claim every method except [crash, restart] { @is_up == old @is_up }
 
-pub fn Cluster.new(server_count: ServerCount) -> Cluster {
+pub fn Cluster.new(server_count: ServerCount, quick_reads: Bool = false) -> Cluster {
   claim result.servers.size == server_count and result.history.is_empty()
   claim result.arrivals.is_empty()
 
   Cluster {
     servers: List.filled_by(server_count, id => Server.new(id, server_count)),
     is_up: List.filled(server_count, true),
+    quick_reads,
   }
 }
 
@@ -64,6 +66,10 @@ pub fn Cluster.new(server_count: ServerCount) -> Cluster {
 pub fn Cluster.take_events(edit self) -> List<Event> { replace(edit @events, []) }
 
 pub fn Cluster.is_running(self, call: CallId) -> Bool { @servers[call.server].running.has(call) }
+
+fn Cluster.is_quick(self, call: CallId) -> Bool {
+  @servers[call.server].running.get(call) is some(operation) and operation.is_quick
+}
 
 pub fn Cluster.begin(
   edit self,
@@ -87,7 +93,7 @@ pub fn Cluster.begin(
   claim every other: CallId { @came_before(other, result) == (old self).has_ended(other) }
 
   spec before = State { servers: @servers, history: @history, clock: @clock }
-  call = @servers[server].begin(reel, task, reason)
+  call = @servers[server].begin(reel, task, reason, @quick_reads)
   spec saved = @servers[server].disk.entry(reel).records.get(reason)
   proof written_is_reserved(before, reel, reason, saved)
   spec now = entries(@servers, reel)
@@ -132,15 +138,20 @@ pub fn Cluster.deliver(edit self, id: MessageId) {
     return
   }
 
-  if message.body is :reply(:stored(_)) and @is_running(message.call) {
-    @acknowledgers.get_or_insert(message.call, Set()).add(message.peer)
+  // A quick read's replies are its acknowledgments, unless it turns out to need a second round.
+  call = message.call
+  is_quick_reply = message.body is :reply(:has_record(_)) and @is_quick(call)
+  if is_quick_reply or (message.body is :reply(:stored(_)) and @is_running(call)) {
+    @acknowledgers.get_or_insert(call, Set()).add(message.peer)
   }
 
-  call = message.call
   reaction = @hand_over(message)
   @events.push(:delivered(message))
   match take reaction {
-    :send(messages) => @send_all(messages)
+    :send(messages) => {
+      if is_quick_reply and not @is_quick(call) { _ = @acknowledgers.swap_remove(call) }
+      @send_all(messages)
+    }
     :confirm(records) => @end(call, :succeeded(records))
     :refuse(records) => @end(call, :refused(records))
   }

@@ -123,6 +123,30 @@ test "a read's support counts the acknowledgments of its write-back, and not the
   expect cluster.history[reader].end?.support == Support { acknowledged: 2, saved: 3 }
 }
 
+test "a quick read's support counts each server's reply once" {
+  var cluster = Cluster.new(5, quick_reads: true)
+  reader = cluster.begin(0, "R1", :read)
+  for id in cluster.in_flight.keys() { cluster.repeat(id) }
+  cluster.settle([0, 1])
+  expect cluster.is_running(reader)
+  cluster.settle([0, 1, 2, 3, 4])
+  expect cluster.history[reader].end?.support == Support { acknowledged: 3, saved: 5 }
+  expect cluster.acknowledgers.is_empty()
+}
+
+test "the first replies don't count as support for a quick read that has to write back" {
+  var cluster = Cluster.new(3, quick_reads: true)
+  _ = cluster.run([1, 2], "R1", :hold)
+  for id in cluster.in_flight.keys() { cluster.lose(id) }
+  reader = cluster.begin(0, "R1", :read)
+  for _ in 0..2 {
+    for id in cluster.find_messages(message => message.peer != 2) { cluster.deliver(id) }
+  }
+
+  cluster.settle([0, 2])
+  expect cluster.history[reader].end?.support == Support { acknowledged: 2, saved: 3 }
+}
+
 type FewServers = Int where 1 <= it <= 5
 
 const reasons: List<Text> = ["", "Q1"]
@@ -189,9 +213,10 @@ fn newest_of(records: [Record]) -> Record {
 
 test "each server has the newest record that has reached it" (
   servers: FewServers,
+  quick_reads: Bool,
   steps: List<Step>,
 ) {
-  var cluster = Cluster.new(servers)
+  var cluster = Cluster.new(servers, quick_reads)
   for step in steps { cluster.try_step(step) }
 
   events = cluster.take_events()
@@ -238,9 +263,10 @@ test "three writes of one version settle alike, though each server gets them in 
 
 test "the history's moments are in the order of the events" (
   servers: FewServers,
+  quick_reads: Bool,
   steps: List<Step>,
 ) {
-  var cluster = Cluster.new(servers)
+  var cluster = Cluster.new(servers, quick_reads)
   for step in steps { cluster.try_step(step) }
 
   var moments = List<(Size, Event)>()
@@ -257,13 +283,14 @@ test "the history's moments are in the order of the events" (
 
 test "the routes give the same messages as a search of all those in flight" (
   servers: FewServers,
+  quick_reads: Bool,
   steps: List<Step>,
   from: List<u8>,
   to: List<u8>,
 ) {
   senders = from.map(n => ServerId(Int(n) % servers))
   receivers = to.map(n => ServerId(Int(n) % servers))
-  var cluster = Cluster.new(servers)
+  var cluster = Cluster.new(servers, quick_reads)
   for step in steps {
     cluster.try_step(step)
     expect cluster.routes.between(senders, receivers) == cluster.find_messages(message => {
@@ -276,10 +303,11 @@ type ManyServers = Int where 1 <= it <= 12
 
 test "after any faults, any bare majority that can talk finishes its calls" (
   servers: ManyServers,
+  quick_reads: Bool,
   steps: List<Step>,
   seed: u64,
 ) {
-  var cluster = Cluster.new(servers)
+  var cluster = Cluster.new(servers, quick_reads)
   for step in steps { cluster.try_step(step) }
 
   var majority = List.filled_by(servers, server => ServerId(server)), rng = random.new(seed)
@@ -312,12 +340,13 @@ fn Cluster.saved(self, server: ServerId, reason: Str) -> Record {
 
 test "a release is refused just if its majority has a newer record than its server began with" (
   servers: FewServers,
+  quick_reads: Bool,
   steps: List<Step>,
   meanwhile: List<Step>,
   seed: u64,
 ) {
   (reason, other) = each(("", "Q1"), ("Q1", ""))
-  var cluster = Cluster.new(servers), rng = random.new(seed)
+  var cluster = Cluster.new(servers, quick_reads), rng = random.new(seed)
   for step in steps { cluster.try_step(step) }
 
   // Its first requests are lost, so that other writes can overtake it. Its own server may get them.
@@ -351,9 +380,48 @@ test "a release is refused just if its majority has a newer record than its serv
   expect majority.all(server => cluster.servers[server].disk.entry("R1").records == stored)
 }
 
+test "a quick read gives a full read's answer, and skips the write-back just if its majority agrees" (
+  servers: FewServers,
+  steps: List<Step>,
+  seed: u64,
+) {
+  var quick = Cluster.new(servers, quick_reads: true), rng = random.new(seed)
+  for step in steps { quick.try_step(step) }
+  for server in 0..servers { quick.restart(server) }
+
+  var majority = List.filled_by(servers, server => ServerId(server))
+  rng.shuffle(edit majority)
+  majority.truncate(servers / 2 + 1)
+  saved = majority.map(server => quick.servers[server].disk.entry("R1").records)
+  is_agreed = saved.all(records => records == saved[0])
+
+  var full = Cluster { ..quick, quick_reads: false }
+  (answer, rounds) = full.read_from(majority)
+  expect answer is some(:succeeded(_)) and rounds == 2
+  expect quick.read_from(majority) == (answer, if is_agreed { 1 } else { 2 })
+}
+
+// Reads at s1 until it sends these servers nothing more. Returns its outcome and count of rounds.
+fn Cluster.read_from(edit self, peers: [ServerId]) -> (Outcome?, Int) {
+  call = @begin(0, "R1", :read)
+  var crossings = 0
+  loop {
+    ids = @find_messages(message => message.call == call and peers.has(message.peer))
+    if ids.is_empty() { return (@outcome(call), crossings / 2) }
+    for id in ids { @deliver(id) }
+    crossings += 1
+  }
+}
+
 // Hands a released reel from one hold to another, with reads all the while, and returns those.
-fn reads_between_holds(servers: ServerCount, first: Str, second: Str, seed: u64) -> List<Call> {
-  var cluster = Cluster.new(servers), rng = random.new(seed)
+fn reads_between_holds(
+  servers: ServerCount,
+  quick_reads: Bool,
+  first: Str,
+  second: Str,
+  seed: u64,
+) -> List<Call> {
+  var cluster = Cluster.new(servers, quick_reads), rng = random.new(seed)
   everyone = cluster.servers.map(server => server.id)
   _ = cluster.run(everyone, "R1", :release)
   cluster.begin(0, "R1", :hold, first)
@@ -381,8 +449,9 @@ fn reads_between_holds(servers: ServerCount, first: Str, second: Str, seed: u64)
 
 test "a reel that passes from one hold to another never reads as released in between" {
   (first, second) = each(("Q1", "Q2"), ("", "Q2"), ("Q1", ""))
+  quick_reads = each(false, true)
   for seed in 0..500 {
-    for call in reads_between_holds(3, first, second, u64(seed)) {
+    for call in reads_between_holds(3, quick_reads, first, second, u64(seed)) {
       expect call.has_succeeded() and call.shown().all(item => item.record.status == :on_hold)
     }
   }

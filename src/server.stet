@@ -26,11 +26,17 @@ pub fn Server.new(id: ServerId, server_count: Size) -> Server {
 }
 
 // Starts a read or a write. `requests` gives the messages to send for it.
-pub fn Server.begin(edit self, reel: Str, task: Task, reason: Str = plain) -> CallId {
+pub fn Server.begin(
+  edit self,
+  reel: Str,
+  task: Task,
+  reason: Str = plain,
+  quick_reads: Bool = false,
+) -> CallId {
   @calls_begun += 1
   call = CallId { server: @id, number: @calls_begun }
   saved = @disk.entry(reel).records.get(reason)
-  @running[call] = Operation.new(call, reel, reason, task, saved, @server_count)
+  @running[call] = Operation.new(call, reel, reason, task, saved, @server_count, quick_reads)
   call
 }
 
