@@ -24,6 +24,7 @@ data Simulate {
 data Play {
   file: cli.File?,           // the script, or else standard input
   servers: ServerCount = 3,  // how many servers there are
+  quick_reads: Bool,         // skip a read's second round if its majority has the same records
   messages: Bool,            // print what becomes of each message
 }
 
@@ -33,7 +34,7 @@ Play is cli.Cli { file as "SCRIPT" }
 fn play(options: Play) -> u8 {
   // Success means that the script was played, and that its own history passed the audit.
   claim if result == 0 {
-    any script.play(_, servers, _, _) returned played {
+    any script.play(_, servers, _, _, _) returned played {
       any audit.check(history, server_count) returned _ {
         identical(history, played.history) and server_count == servers
       }
@@ -50,6 +51,7 @@ fn play(options: Play) -> u8 {
     options.servers,
     options.messages,
     line => Console.print(line),
+    options.quick_reads,
   ) catch e {
     return io.report(2, "reels: line {e.line_number}: {system.unquoted_line(e.problem)}")
   }

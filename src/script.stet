@@ -14,8 +14,14 @@ pub data Mistake { line_number: Int, problem: Text }
 type Problem { text: Text }
 
 // Passes each line of the transcript to `print`, and returns the cluster as the script left it.
-pub fn play(script: Str, servers: ServerCount, with_messages: Bool, print: fn(Str)) -> Cluster {
-  var cluster = Cluster.new(servers)
+pub fn play(
+  script: Str,
+  servers: ServerCount,
+  with_messages: Bool,
+  print: fn(Str),
+  quick_reads: Bool = false,
+) -> Cluster {
+  var cluster = Cluster.new(servers, quick_reads)
 
   // `lines` doesn't take a carriage return alone for a line end.
   with_line_feeds = script.replace("\r\n", "\n").replace("\r", "\n")
