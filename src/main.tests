@@ -889,6 +889,31 @@ test "with no reasons, a seed's run is what it was before there were any" with s
   })
 }
 
+test "simulate stores nothing for a quick read" with scenarios {
+  (option, is_stored) = each(("", true), (" --quick-reads", false))
+  with_tool(() => {
+    result = run_command("simulate --servers 1 --calls 20 --messages{option}")
+    expect result.exit_code == 0
+    reads = result.stdout.lines().filter_map(line => {
+      [_, "ms", call, "read", _, "ok,", ..] = line.words().list() else return none
+      "{call}"
+    })
+
+    expect not reads.is_empty()
+    stores = result.stdout.lines().filter(line => line.contains(": store "))
+    for call in reads {
+      expect stores.any(line => line.contains(" for {call} ")) == is_stored
+    }
+  })
+}
+
+test "each command's --help lists --quick-reads" with scenarios {
+  command = each("play", "simulate")
+  with_tool(() => {
+    expect run_command("{command} --help").stdout.contains("--quick-reads")
+  })
+}
+
 test "--trace prints the calls, and --messages adds the messages" with scenarios {
   with_tool(() => {
     traced = run_command("simulate --calls 8 --trace").stdout

@@ -15,14 +15,15 @@ pub type Percent = Int where 0 <= it <= 100
 pub type ReelCount = Int where it >= 1
 
 pub data Settings {
-  servers: ServerCount = 5,  // how many servers there are
-  reels: ReelCount = 2,      // how many reels the calls are spread over
-  reasons: Size = 0,         // how many reasons a write can name, besides being plain
-  calls: Size = 200,         // how many reads and writes a run makes
-  loss: Percent = 15,        // percent of messages that are lost
-  repeats: Percent = 10,     // percent of delivered messages that arrive again
-  late: Percent = 5,         // percent of messages that take up to 2 s, and not 50 ms
-  crashes: Percent = 20,     // percent of calls whose server crashes soon after they begin
+  servers: ServerCount = 5,   // how many servers there are
+  reels: ReelCount = 2,       // how many reels the calls are spread over
+  reasons: Size = 0,          // how many reasons a write can name, besides being plain
+  calls: Size = 200,          // how many reads and writes a run makes
+  loss: Percent = 15,         // percent of messages that are lost
+  repeats: Percent = 10,      // percent of delivered messages that arrive again
+  late: Percent = 5,          // percent of messages that take up to 2 s, and not 50 ms
+  crashes: Percent = 20,      // percent of calls whose server crashes soon after they begin
+  quick_reads: Bool = false,  // skip a read's second round if its majority has the same records
 }
 
 pub Settings is cli.Cli
@@ -72,7 +73,7 @@ type Simulation {
 pub fn run(settings: Settings, seed: u64, detail: Detail, print: fn(Str)) -> Run uses nothing {
   var simulation = Simulation {
     settings,
-    cluster: Cluster.new(settings.servers),
+    cluster: Cluster.new(settings.servers, settings.quick_reads),
     rng: random.new(seed),
   }
 

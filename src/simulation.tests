@@ -20,9 +20,10 @@ test "every call ends and no rule is broken, whatever the faults" (
   repeats: Percent,
   late: Percent,
   crashes: Percent,
+  quick_reads: Bool,
 ) {
-  history =
-    quiet_run(Settings { servers, reasons, calls: 20, loss, repeats, late, crashes }, seed).history
+  settings = Settings { servers, reasons, calls: 20, loss, repeats, late, crashes, quick_reads }
+  history = quiet_run(settings, seed).history
   expect history.size == 20 and history.all((_, call) => call.end is not none)
   audit.check(history, servers)
 }
@@ -143,7 +144,15 @@ fn calls_with_effect(history: History) -> List<CallId> {
 }
 
 test "the cluster looks like a single card" {
-  settings = Settings { servers: each(3, 4), reels: 1, calls: 60, loss: 30, crashes: 40 }
+  settings = Settings {
+    servers: each(3, 4),
+    reels: 1,
+    calls: 60,
+    loss: 30,
+    crashes: 40,
+    quick_reads: each(false, true),
+  }
+
   for seed in 0..300 {
     history = quiet_run(settings, u64(seed)).history
     expect fits_one_card(history, calls_with_effect(history), none)
@@ -172,6 +181,7 @@ test "each reason looks like a single card of its own" {
     calls: 60,
     loss: 30,
     crashes: 40,
+    quick_reads: each(false, true),
   }
 
   for seed in 0..150 {

@@ -23,6 +23,11 @@ sweep --calls 100000 --reels 1000
 sweep --servers 501
 sweep --runs 500 --servers 3 --reels 1 --reasons 2 --loss 30 --late 20 --crashes 40
 sweep --calls 2000 --reels 1 --reasons 1000
+sweep --quick-reads --runs 500
+sweep --quick-reads --runs 500 --servers 3 --reels 1 --reasons 2 --loss 30 --late 20 --crashes 40
+sweep --quick-reads --runs 200 --servers 4 --reels 1 --repeats 80 --late 40
+sweep --quick-reads --servers 501
+sweep --quick-reads --calls 2000 --reels 1 --reasons 1000
 
 # The audit passes a run in which every call times out, so count the successes too.
 sweep --servers 501 --calls 20 --loss 0 --late 0 --crashes 0
