@@ -219,7 +219,7 @@ fn Cluster.hand_over(edit self, message: Message) -> Reaction {
   spec before = State { servers: @servers, history: @history, clock: @clock }
   reaction = @servers[message.receiver()].receive(message)
   @arrivals = proof_only(arrivals_after(@arrivals, message))
-  spec evidence = evidence_now(@servers, message.call, @history[message.call])
+  spec evidence = evidence_now(@servers, message.call, @history[message.call], reaction)
   @history[message.call].evidence = proof_only(evidence)
   spec after = State { servers: @servers, history: @history, clock: @clock }
   proof after_receiving(before, message, reaction, after)

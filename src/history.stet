@@ -4,8 +4,8 @@ import ./operation { Task }
 import ./record { CallId, Record, Reel, blank }
 import ./records { Reason, ReasonRecord, Records, plain }
 
-// An answer has the records that the call's last round stored. After a timeout or a crash, the
-// caller can't tell whether a write will take effect.
+// An answer has the records that the call's last round stored, or that a quick read found stored.
+// After a timeout or a crash, the caller can't tell whether a write will take effect.
 pub type Outcome = succeeded(Records) | refused(Records) | timed_out | crashed
 
 pub fn Outcome.answer(self) -> read Records? {
@@ -28,7 +28,8 @@ pub data Call {
 pub data End { at: Size, outcome: Outcome, support: Support = Support {} }
 
 // How many servers stood behind an answer, at that moment. The cluster counts them from outside, so
-// that the audit needn't take a server's word for its majority.
+// that the audit needn't take a server's word for its majority. A read that skipped its second
+// round has no `stored` replies, so those of its first round count.
 pub data Support {
   acknowledged: Size = 0,  // The different servers whose `stored` reply had reached the call.
   saved: Size = 0,         // The servers that had all of its records saved, or newer ones.
@@ -39,7 +40,7 @@ pub spec data Evidence {
   saved: Record,              // What its own server had saved for its reason when it began.
   before: [Entry],            // When the call began.
   after: [Entry],             // When it began its last round, and then when it answered.
-  storing: Records? = none,   // What it sent out in its last round, if it got that far.
+  storing: Records? = none,   // What it sent out in its last round, or a quick read's answer.
   is_refusing: Bool = false,  // That round is a release's write-back of what it found.
 }
 

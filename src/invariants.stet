@@ -88,6 +88,13 @@ spec fn version_is_sound(call: Call, records: Records) -> Bool {
   }
 }
 
+// A quick read has nothing but what each server that has replied has saved.
+spec fn quick_read_is_sound(now: [Entry], operation: Operation) -> Bool {
+  Operation { records, heard, .. } = operation
+  heard_show(heard, now, :has_stored(records))
+    and (heard.has(true) or every reason: Reason { records.get(reason) == blank })
+}
+
 spec fn operation_is_sound(
   now: [Entry],
   history: History,
@@ -121,6 +128,7 @@ spec fn operation_is_sound(
         and call.task != :hold
         and records_are_sound(history, call.reel, records)
         and heard_show(heard, before, :had_nothing_newer(records))
+        and if operation.is_quick { quick_read_is_sound(now, operation) }
       :store | :refuse =>
         identical(storing, some(records)) and heard_show(heard, now, :has_stored(records))
     }
@@ -157,6 +165,7 @@ spec fn message_is_sound(servers: [Server], history: History, message: Message) 
     :reply(:has_version(version)) => before.highest(message.reason) <= version
     :reply(:reserved(version)) => now.highest(message.reason) >= version
     :reply(:has_record(records)) => shows(before, :had_nothing_newer(records))
+      and shows(now, :has_stored(records))
       and records_are_sound(history, message.reel, records)
     :reply(:stored(records)) => shows(now, :has_stored(records))
   }
@@ -212,7 +221,12 @@ spec fn beginnings_are_sound(history: History) -> Bool {
   }
 }
 
-spec fn evidence_now(servers: [Server], id: CallId, call: Call) -> Evidence {
+spec fn evidence_now(servers: [Server], id: CallId, call: Call, reaction: Reaction) -> Evidence {
+  // Only a quick read answers without having stored.
+  if reaction is :confirm(records) and call.evidence.storing is none {
+    return Evidence { ..call.evidence, storing: records }
+  }
+
   if id.server < servers.size
       and servers[id.server].running.get(id) is some(operation)
       and operation.round is :store | :refuse

@@ -41,7 +41,7 @@ spec fn State.receives(self, message: Message, reaction: Reaction, next: State) 
     and (next_call.reel, next_call.reason, next_call.task, next_call.began)
       == (call.reel, call.reason, call.task, call.began)
     and identical(next_call.end, call.end)
-    and identical(next_call.evidence, evidence_now(next.servers, message.call, call))
+    and identical(next_call.evidence, evidence_now(next.servers, message.call, call, reaction))
 }
 
 // No disk goes back, and no write is forgotten.
@@ -129,6 +129,35 @@ proof fn reply_is_counted(
   }
 }
 
+// A quick read's majority had nothing newer than its answer, and has that answer saved.
+proof fn quick_answer_is_sound(
+  state: State,
+  message: Message,
+  next: State,
+  operation: Operation,
+  records: Records,
+) {
+  require state.receives(message, :confirm(records), next), operation.is_quick
+  require identical(state.servers[message.call.server].running.get(message.call), some(operation))
+  claim next.history.get(message.call) is some(call)
+    and call_is_sound(next.history, message.call, call)
+  claim may_end(next.servers, next.history, message.call, :succeeded(records))
+
+  nothing_goes_back(state, message, :confirm(records), next)
+  :reply(:has_record(last)) = message.body else return
+  heard = operation.heard.with_item_at(message.peer, true)
+  now = entries(state.servers, message.reel)
+  before = state.history[message.call].evidence.before
+  prove operation_is_sound(now, state.history, message.call, operation)
+  prove identical(entries(next.servers, message.reel), now)
+  a_merge_is_sound(state.history, message.reel, operation.records, last, records)
+  records_stay_sound(state.history, next.history, message.reel, records)
+  prove heard_show(heard, before, :had_nothing_newer(records))
+  majority_was_heard(heard, before, :had_nothing_newer(records))
+  prove heard_show(heard, now, :has_stored(records))
+  majority_was_heard(heard, now, :has_stored(records))
+}
+
 // The call's own operation and evidence stay sound, whatever the message is.
 proof fn own_call_stays_sound(state: State, message: Message, reaction: Reaction, next: State) {
   require state.receives(message, reaction, next)
@@ -148,6 +177,12 @@ proof fn own_call_stays_sound(state: State, message: Message, reaction: Reaction
     } else {
       operation_stays_sound(state, next, id, operation)
     }
+  }
+
+  if reaction is :confirm(records)
+      and state.servers[id.server].running.get(id) is some(operation)
+      and operation.is_quick {
+    quick_answer_is_sound(state, message, next, operation, records)
   }
 }
 
@@ -288,6 +323,11 @@ proof fn reaction_follows(state: State, message: Message, reaction: Reaction, ne
 
   if reaction is :confirm(records) | :refuse(records)
       and state.servers[message.call.server].running.get(message.call) is some(operation) {
+    if operation.is_quick {
+      quick_answer_is_sound(state, message, next, operation, records)
+      return
+    }
+
     heard = operation.heard.with_item_at(message.peer, true)
     now = entries(next.servers, message.reel)
     prove operation_is_sound(now, state.history, message.call, operation)

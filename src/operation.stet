@@ -43,6 +43,7 @@ pub type Operation {
   pub readonly heard: List<Bool>,  // For each server, whether it has replied in this round.
   pub readonly is_quick: Bool,     // It's a quick read, and no two of its replies have differed.
 }
+  claim if @is_quick { @round == :ask_record and @rests_on is none }
 
 // `saved` is this reason's record on the call's own server.
 pub fn Operation.new(
@@ -130,12 +131,14 @@ pub fn Operation.hear(edit self, peer: ServerId, reply: Reply) -> Progress {
   claim if result == :next_round { not @heard.has(true) }
   claim (result == :next_round) == (@round != old @round)
 
-  // Only the store round ends in success, for a read as for a write.
-  claim if result is :succeeded(records) { old @round == :store and reply == :stored(records) }
+  // Only the store round ends in success, except for a quick read whose replies all agree.
+  claim if result is :succeeded(records) {
+    (old @round == :store and reply == :stored(records)) or (old self).stays_quick(reply)
+  }
 
   claim match result {
     :waiting | :next_round => (old self).continues_as(self, peer, reply)
-    :succeeded(records) => (old self).ends_in(:store, records, peer, reply)
+    :succeeded(records) => (old self).succeeds_with(records, peer, reply)
     :refused(records) => (old self).ends_in(:refuse, records, peer, reply)
   }
 
@@ -197,10 +200,18 @@ pub spec fn Operation.accepts(self, reply: Reply, records: Records) -> Bool {
   }
 }
 
+// It's a quick read, and this reply has the same records as all of those before it.
+pub spec fn Operation.stays_quick(self, reply: Reply) -> Bool {
+  @is_quick
+    and reply is :has_record(other)
+    and if @heard.has(true) { other.covers(@records) and @records.covers(other) }
+}
+
 // The reply is ignored, or it's counted, and then it may complete a majority and end the round.
 pub spec fn Operation.continues_as(self, next: Operation, peer: ServerId, reply: Reply) -> Bool {
   if identical(next, self) { return true }
   if peer >= @heard.size
+      or next.is_quick != @stays_quick(reply)
       or (next.call, next.reel, next.reason, next.rests_on) != (@call, @reel, @reason, @rests_on) {
     return false
   }
@@ -245,4 +256,8 @@ pub spec fn Operation.ends_in(
     and @accepts(reply, records)
     and peer < @heard.size
     and is_majority(@heard.with_item_at(peer, true))
+}
+
+pub spec fn Operation.succeeds_with(self, records: Records, peer: ServerId, reply: Reply) -> Bool {
+  @ends_in(if @stays_quick(reply) { :ask_record } else { :store }, records, peer, reply)
 }

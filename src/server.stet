@@ -183,7 +183,7 @@ pub spec fn Server.reacts_to_reply(
         and before.continues_as(after, message.peer, reply)
         and every sent in messages { is_request_of(after, call, sent) }
       :confirm(records) =>
-        not next.running.has(call) and before.ends_in(:store, records, message.peer, reply)
+        not next.running.has(call) and before.succeeds_with(records, message.peer, reply)
       :refuse(records) =>
         not next.running.has(call) and before.ends_in(:refuse, records, message.peer, reply)
     }
