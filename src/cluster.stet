@@ -46,7 +46,9 @@ pub type Cluster {
   claim beginnings_are_sound(@history)
   claim disks_hold_the_newest(@servers, @arrivals)
   claim every arrival in @arrivals { records_are_sound(@history, arrival.reel, arrival.records) }
+  claim settled_reads_are_quick(@servers, @history, @quick_reads)
   claim every method { (old self).leads_to(self) }
+  claim every method { @quick_reads == old @quick_reads }
   claim every pub method { (old self).notes_each_end(self) }
   claim every method except [deliver, settle, hand_over] { identical(@arrivals, old @arrivals) }
   claim every method except [crash, restart] { @is_up == old @is_up }
@@ -54,6 +56,7 @@ pub type Cluster {
 pub fn Cluster.new(server_count: ServerCount, quick_reads: Bool = false) -> Cluster {
   claim result.servers.size == server_count and result.history.is_empty()
   claim result.arrivals.is_empty()
+  claim result.quick_reads == quick_reads
 
   Cluster {
     servers: List.filled_by(server_count, id => Server.new(id, server_count)),
@@ -87,6 +90,8 @@ pub fn Cluster.begin(
   claim every saved: Record {
     @rests_on(result, saved) == (old self).has_saved(server, reel, reason, saved)
   }
+
+  claim identical(@history[result].evidence.before, entries(@servers, reel))
 
   // It begins after all the calls so far, and is later than just those that had ended.
   claim every other: CallId { @began_before(other, result) == (old @history).has(other) }
@@ -175,6 +180,12 @@ pub fn Cluster.time_out(edit self, call: CallId) {
 
   if not @is_running(call) { return }
   @servers[call.server].give_up(call)
+
+  // No disk has changed. Saying so spares the prover a long search.
+  prove every reel: Reel {
+    identical(entries(@servers, reel), entries(old @servers, reel))
+  }
+
   @end(call, :timed_out)
 }
 
@@ -187,6 +198,12 @@ pub fn Cluster.crash(edit self, server: ServerId) {
 
   calls = @servers[server].waiting_calls()
   @servers[server].crash()
+
+  // No disk has changed. Saying so spares the prover a long search.
+  prove every reel: Reel {
+    identical(entries(@servers, reel), entries(old @servers, reel))
+  }
+
   @is_up[server] = false
   @events.push(:crashed(server))
   for at, call in calls {
@@ -224,6 +241,7 @@ fn Cluster.hand_over(edit self, message: Message) -> Reaction {
   spec after = State { servers: @servers, history: @history, clock: @clock }
   proof after_receiving(before, message, reaction, after)
   proof newest_is_kept(before, message, reaction, after, old @arrivals)
+  proof settled_reads_stay_quick(before, message, reaction, after, @quick_reads)
   reaction
 }
 

@@ -284,6 +284,34 @@ pub proof fn success_means_a_majority(cluster: Cluster, id: CallId, answer: Reco
   majority_lasts(call.evidence.after, entries(cluster.servers, call.reel), :has_stored(answer))
 }
 
+// With quick reads, say that every server had the same records for a reel when a read began, and
+// that none has saved a newer one since. Then the read never leaves its first round. Each reply
+// agrees with those before it, so `Operation.hear` answers on the one that makes a majority.
+pub proof fn a_settled_reel_is_read_in_one_round(cluster: Cluster, id: CallId) {
+  spec call = cluster.history[id]
+  spec reader = cluster.servers[id.server].running[id]
+
+  require cluster.quick_reads, cluster.is_waiting(id), call.task == :read
+  require is_settled(call.evidence.before, entries(cluster.servers, call.reel))
+
+  claim reader.round == :ask_record
+  claim every _, message in cluster.in_flight {
+    if message.call == id and message.body is :reply(:has_record(found)) {
+      reader.stays_quick(:has_record(found))
+    }
+  } by {
+    if message.call == id and message.body is :reply(:has_record(records)) {
+      settled_replies_agree(cluster.servers, cluster.history, message, reader, records)
+    }
+  }
+}
+
+// Only a read may skip its store round, and only if the cluster has quick reads.
+pub proof fn other_calls_keep_their_rounds(cluster: Cluster, id: CallId) {
+  require cluster.is_waiting(id), cluster.servers[id.server].running[id].is_quick
+  claim cluster.quick_reads and cluster.history[id].task == :read
+}
+
 pub spec fn Cluster.has_saved(
   self,
   server: ServerId,

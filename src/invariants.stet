@@ -148,6 +148,28 @@ spec fn servers_are_sound(servers: [Server], history: History) -> Bool {
   }
 }
 
+// No server has any record that's newer than what every server had earlier.
+spec fn is_settled(earlier: [Entry], now: [Entry]) -> Bool {
+  opaque
+  every had in earlier {
+    every has in now { had.records.covers(has.records) }
+  }
+}
+
+// With the option, a read is quick for as long as its reel stays settled. Without it, none is.
+spec fn settled_reads_are_quick(servers: [Server], history: History, quick_reads: Bool) -> Bool {
+  every server in servers {
+    every id, operation in server.running {
+      history.get(id) is some(call)
+        and if quick_reads and call.task == :read {
+          operation.is_quick or not is_settled(call.evidence.before, entries(servers, call.reel))
+        } else {
+          not operation.is_quick
+        }
+    }
+  }
+}
+
 spec fn message_is_sound(servers: [Server], history: History, message: Message) -> Bool {
   call = history.get(message.call) else return false
   if call.reel != message.reel

@@ -363,6 +363,70 @@ proof fn newest_is_kept(
   claim disks_hold_the_newest(next.servers, arrivals_after(arrivals, message))
 }
 
+// Each reply lies between what its server had when the read began, and what it has now.
+proof fn settled_replies_agree(
+  servers: [Server],
+  history: History,
+  message: Message,
+  operation: Operation,
+  found: Records,
+) {
+  spec now = entries(servers, operation.reel)
+
+  require operation_is_sound(now, history, message.call, operation), operation.is_quick
+  require message_is_sound(servers, history, message)
+  require identical(message.body, :reply(:has_record(found)))
+  require is_settled(history[message.call].evidence.before, now)
+
+  claim operation.stays_quick(:has_record(found))
+
+  before = history[message.call].evidence.before
+  if operation.heard.find(true) is some(earlier) {
+    prove before[message.peer].records.covers(now[earlier].records)
+    prove before[earlier].records.covers(now[message.peer].records)
+  }
+}
+
+proof fn was_settled_all_along(first: [Entry], second: [Entry], third: [Entry]) {
+  require is_settled(first, third), all_reached(third, second)
+  claim is_settled(first, second)
+}
+
+proof fn settled_reads_stay_quick(
+  state: State,
+  message: Message,
+  reaction: Reaction,
+  next: State,
+  quick_reads: Bool,
+) {
+  require state.receives(message, reaction, next)
+  require settled_reads_are_quick(state.servers, state.history, quick_reads)
+  claim settled_reads_are_quick(next.servers, next.history, quick_reads)
+
+  nothing_goes_back(state, message, reaction, next)
+  prove every i, server in next.servers {
+    every id, operation in server.running {
+      next.history.get(id) is some(call)
+        and if quick_reads and call.task == :read {
+          operation.is_quick
+            or not is_settled(call.evidence.before, entries(next.servers, call.reel))
+        } else {
+          not operation.is_quick
+        }
+    }
+  } by {
+    was = state.servers[i].running[id]
+    call = state.history[id]
+    now = entries(next.servers, call.reel)
+    if quick_reads and call.task == :read and is_settled(call.evidence.before, now) {
+      was_settled_all_along(call.evidence.before, entries(state.servers, call.reel), now)
+      if id == message.call and message.body is :reply(:has_record(found)) {
+        settled_replies_agree(state.servers, state.history, message, was, found)
+      }
+    }
+  }
+}
+
 // The history differs in just this call, and no write is forgotten.
 spec fn State.changes_call(self, id: CallId, next: State) -> Bool {
   keeps_writes(@history, next.history)

@@ -136,6 +136,11 @@ pub fn Operation.hear(edit self, peer: ServerId, reply: Reply) -> Progress {
     (old @round == :store and reply == :stored(records)) or (old self).stays_quick(reply)
   }
 
+  // A quick read answers as soon as a majority has agreed.
+  claim if (old self).awaits(peer, reply) and (old self).stays_quick(reply) {
+    (result is :succeeded(_)) == is_majority((old @heard).with_item_at(peer, true))
+  }
+
   claim match result {
     :waiting | :next_round => (old self).continues_as(self, peer, reply)
     :succeeded(records) => (old self).succeeds_with(records, peer, reply)

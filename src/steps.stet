@@ -27,6 +27,7 @@ pub spec fn Cluster.keeps_calls(self, next: Cluster) -> Bool {
       and kept.reason == call.reason
       and kept.task == call.task
       and kept.evidence.saved == call.evidence.saved
+      and identical(kept.evidence.before, call.evidence.before)
       and (call.end is none or identical(kept.end, call.end))
   }
 }
