@@ -11,6 +11,7 @@ loses, delays and repeats messages, and servers crash and return with their save
     tmp/reels simulate --runs 100                    # random calls and faults, from seeds 1 to 100
     tmp/reels simulate --seed 7 --calls 10 --trace   # watch one run
     tmp/reels simulate --reasons 2                   # each write is plain, or for Q1 or Q2
+    tmp/reels simulate --quick-reads                 # a read may answer after one round
 
 Add `--messages` to either command to see each message, or `--help` for the other options. The same
 seed and options repeat a run exactly, and each run prints a fingerprint of its whole transcript to
@@ -49,6 +50,32 @@ With a `settle` after each call, the answers are:
 - A read or a release carries all of its reel's records, and the history keeps them for the audit. So
   its time and memory grow with the number of reasons that the reel has ever had.
 
+## Quick reads
+With `--quick-reads`, on either command, a read skips its second round if the first majority to reply
+all have the same records for the reel. It answers there and then, with the line that it would have
+printed a round later, and sends nothing more. Over 100 default simulations, that takes an answered
+read from 194 ms to 124 on average, and the reads with no answer from 1,591 to 1,102.
+
+Any other read writes back as usual, without waiting for more replies. That includes one whose
+servers agree on the reel's status but not on its records. In examples/two-different-holds.txt, two
+servers both say "on hold", yet without the write-back, the next read would return a release that's
+earlier than the hold just seen. NOTES.md has the other cases. Holds and releases keep all their rounds.
+
+The cost is that a read which skips its second round stores nothing, so it doesn't catch up a server
+that has fallen behind, even its own. That server may still refuse a release. In
+examples/quick-read.txt, s3 was down while R7 was put on hold:
+
+    read R7 at s3
+    lose s3 to s3
+    round
+    release R7 for moisture at s3
+    settle
+
+s1 and s2 agree, so with `play --quick-reads`, one round answers the read. But s3 is still behind:
+
+    s3#1 read R7: ok, on hold for moisture (v1 by s1#1)
+    s3#2 release R7 for moisture: refused, as the newest record is on hold for moisture (v1 by s1#1)
+
 ## The rules that a server follows
 Any server can run a call. Each round goes to all the servers, and needs replies from a majority.
 
@@ -59,6 +86,7 @@ Any server can run a call. Each round goes to all the servers, and needs replies
   reason. Otherwise it stores the newest of each back, and is *refused*, with the newer record for an
   answer. It never tries again by itself.
 - A **read** asks for all of the reel's records, stores the newest of each back, and then answers.
+  With `--quick-reads`, it stores nothing if its majority all replied with the same records.
 - A server saves a request's records all or nothing, and keeps the newer for each reason: the higher
   version, then a hold over a release, and then the higher server and call number.
 
@@ -102,6 +130,7 @@ that an answer shows counts as read. A refusal isn't a broken rule.
   wasn't refused (3, 8 and 10).
 - At the moment of each answer, more than half of the servers had acknowledged its records, counting
   each once, and more than half had them or newer ones saved (5). Earlier rounds aren't counted.
+  If a read skipped its second round, the replies to its first are its acknowledgments.
 - An answer that shows a release has each hold that had been confirmed or seen before that release
   began, or a newer record for that hold's reason (11).
 
@@ -112,9 +141,9 @@ that a refusal had cause (9 and 10), so a run in which every call times out pass
 ## What's proved
 ### Of the cluster
 These hold for any number of servers, and any order of calls, deliveries, losses, repeats, timeouts
-and crashes. They're about the code that both commands run, and are in src/guarantees.stet,
-src/steps.stet, src/cluster.stet and src/history.stet. Every record that a success or a refusal shows
-counts as read, and as that call's answer for the record's reason.
+and crashes, with or without quick reads. They're about the code that both commands run, and are in
+src/guarantees.stet, src/steps.stet, src/cluster.stet and src/history.stet. Every record that a
+success or a refusal shows counts as read, and as that call's answer for the record's reason.
 
 Of a reel's records together:
 
@@ -126,6 +155,7 @@ Of a reel's records together:
   later read shows nothing but holds, until a release for the second's reason begins after that hold.
 - An answer shows every hold that its call stored. A read that shows a hold shows nothing but holds,
   and otherwise it shows every record that it stored, and the plain one even if that's ungraded.
+  A read that skips its second round shows the same of the records that it found.
 
 Of the plain record, and of each reason's separately:
 
@@ -150,12 +180,21 @@ Of the plain record, and of each reason's separately:
   if each has received the one that the other has. No server ever goes back to an older record.
   A server that a record never reaches stays behind.
 
+Of quick reads:
+
+- Say that every server had the same records for a reel when a read began, and that none has saved a
+  newer one since. Then with the option, the read's replies all agree, and it never goes on to a
+  second round.
+- No hold or release succeeds without its store round, and nor does a read without the option.
+
 ### Of one server
 - A round ends when more than half of the servers have replied in it, and no sooner. Each server's
   first reply to the round counts, and a repeated one changes nothing.
 - A release goes from its first round to refusing if that round's majority had a newer record for its
   own reason than the one it rests on, and to reserving if it didn't.
 - A round's requests, and each retry's, are addressed to every server that hasn't replied.
+- A quick read whose replies all agree answers on the one that makes a majority. Its records are
+  those that a full read would store, and then answer with, from the same replies.
 
 ### Of the commands
 - If the program runs to its end, the exit code is 1 exactly when the audit failed.
@@ -178,6 +217,7 @@ shows. They don't cover the text that's printed, or rule out a panic.
 - That a run looks like a single copy of each record, to a model that knows nothing of versions.
 - The order of an answer's records, and that a write shows its own and no other release.
 - That a seed repeats its run, and that the simulation's faults, retries and reasons occur.
+- That `--quick-reads` reaches the cluster, and that runs without it keep their fingerprints.
 - The script language and the options, and that messages delayed on one route don't slow down a
   script's commands about another.
 
