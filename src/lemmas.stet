@@ -143,7 +143,6 @@ proof fn quick_answer_is_sound(
     and call_is_sound(next.history, message.call, call)
   claim may_end(next.servers, next.history, message.call, :succeeded(records))
 
-  nothing_goes_back(state, message, :confirm(records), next)
   :reply(:has_record(last)) = message.body else return
   heard = operation.heard.with_item_at(message.peer, true)
   now = entries(state.servers, message.reel)
@@ -152,7 +151,6 @@ proof fn quick_answer_is_sound(
   prove identical(entries(next.servers, message.reel), now)
   a_merge_is_sound(state.history, message.reel, operation.records, last, records)
   records_stay_sound(state.history, next.history, message.reel, records)
-  prove heard_show(heard, before, :had_nothing_newer(records))
   majority_was_heard(heard, before, :had_nothing_newer(records))
   prove heard_show(heard, now, :has_stored(records))
   majority_was_heard(heard, now, :has_stored(records))
@@ -231,6 +229,8 @@ proof fn servers_stay_sound(state: State, message: Message, reaction: Reaction, 
 
   nothing_goes_back(state, message, reaction, next)
   own_call_stays_sound(state, message, reaction, next)
+
+  // A disk only changes by merging in records that were written.
   prove every reel: Reel {
     every server in next.servers {
       records_are_sound(next.history, reel, server.disk.entry(reel).records)
@@ -271,6 +271,7 @@ proof fn history_stays_sound(state: State, message: Message, reaction: Reaction,
     if id != message.call { call_stays_sound(state.history, next.history, id, call) }
   }
 
+  // The disks only go forward, so they stay ahead of both moments that a call's evidence keeps.
   prove every id, call in next.history {
     all_reached(entries(next.servers, call.reel), call.evidence.before)
       and all_reached(entries(next.servers, call.reel), call.evidence.after)
@@ -382,6 +383,7 @@ proof fn settled_replies_agree(
 
   before = history[message.call].evidence.before
   if operation.heard.find(true) is some(earlier) {
+    // Each of the two servers began with all that the other has now.
     prove before[message.peer].records.covers(now[earlier].records)
     prove before[earlier].records.covers(now[message.peer].records)
   }
