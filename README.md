@@ -135,90 +135,93 @@ that an answer shows counts as read. A refusal isn't a broken rule.
   began, or a newer record for that hold's reason (11).
 
 The audit only knows a write's record if it was confirmed, or found by a call that answered. It
-doesn't check that the servers settle alike (4), that calls succeed (6), that a run repeats (7) or
-that a refusal had cause (9 and 10), so a run in which every call times out passes.
+doesn't check that the servers settle alike (4), that calls succeed (6), that a run repeats (7), that
+a refusal had cause (9 and 10), or the rules for quick reads (12 and 13). So a run in which every
+call times out passes.
 
 ## What's proved
-### Of the cluster
-These hold for any number of servers, and any order of calls, deliveries, losses, repeats, timeouts
-and crashes, with or without quick reads. They're about the code that both commands run, and are in
-src/guarantees.stet, src/steps.stet, src/cluster.stet and src/history.stet. Every record that a
-success or a refusal shows counts as read, and as that call's answer for the record's reason.
+These rules are proved of the code that both commands run. They hold for any number of servers, with
+or without quick reads, and in any order of calls, deliveries, losses, repeats, timeouts and crashes.
+The proofs assume that a save is all or nothing and survives a crash, and that no message is
+corrupted or forged. They cover what the servers save and which records an answer shows. They don't
+cover the printed text, promise that a call gets an answer, or rule out a panic.
 
-Of a reel's records together:
+A record is *seen* once a call has answered with it, whether that's a read, a confirmed write or a
+refusal. One call is *later* than another if it began after the other had ended. So the rules leave
+two gaps, and REVIEWS.md has scripts for both:
 
-- Only a release for a hold's own reason ever replaces it with "released", on any server.
-- A read shows a release only if it also shows that each hold which had been confirmed or seen before
-  that release began has been lifted, by a newer release that began after the hold did.
-- A reel that passes from one hold to another stays on hold. Say that the first has been seen, and
-  that since it began, no release for its reason began until the second had been seen. Then each
-  later read shows nothing but holds, until a release for the second's reason begins after that hold.
-- An answer shows every hold that its call stored. A read that shows a hold shows nothing but holds,
-  and otherwise it shows every record that it stored, and the plain one even if that's ungraded.
-  A read that skips its second round shows the same of the records that it found.
+- A call that's already running when a hold is seen may still answer "released". In particular, a
+  release's `ok` doesn't mean that the reel is released now.
+- A hold is only safe from releases that began before it did. One that began while the hold was
+  being written may lift it without ever finding it, even after the hold has been seen.
 
-Of the plain record, and of each reason's separately:
+### Of each record
+These hold for the plain record, and for each reason's separately. The claims for this section and
+the next are in src/guarantees.stet, src/steps.stet, src/cluster.stet and src/history.stet.
 
-- A release never overturns a hold that began after it did. Once such a hold has reached a server,
-  that server never has the release saved, whichever of the two reached it first.
-- Once a call has answered with a hold, no call that begins later answers "ungraded", with a release
-  that began before the hold's write did, or with one that anyone had seen before that first call.
-- Once a record has been read or confirmed, no call that begins later answers with an older one, or
-  with one that had been read or confirmed before that record's write began. If the record is a
-  hold, none answers with one whose write had ended by then either, even in a crash.
+- A release never overturns a hold that began after it did. A server that has received both never
+  keeps the release, whichever came first.
+- Once a hold is seen, no later call answers "ungraded", or with a release that began before the
+  hold did. Nor does it answer with any write that had ended before the hold began, even in a crash.
+- Once a record is seen, no later call answers with an older one, or with one that had been seen
+  before that record's write began.
 - A release rests on what its own server had saved when it began, and its version is one above that.
-- Only a release is refused, and only with a newer record than the one it rests on. No record of a
-  refused release ever reaches a server or is an answer.
-- "Later" means what it says. A call is later than just those that had ended when it began, and
-  begins after just those that had begun. The history has each call's reel, reason and task as they
-  were given, has its end once it stops running, and never forgets or changes those.
+- Only a release is refused, and only with a newer record than the one it rests on. A refused
+  release is never saved, and is never anyone's answer.
 - An answer is "ungraded", or a status that some write asked for on that reel and reason.
 - After an answer, more than half of the servers have that record or a newer one saved.
-- A server that has crashed saves nothing and answers nothing until it restarts.
-- Concurrent writes settle in the same order on every server. Each has the newest of the records
-  that have reached it, so two servers agree if they've received the same records in any order, or
-  if each has received the one that the other has. No server ever goes back to an older record.
-  A server that a record never reaches stays behind.
+- Concurrent writes settle in the same order everywhere. Each server keeps the newest record that
+  has reached it, and never goes back to an older one. One that a record never reaches stays behind.
 
-Of quick reads:
+### Of a whole reel
+- Only a release for a hold's own reason ever replaces it with "released", on any server.
+- A read shows a release only if every hold that was seen before that release began has been lifted.
+  It shows the releases that lifted them too.
+- A reel stays on hold as it passes from one hold to another, provided that the second is seen before
+  anyone begins to release the first. Every read that begins once the first is seen shows only holds,
+  until someone begins to release the second.
+- An answer shows every hold that its call stored, or that a quick read found.
+- A read that shows a hold shows only holds. Otherwise it shows every record, and the plain one even
+  if that's ungraded.
 
-- Say that every server had the same records for a reel when a read began, and that none has saved a
-  newer one since. Then with the option, the read's replies all agree, and it never goes on to a
-  second round.
-- No hold or release succeeds without its store round, and nor does a read without the option.
-
-### Of one server
+### Of servers and rounds
 - A round ends when more than half of the servers have replied in it, and no sooner. Each server's
   first reply to the round counts, and a repeated one changes nothing.
-- A release goes from its first round to refusing if that round's majority had a newer record for its
-  own reason than the one it rests on, and to reserving if it didn't.
 - A round's requests, and each retry's, are addressed to every server that hasn't replied.
-- A quick read whose replies all agree answers on the one that makes a majority. Its records are
-  those that a full read would store, and then answer with, from the same replies.
+- After its first round, a release goes on to refuse if its majority had a newer record for its own
+  reason than the one it rests on. Otherwise it goes on to reserve.
+- A server that has crashed saves nothing and answers nothing until it restarts.
+- The history has each call as it was made, and its end once it stops running, in the order that
+  they happened. Nothing in it is forgotten or rewritten.
+
+### Of quick reads
+- A quick read answers on the reply that makes a majority, if all of those replies have the same
+  records. Its answer is the one that a full read would give from the same replies.
+- With the option, a read never goes on to a second round if every server had the same records for
+  the reel when it began, and none has saved a newer one since.
+- No hold or release succeeds without its store round, and nor does a read without the option.
 
 ### Of the commands
 - If the program runs to its end, the exit code is 1 exactly when the audit failed.
-- Apart from `--help`, it's 0 only if the history that each run returned passed the audit.
+- Once the options are accepted, it's 0 only if the history that each run returned passed the audit.
 - `simulate` gives each run the options and the next seed. After a failed audit it starts no other
   run, and doesn't print "No rule was broken".
 - A simulation can't read the real clock or draw fresh random numbers. The compiler checks that.
 
-The proofs take it that a save is all or nothing and survives a crash, and that no message is
-corrupted or forged. They stop at the history, the disks and the choice of records that an answer
-shows. They don't cover the text that's printed, or rule out a panic.
-
 ## What's only tested
-- That calls do succeed while a majority is up and can talk in time, apart from a release at a
-  server that has fallen behind. Counting the replies and addressing the requests are proved, but
-  not that the network carries each message, or that those steps add up to an answer.
+- That calls do succeed while a majority is up and can talk in time, apart from a release whose
+  server has fallen behind, or that another write overtakes. Counting the replies and addressing the
+  requests are proved, but not that the network carries each message, or that those steps add up to
+  an answer.
 - That the audit finds each wrong answer and refuses no right one, against a slow model, and that
   it's given the right count of acknowledgments. The guarantees above don't rely on the audit.
 - That a run returns its whole history, and that the transcript prints it faithfully and in order.
 - That a run looks like a single copy of each record, to a model that knows nothing of versions.
 - The order of an answer's records, and that a write shows its own and no other release.
 - That a seed repeats its run, and that the simulation's faults, retries and reasons occur.
-- That `--quick-reads` reaches the cluster, and that runs without it keep their fingerprints.
-- The script language and the options, and that messages delayed on one route don't slow down a
-  script's commands about another.
+- That `--quick-reads` reaches the cluster, that a quick read sends nothing after its answer, and
+  that runs without the option keep their fingerprints.
+- The script language and the options, and that a mistake in either gives exit code 2.
+- That messages delayed on one route don't slow down a script's commands about another.
 
 The audit is the only check of a rule at run time.
