@@ -68,3 +68,67 @@ scripts, `;` stands for a new line.
    is refused. Rule 9 allows that.
 6. **Will one reel ever have thousands of reasons?** Holding, releasing and reading 1,000 takes 133 MB,
    and 2,000 takes 528 MB.
+
+## 2027-01-07, a second review, of 73b9aa4
+One minor bug, in the speed of scripts with very many servers. No wrong answer was found. The code is
+the same as in the review above, whose bug and questions still stand.
+
+### What was tried
+- 3,000 simulations on 1 to 12 servers, half with `--quick-reads`, replayed message by message through
+  a separate model. Every message, answer, timeout, restart, tally and fingerprint was right, and the
+  three levels of detail agreed. Losses, tasks and reasons come at the stated rates, and `--runs`
+  prints what each seed does alone.
+- About 45 odd command lines, closed standard streams, the program piped into itself, and its output
+  appended to its own script.
+- Scripts that are cut short, in UTF-16, or joined with a byte-order mark in the middle; ties between
+  s9 and s10; reasons outside ASCII; and each example, with and without `--quick-reads`.
+- 100,000 holds for different reasons, 100,000 retries, names of a megabyte, and 10,000 reads of a reel
+  with 100 reasons each take a second or less. 10,000 `repeat`s of one message take 5 s, and 100,000
+  runs of five calls take 14 s.
+
+### Bug
+**With very many servers, delayed messages slow down commands about other routes (minor).**
+
+    awk 'BEGIN { for (s = 3; s <= 1001; s++) print "read R1 at s" s
+      while (n++ < 3000) print "hold R7 at s1\ndeliver s1 to s2\ntimeout s1\nlose s1 to all" }' > script
+    tmp/main play --servers 1001 script
+
+The reads' requests stay in flight, and no later command is about their routes. README.md says that
+such messages don't slow those commands down, so this should take about a second: the reads alone take
+0.3 s, and the rest alone takes 0.5 s. It takes about a minute. The same script takes 6 s with 501
+servers and 0.3 s with 101, so a cluster of a mill's size wouldn't notice.
+
+### For the owner to decide
+Each of these was seen, and README.md or NOTES.md allows it. `;` stands for a new line.
+
+1. **Should a release that failed take effect later, after a read has shown that the hold is still
+   on?** Here the moisture release is `unconfirmed`, and the next read shows both holds, so the lab
+   could fairly believe that its hold stands. Then the caliper lab lifts its own hold. Its answer lists
+   no other hold, and the last read shows only releases. There's no limit on how much later that can
+   be. A lab that changes its mind after an unconfirmed release has to hold the reel again, even though
+   it reads as on hold, and nothing tells it so.
+
+       release R7 at s1; settle; hold R7 for moisture at s1; hold R7 for caliper at s2; settle
+       release R7 for moisture at s1; round; round; deliver s1 to s1; lose all to all; crash s1
+       read R7 at s2; settle; restart s1; release R7 for caliper at s1; settle; read R7 at s2; settle
+
+2. **Should a hold say `ok, on hold` when it has already lost?** This is the gap of question 1 above,
+   but it needs no crash, and the hold is the last write to be confirmed. Both releases finish while
+   the hold is slow. It's then confirmed, though no server ever saves it, and the next read says
+   `released (v2 by s1#2)`. Neither release found a hold, and the lab isn't told to try again.
+
+       hold R7 at s3; round; lose all to all; release R7 at s1; settle; release R7 at s1; settle
+       retry s3; settle; read R7 at s2; settle; show R7
+
+3. **Should two spellings of one accented letter be two reels?** Names are compared exactly, so Ä as
+   one character isn't A followed by a combining mark, though they print alike. This confirms a hold
+   on RÄ, and then reads RÄ as released, with exit code 0. It's the same harm as a hidden character's.
+
+       printf 'release R\303\204 at s1\nsettle\nhold RA\314\210 at s1\nsettle\nread R\303\204 at s2\nsettle\n' | tmp/main play
+
+4. **Should an unusual line break in a comment be a mistake?** U+2028, U+2029, U+0085, a vertical tab
+   and a form feed don't end a line, though some editors show them as if they did. Between two commands
+   they give exit code 2, but after a comment the next command is silently skipped. This holds nothing,
+   and exits with 0.
+
+       printf '# wet\342\200\250hold R7 at s1\nsettle\nshow R7\n' | tmp/main play
