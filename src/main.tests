@@ -852,6 +852,77 @@ test "a reel's name can't pass for another's by a hidden character, or erase a l
   })
 }
 
+test "two spellings of a name are one reel, which is printed in composed form" with scenarios {
+  script = """
+    release R\u{c4} at s1
+    settle
+    hold RA\u{308} at s1
+    settle
+    read R\u{c4} at s2
+    settle
+    show RA\u{308}
+    """
+
+  with_tool(() => {
+    expect played(script) == [
+      "s1#1 release R\u{c4}: ok, released (v1 by s1#1)",
+      "s1#2 hold R\u{c4}: ok, on hold (v2 by s1#2)",
+      "s2#1 read R\u{c4}: ok, on hold (v2 by s1#2)",
+      "s1 has R\u{c4} saved as on hold (v2 by s1#2)",
+      "s2 has R\u{c4} saved as on hold (v2 by s1#2)",
+      "s3 has R\u{c4} saved as on hold (v2 by s1#2)",
+    ]
+  })
+}
+
+test "two spellings of a reason are one reason, which is ordered by its composed form"
+    with scenarios {
+  script = """
+    hold R7 for a\u{308}rr at s1
+    hold R7 for tear at s2
+    settle
+    read R7 at s3
+    settle
+    release R7 for \u{e4}rr at s3
+    settle
+    """
+
+  with_tool(() => {
+    expect played(script) == [
+      "s1#1 hold R7 for \u{e4}rr: ok, on hold for \u{e4}rr (v1 by s1#1)",
+      "s2#1 hold R7 for tear: ok, on hold for tear (v1 by s2#1)",
+      "s3#1 read R7: ok, on hold for tear (v1 by s2#1); on hold for \u{e4}rr (v1 by s1#1)",
+      "s3#2 release R7 for \u{e4}rr: ok, released for \u{e4}rr (v2 by s3#2); "
+        + "still on hold for tear (v1 by s2#1)",
+    ]
+  })
+}
+
+test "names that differ in case, or only look alike, are different reels" with scenarios {
+  script = """
+    hold A1 at s1   # A comment may have\u{a0}these:\t\u{2800}
+    \u{c}
+    settle
+    read a1 at s2
+    read \u{410}1 at s2
+    read A\u{b9} at s2
+    read A1\u{2801} at s2
+    read A1 at s2
+    settle
+    """
+
+  with_tool(() => {
+    expect played(script) == [
+      "s1#1 hold A1: ok, on hold (v1 by s1#1)",
+      "s2#1 read a1: ok, ungraded",
+      "s2#2 read \u{410}1: ok, ungraded",
+      "s2#3 read A\u{b9}: ok, ungraded",
+      "s2#4 read A1\u{2801}: ok, ungraded",
+      "s2#5 read A1: ok, on hold (v1 by s1#1)",
+    ]
+  })
+}
+
 test "a missing or unreadable script, or a wrong option, exits with 2" with scenarios {
   with_tool(() => {
     expect run_command("play x")
