@@ -45,6 +45,11 @@ pub fn play(
 }
 
 fn obey(edit cluster: Cluster, words: [Str], print: fn(Str)) {
+  // The servers compare names exactly, so they may only be given one spelling of each.
+  claim before Cluster.begin(_, _, reel_name, _, reason_name) {
+    reel_name == unicode.nfc(reel_name) and reason_name == unicode.nfc(reason_name)
+  }
+
   match words {
     [] => {}
     [verb, reel, "at", name] if Task.from_name(verb) is some(task) => {

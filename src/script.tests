@@ -124,6 +124,52 @@ test "a reason can be any word that a reel's name can" {
   expect transcript_of("hold {word} for {word} at s1")[0] == "s1#1 hold {word} for {word}: begins"
 }
 
+// The spellings are written out, so that they don't depend on the library that the code uses.
+// Devanagari qa is one of the few letters that Unicode's composed form keeps in two parts.
+table Letter | composed: Str    | second: Str                | third: Str {
+  a_ring     | "\u{c5}"         | "A\u{30a}"                 | "\u{212b}"
+  e_two_mark | "\u{1ec7}"       | "e\u{323}\u{302}"          | "e\u{302}\u{323}"
+  hangul_han | "\u{d55c}"       | "\u{1112}\u{1161}\u{11ab}" | "\u{d558}\u{11ab}"
+  qa         | "\u{915}\u{93c}" | "\u{958}"                  | "\u{958}"
+}
+
+type Spelling = composed | second | third
+
+data Word { letter: Letter, spelling: Spelling }
+
+fn Word.written(self) -> Str {
+  match @spelling {
+    :composed => @letter.composed
+    :second => @letter.second
+    :third => @letter.third
+  }
+}
+
+type NamingLine = call(Task, Word) | hold_for(Word, Word) | release_for(Word, Word) | show(Word)
+
+fn script_of(lines: [NamingLine], spell: fn(Word) -> Text) -> Text {
+  commands = lines.map(line => match line {
+    :call(task, reel) => "{task.name} {spell(reel)} at s1"
+    :hold_for(reel, reason) => "hold {spell(reel)} for {spell(reason)} at s2"
+    :release_for(reel, reason) => "release {spell(reel)} for {spell(reason)} at s3"
+    :show(reel) => "show {spell(reel)}"
+  })
+
+  commands.join("\nsettle\n")
+}
+
+test "however its names are spelled, a script prints the same transcript, in composed form" (
+  lines: List<NamingLine>,
+) {
+  // Plain stand-ins, which sort as the composed forms do, show what the transcript should be.
+  letters = Letter.all.sorted_by(letter => letter.composed)
+  stand_ins = script_of(lines, word => "<{letters.find(word.letter) else panic("it's listed")}>")
+  var expected = transcript_of(stand_ins).join("\n")
+  for at, letter in letters { expected = expected.replace("<{at}>", letter.composed) }
+
+  expect transcript_of(script_of(lines, word => word.written())).join("\n") == expected
+}
+
 test "a comment begins at the start of a word, so a reel's name can have a # in it" {
   expect transcript_of("#a note\nhold PM#2 at s1 #another\n  # crash s1")
     == ["s1#1 hold PM#2: begins", "s1#1 hold PM#2: still waiting for a majority"]
