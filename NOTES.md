@@ -43,6 +43,7 @@ of the other holds that it lists, and of its own reason's record if it's refused
 12. With `--quick-reads`, a read of a reel whose writes have all reached every server answers after
     one round.
 13. A quick read's answer is the one that a full read would have given from the same replies.
+14. However its names' accents are spelled, a script prints the same transcript.
 
 ## Other rules
 - A write *reserves* its version number on a majority before it stores its record, so every hold
@@ -68,8 +69,9 @@ of the other holds that it lists, and of its own reason's record if it's refused
   retries, 1,650 ms after the call began. So late messages alone can time a call out. A crashed
   server returns within a second. Half of the calls are reads, and calls only go to servers that are
   up. `simulate` stops at the first run that breaks a rule.
-- A reel's name or a reason is any word, compared exactly, so `r7` isn't `R7`. One with a character
-  that doesn't show, such as a control code or a no-break space, is a mistake in the script.
+- A reel's name or a reason is any word. One with a character that doesn't show, such as a control
+  code or a no-break space, is a mistake in the script.
+- A message about a line or a server's name that can't be understood quotes it as it was spelled.
 - With `--messages`, a message names its call's reason after the reel. It lists the records that it
   carries, and says "ungraded" only if it has none.
 - In a script, it's a mistake to name a route with no message in flight, to use a server that's

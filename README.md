@@ -118,6 +118,14 @@ loses it.
 | `crash s1`, `restart s1` | The server goes down, or comes back with its saved data. |
 | `show R7` | Prints every record that each server has saved for the reel. |
 
+### Names
+Names that Unicode counts as the same text (canonically equivalent) are the same reel, or the same
+reason. So Ä may be one character, or an A followed by U+0308. Names are printed in composed form
+(NFC), and reasons are ordered by the character codes of that form.
+
+Names that differ in case, or only look alike, stay different: `r7` isn't `R7`, and a Latin A isn't
+a Cyrillic one. A hold on one of them doesn't hold the other, and nothing warns of that.
+
 ## The audit
 "No rule was broken", and `play`'s exit code 0, mean that the run passed these checks. The numbers
 are those of the rules in NOTES.md. Each reason's record is checked separately, and every record
@@ -206,6 +214,7 @@ the next are in src/guarantees.stet, src/steps.stet, src/cluster.stet and src/hi
 - Once the options are accepted, it's 0 only if the history that each run returned passed the audit.
 - `simulate` gives each run the options and the next seed. After a failed audit it starts no other
   run, and doesn't print "No rule was broken".
+- Each call in a script gives the servers its reel's name and its reason in composed form.
 - A simulation can't read the real clock or draw fresh random numbers. The compiler checks that.
 
 ## What's only tested
@@ -222,6 +231,7 @@ the next are in src/guarantees.stet, src/steps.stet, src/cluster.stet and src/hi
 - That `--quick-reads` reaches the cluster, that a quick read sends nothing after its answer, and
   that runs without the option keep their fingerprints.
 - The script language and the options, and that a mistake in either gives exit code 2.
+- That a script prints the same transcript however its names' accents are spelled, `show` included.
 - That messages delayed on one route don't slow down a script's commands about another.
 
 The audit is the only check of a rule at run time.

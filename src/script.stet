@@ -1,6 +1,7 @@
 // Plays a script, in which a person chooses every call, delivery and fault. README.md lists the
 // commands.
 import unicode
+import unicode/forms
 import ./cluster { Cluster, ServerCount }
 import ./message { MessageId }
 import ./operation { Task }
@@ -46,23 +47,21 @@ pub fn play(
 
 fn obey(edit cluster: Cluster, words: [Str], print: fn(Str)) {
   // The servers compare names exactly, so they may only be given one spelling of each.
-  claim before Cluster.begin(_, _, reel_name, _, reason_name) {
-    reel_name == unicode.nfc(reel_name) and reason_name == unicode.nfc(reason_name)
-  }
+  claim before Cluster.begin(_, _, reel, _, reason) { is_composed(reel) and is_composed(reason) }
 
   match words {
     [] => {}
-    [verb, reel, "at", name] if Task.from_name(verb) is some(task) => {
-      check_name("a reel's name", reel)
+    [verb, reel_word, "at", name] if Task.from_name(verb) is some(task) => {
+      reel = parse_name("a reel's name", reel_word)
       cluster.begin(running_server(cluster, name), reel, task)
     }
-    [verb, reel, "for", reason, "at", name] if Task.from_name(verb) is some(task) => {
+    [verb, reel_word, "for", reason_word, "at", name] if Task.from_name(verb) is some(task) => {
       if task == :read {
         fail Problem { text: "a read covers the whole reel, and takes no reason" }
       }
 
-      check_name("a reel's name", reel)
-      check_name("a reason", reason)
+      reel = parse_name("a reel's name", reel_word)
+      reason = parse_name("a reason", reason_word)
       cluster.begin(running_server(cluster, name), reel, task, reason)
     }
     ["settle", ..] => cluster.settle(group(cluster, words[1..]))
@@ -78,8 +77,8 @@ fn obey(edit cluster: Cluster, words: [Str], print: fn(Str)) {
       if cluster.is_up[server] { fail Problem { text: "{name} is already up" } }
       cluster.restart(server)
     }
-    ["show", reel] => {
-      check_name("a reel's name", reel)
+    ["show", reel_word] => {
+      reel = parse_name("a reel's name", reel_word)
       for server in cluster.servers {
         saved = joined(server.disk.entry(reel).records.list())
         print("{server_name(server.id)} has {reel} saved as {saved}")
@@ -106,14 +105,26 @@ fn repeat_once_each(edit cluster: Cluster, ids: [MessageId]) {
   }
 }
 
-// A hidden character would let one name pass for another in the transcript, or control a terminal.
-fn check_name(what: Str, name: Str) {
-  for char in name.chars {
+// Returns the composed form of a reel's name or a reason, which all of its spellings share.
+fn parse_name(what: Str, word: Str) -> Text {
+  claim if succeeds { is_composed(result) }
+
+  // A hidden character would let one name pass for another in a transcript, or control a terminal.
+  // This looks at the word as it's written, since composing turns some spaces into others.
+  for char in word.chars {
     if not unicode.is_printable(char) or unicode.is_default_ignorable(char) {
       code = Int(char).hex(4).upper_ascii()
       fail Problem { text: "{what} can't contain U+{code}, which doesn't show" }
     }
   }
+
+  proof forms.form_matches_spec(:nfc, word)
+  proof forms.form_is_idempotent(:nfc, word)
+  unicode.nfc(word)
+}
+
+spec fn is_composed(name: Str) -> Bool {
+  forms.normalize_spec(:nfc, utf8_chars(name)) == utf8_chars(name)
 }
 
 fn find_server(cluster: Cluster, name: Str) -> ServerId {

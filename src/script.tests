@@ -102,7 +102,7 @@ test "round delivers only among the servers that it names" {
 expect transcript_of("read R at s1\ntimeout s1")[1]
   == "s1#1 read R: no answer, as no majority replied in time"
 
-test "a reel's name is printed as it's written if all of it shows, and is refused otherwise" {
+test "a reel's name is printed in composed form if all of it shows, and is refused otherwise" {
   (before, after) = each(("hold ", " at s1"), ("show ", ""))
   for code in 0..0x10000 {
     char = Char.of(u32(code)) else continue
@@ -115,7 +115,7 @@ test "a reel's name is printed as it's written if all of it shows, and is refuse
     // Categories that begin with C are controls and the like, and those with Z are blank.
     is_hidden = unicode.category(char).label[0] is 'C' | 'Z' or unicode.is_default_ignorable(char)
     expect printed.is_empty() == is_hidden
-    expect printed.all(line => line.contains(name))
+    expect printed.all(line => line.contains(unicode.nfc(name)))
   }
 }
 
