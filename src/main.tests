@@ -839,6 +839,28 @@ test "a script whose lines end in a carriage return alone is played" with scenar
   })
 }
 
+test "a comment can't swallow the hold after an unusual line break" with scenarios {
+  script = "release R7 at s1\nsettle\n# wet\u{2028}hold R7 at s1\nsettle\nread R7 at s2\nsettle\n"
+  with_tool(() => {
+    expect run_command("play", input: script) == CommandResult {
+      exit_code: 2,
+      stdout: "s1#1 release R7: begins\ns1#1 release R7: ok, released (v1 by s1#1)\n",
+      stderr: "reels: line 3: a comment can't contain U+2028, which may look like a line break\n",
+    }
+  })
+}
+
+test "the command before a comment with an unusual line break doesn't run" with scenarios {
+  script = "hold R7 at s1\nsettle   # and then\u{c}hold R8 at s1\nsettle\n"
+  with_tool(() => {
+    expect run_command("play", input: script) == CommandResult {
+      exit_code: 2,
+      stdout: "s1#1 hold R7: begins\n",
+      stderr: "reels: line 2: a comment can't contain U+000C, which may look like a line break\n",
+    }
+  })
+}
+
 test "a reel's name can't pass for another's by a hidden character, or erase a line"
     with scenarios {
   (name, code) = each(("R7\u{a0}", "00A0"), ("R\u{200b}7", "200B"), ("R7\u{1b}[2K", "001B"))
