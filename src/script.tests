@@ -1,4 +1,5 @@
 import unicode
+import extra/ucd/breaks
 import ./audit
 
 type Name = s1 | s2 | s3
@@ -205,4 +206,56 @@ test "each line is played and counted once, whatever mix of line ends a script h
     line_number: line_count + 1,
     problem: "can't understand 'ship'",
   }
+}
+
+// Unicode's rules for wrapping text say which characters have to end a line.
+fn is_line_break(char: Char) -> Bool {
+  breaks.line_segments("a{char}b").list().count(segment => segment.break_kind == :mandatory) > 1
+}
+
+test "a comment may contain any character but a line break, which ends it or is a mistake" {
+  for code in 0..0x10000 {
+    char = Char.of(u32(code)) else continue
+    var begun = 0, problem = ""
+    _ = play("read R at s1 # note{char}read R at s1", 1, false, line => {
+      if line.ends_with(": begins") { begun += 1 }
+    }) catch mistake {
+      problem = mistake.problem
+    }
+
+    if char is '\n' | '\r' {
+      expect begun == 2 and problem == ""
+    } else if is_line_break(char) {
+      expect begun == 0 and problem.contains("U+{code.hex(4).upper_ascii()}")
+    } else {
+      expect begun == 1 and problem == ""
+    }
+  }
+}
+
+table Break           | text: Str {
+  lf                  | "\n"
+  cr                  | "\r"
+  vertical_tab        | "\u{b}"
+  form_feed           | "\u{c}"
+  next_line           | "\u{85}"
+  line_separator      | "\u{2028}"
+  paragraph_separator | "\u{2029}"
+}
+
+test "no command is skipped without warning, whatever line break comes before it" (
+  lines: List<(Content, Break)>,
+) {
+  script = lines.map(line => line.0.text + line.1.text).join("")
+  cluster = play(script, 1, false, _ => {}) catch _ {
+    expect lines.any(line => line.1 is not (:lf | :cr))
+    return
+  }
+
+  expect cluster.history.size == lines.count(line => line.0.reads)
+}
+
+test "a form feed is a space before a comment, and a mistake even at the end of one" {
+  expect transcript_of("\u{c}read\u{c}PM#2\u{c}at s1\u{c}# note")[0] == "s1#1 read PM#2: begins"
+  expect transcript_of("\n#\u{c}\n") fails Mistake { line_number: 2, .. }
 }
