@@ -44,6 +44,7 @@ of the other holds that it lists, and of its own reason's record if it's refused
     one round.
 13. A quick read's answer is the one that a full read would have given from the same replies.
 14. However its names' accents are spelled, a script prints the same transcript.
+15. No command is skipped without warning because of the line break before it.
 
 ## Other rules
 - A write *reserves* its version number on a majority before it stores its record, so every hold
@@ -71,6 +72,7 @@ of the other holds that it lists, and of its own reason's record if it's refused
   up. `simulate` stops at the first run that breaks a rule.
 - A reel's name or a reason is any word. One with a character that doesn't show, such as a control
   code or a no-break space, is a mistake in the script.
+- If a line's command and its comment both have a mistake, the message is about the comment.
 - A message about a line or a server's name that can't be understood quotes it as it was spelled.
 - With `--messages`, a message names its call's reason after the reel. It lists the records that it
   carries, and says "ungraded" only if it has none.

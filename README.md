@@ -107,6 +107,10 @@ word that begins with `#` starts a comment, so `PM#2` can be a reel's name. Ther
 s1 to s3, unless `--servers` says otherwise. A message stays in flight until a command delivers or
 loses it.
 
+A comment may contain anything but U+2028, U+2029, U+0085, a vertical tab or a form feed, which some
+editors show as the end of a line. One of those is a mistake: the earlier lines run, nothing on its
+own line does, and the exit code is 2.
+
 | Command | What it does |
 |-|-|
 | `hold R7 at s1`, `release R7 at s1`, `read R7 at s1` | Begins a call about reel R7 at that server. |
@@ -232,6 +236,7 @@ the next are in src/guarantees.stet, src/steps.stet, src/cluster.stet and src/hi
   that runs without the option keep their fingerprints.
 - The script language and the options, and that a mistake in either gives exit code 2.
 - That a script prints the same transcript however its names' accents are spelled, `show` included.
+- That no command is skipped without warning because of the line break before it.
 - That messages delayed on one route don't slow down a script's commands about another.
 
 The audit is the only check of a rule at run time.

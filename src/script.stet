@@ -27,9 +27,7 @@ pub fn play(
   // `lines` doesn't take a carriage return alone for a line end.
   with_line_feeds = script.replace("\r\n", "\n").replace("\r", "\n")
   for index, line in with_line_feeds.lines() {
-    words = line.words().list()
-    comment_start = words.find_where(word => word.starts_with("#")) else words.size
-    obey(edit cluster, words[..comment_start], print) catch problem {
+    obey(edit cluster, without_comment(line).words().list(), print) catch problem {
       fail Mistake { line_number: index + 1, problem: problem.text }
     }
 
@@ -43,6 +41,29 @@ pub fn play(
   }
 
   cluster
+}
+
+// A comment begins with a word that begins with `#`.
+fn without_comment(line: Str) -> Str {
+  for at, byte in line.bytes {
+    if byte == '#' and (at == 0 or line[at - 1].is_space()) {
+      check_comment(line[at..])
+      return line[..at]
+    }
+  }
+
+  line
+}
+
+// An editor may show what follows one of these as a command on a line of its own.
+fn check_comment(comment: Str) {
+  for char in comment.chars {
+    if char is '\u{b}' | '\u{c}' | '\u{85}' | '\u{2028}' | '\u{2029}' {
+      fail Problem {
+        text: "a comment can't contain {code_point(char)}, which may look like a line break",
+      }
+    }
+  }
 }
 
 fn obey(edit cluster: Cluster, words: [Str], print: fn(Str)) {
@@ -113,8 +134,7 @@ fn parse_name(what: Str, word: Str) -> Text {
   // This looks at the word as it's written, since composing turns some spaces into others.
   for char in word.chars {
     if not unicode.is_printable(char) or unicode.is_default_ignorable(char) {
-      code = Int(char).hex(4).upper_ascii()
-      fail Problem { text: "{what} can't contain U+{code}, which doesn't show" }
+      fail Problem { text: "{what} can't contain {code_point(char)}, which doesn't show" }
     }
   }
 
@@ -126,6 +146,8 @@ fn parse_name(what: Str, word: Str) -> Text {
 spec fn is_composed(name: Str) -> Bool {
   forms.normalize_spec(:nfc, utf8_chars(name)) == utf8_chars(name)
 }
+
+fn code_point(char: Char) -> Text { "U+{Int(char).hex(4).upper_ascii()}" }
 
 fn find_server(cluster: Cluster, name: Str) -> ServerId {
   server = cluster.servers.first_where(server => server_name(server.id) == name)
