@@ -874,6 +874,22 @@ test "a reel's name can't pass for another's by a hidden character, or erase a l
   })
 }
 
+test "a reel's name or a reason can't hide a blank" with scenarios {
+  (line, problem) = each(
+    ("hold R7\u{2800} at s1", "a reel's name can't contain U+2800"),
+    ("hold R7 for wet\u{1d159} at s1", "a reason can't contain U+1D159"),
+  )
+
+  script = "release R7 at s1\nsettle\n{line}\nsettle\nread R7 at s2\nsettle\n"
+  with_tool(() => {
+    expect run_command("play", input: script) == CommandResult {
+      exit_code: 2,
+      stdout: "s1#1 release R7: begins\ns1#1 release R7: ok, released (v1 by s1#1)\n",
+      stderr: "reels: line 3: {problem}, which doesn't show\n",
+    }
+  })
+}
+
 test "two spellings of a name are one reel, which is printed in composed form" with scenarios {
   script = """
     release R\u{c4} at s1
