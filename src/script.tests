@@ -103,20 +103,49 @@ test "round delivers only among the servers that it names" {
 expect transcript_of("read R at s1\ntimeout s1")[1]
   == "s1#1 read R: no answer, as no majority replied in time"
 
+fn is_hidden(char: Char) -> Bool {
+  // Categories that begin with C are controls and the like, and those with Z are blank. No property
+  // picks out the blanks in other categories, so those are the owner's list.
+  unicode.category(char).label[0] is 'C' | 'Z'
+    or unicode.is_default_ignorable(char)
+    or Int(char) is 0x2800 | 0xfffc | 0x13441 | 0x13442 | 0x16fe4 | 0x1d159
+}
+
 test "a reel's name is printed in composed form if all of it shows, and is refused otherwise" {
   (before, after) = each(("hold ", " at s1"), ("show ", ""))
-  for code in 0..0x10000 {
+  for code in 0..=0x10ffff {
     char = Char.of(u32(code)) else continue
     if char is ' ' | '\t' | '\n' | '\r' | '\u{c}' { continue }  // These end a word.
 
     name = "R{char}7"
     var printed = List<Text>()
     _ = play(before + name + after, 1, false, line => printed.push(line)) catch _ {}
-
-    // Categories that begin with C are controls and the like, and those with Z are blank.
-    is_hidden = unicode.category(char).label[0] is 'C' | 'Z' or unicode.is_default_ignorable(char)
-    expect printed.is_empty() == is_hidden
+    expect printed.is_empty() == is_hidden(char)
     expect printed.all(line => line.contains(unicode.nfc(name)))
+  }
+}
+
+test "every command refuses a hidden character anywhere in a name, and says which it is" {
+  command = each(
+    "hold NAME at s1",
+    "release NAME at s1",
+    "read NAME at s1",
+    "show NAME",
+    "hold NAME for wet at s1",
+    "release NAME for wet at s1",
+    "hold R7 for NAME at s1",
+    "release R7 for NAME at s1",
+  )
+
+  what = if command.contains("for NAME") { "a reason" } else { "a reel's name" }
+
+  // Composing would turn U+2000 into U+2002.
+  for code in [0xa0, 0x2000, 0x200b, 0x2800, 0xfffc, 0x13441, 0x13442, 0x16fe4, 0x1d159] {
+    char = Char.of(u32(code)) else panic("these are all characters")
+    problem = "{what} can't contain U+{code.hex(4).upper_ascii()}, which doesn't show"
+    for name in ["{char}", "{char}R7", "R{char}7", "R7{char}"] {
+      expect transcript_of(command.replace("NAME", name)) fails Mistake { line_number: 1, problem }
+    }
   }
 }
 
