@@ -70,8 +70,6 @@ of the other holds that it lists, and of its own reason's record if it's refused
   retries, 1,650 ms after the call began. So late messages alone can time a call out. A crashed
   server returns within a second. Half of the calls are reads, and calls only go to servers that are
   up. `simulate` stops at the first run that breaks a rule.
-- A reel's name or a reason is any word. One with a character that doesn't show, such as a control
-  code or a no-break space, is a mistake in the script.
 - If a line's command and its comment both have a mistake, the message is about the comment.
 - A message about a line or a server's name that can't be understood quotes it as it was spelled.
 - With `--messages`, a message names its call's reason after the reel. It lists the records that it

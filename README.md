@@ -123,12 +123,23 @@ own line does, and the exit code is 2.
 | `show R7` | Prints every record that each server has saved for the reel. |
 
 ### Names
-Names that Unicode counts as the same text (canonically equivalent) are the same reel, or the same
-reason. So Ä may be one character, or an A followed by U+0308. Names are printed in composed form
-(NFC), and reasons are ordered by the character codes of that form.
+A reel's name or a reason is one word. Names that Unicode counts as the same text (canonically
+equivalent) are the same reel, or the same reason. So Ä may be one character, or an A followed by
+U+0308. Names are printed in composed form (NFC), and reasons are ordered by that form's character
+codes.
 
 Names that differ in case, or only look alike, stay different: `r7` isn't `R7`, and a Latin A isn't
 a Cyrillic one. A hold on one of them doesn't hold the other, and nothing warns of that.
+
+In every command, it's a mistake for a reel's name or a reason to contain any of these, going by
+Unicode 17.0:
+
+- A control or format character, or a private-use or unassigned code point (categories Cc, Cf, Co
+  and Cn).
+- A space or a separator, such as a no-break space (Zs, Zl and Zp). An ordinary space, a tab or a
+  form feed just ends the word.
+- A default-ignorable character, such as a variation selector or a Hangul filler.
+- The blanks U+2800, U+FFFC, U+13441, U+13442, U+16FE4 and U+1D159.
 
 ## The audit
 "No rule was broken", and `play`'s exit code 0, mean that the run passed these checks. The numbers

@@ -126,6 +126,16 @@ fn repeat_once_each(edit cluster: Cluster, ids: [MessageId]) {
   }
 }
 
+// These show as nothing or as a space, though Unicode counts them as symbols, letters or marks.
+const blanks: List<Char> = [
+  '\u{2800}',   // Braille pattern blank
+  '\u{fffc}',   // Object replacement character
+  '\u{13441}',  // Egyptian hieroglyph full blank
+  '\u{13442}',  // Egyptian hieroglyph half blank
+  '\u{16fe4}',  // Khitan small script filler
+  '\u{1d159}',  // Musical symbol null notehead
+]
+
 // Returns the composed form of a reel's name or a reason, which all of its spellings share.
 fn parse_name(what: Str, word: Str) -> Text {
   claim if succeeds { is_composed(result) }
@@ -133,7 +143,7 @@ fn parse_name(what: Str, word: Str) -> Text {
   // A hidden character would let one name pass for another in a transcript, or control a terminal.
   // This looks at the word as it's written, since composing turns some spaces into others.
   for char in word.chars {
-    if not unicode.is_printable(char) or unicode.is_default_ignorable(char) {
+    if not unicode.is_printable(char) or unicode.is_default_ignorable(char) or blanks.has(char) {
       fail Problem { text: "{what} can't contain {code_point(char)}, which doesn't show" }
     }
   }

@@ -112,6 +112,7 @@ fn is_hidden(char: Char) -> Bool {
 }
 
 test "a reel's name is printed in composed form if all of it shows, and is refused otherwise" {
+  set_time_limit(120s)
   (before, after) = each(("hold ", " at s1"), ("show ", ""))
   for code in 0..=0x10ffff {
     char = Char.of(u32(code)) else continue
