@@ -18,20 +18,42 @@ play() (
   awk -F '[ms ]+' 'NR == 2 { printf "%d\n", 1000 * (60 * $1 + $2 + 60 * $3 + $4) }' spent
 )
 
-# Plays the script $1, which leaves messages delayed, and then the lines in $3, $2 times over.
-behind() {
-  lines "$2" "$3" > commands
-  cat "$1" commands > both
-  delayed=$(play "$1")
+# Takes the script on standard input as the backlog, which leaves messages delayed.
+delay() {
+  cat > backlog
+  play backlog > backlog.ms
+}
+
+# Plays the backlog, and then the lines in $2, $1 times over.
+behind_it() {
+  lines "$1" "$2" > commands
+  cat backlog commands > both
+  delayed=$(cat backlog.ms)
   alone=$(play commands)
   together=$(play both)
   test "$together" -le $((3 * (delayed + alone) + 500)) ||
-    fail "$3: $together ms behind $1, but $delayed ms and $alone ms apart"
+    fail "$2: $together ms behind the backlog, but $delayed ms and $alone ms apart"
 
   # It prints what its parts do. Calls that are still waiting come last, so the order differs.
-  sort "$1.out" commands.out > expected
+  sort backlog.out commands.out > expected
   sort both.out | cmp - expected
 }
 
-reads 3 1001 > others
-behind others 3000 'hold R7 at s1\ndeliver s1 to s2\ntimeout s1\nlose s1 to all'
+# The other servers have requests delayed.
+reads 3 1001 | delay
+behind_it 3000 'hold R7 at s1\ndeliver s1 to s2\ntimeout s1\nlose s1 to all'
+behind_it 1000 'hold R7 at s1\nrepeat s1 to s2\nlose s1 to s2\nretry s1\ncrash s1\nrestart s1'
+behind_it 1000 'hold R7 at s1\nround s1 s2\nsettle s1 s2\ntimeout s1\nlose s1 to all'
+behind_it 300 'hold R7 at s1\nrepeat s1 to all\ndeliver s1 to all\nshow R7'
+
+# The same, but none of those is on its way to s1.
+{ reads 3 1001; echo 'lose all to s1'; } | delay
+behind_it 1000 'hold R7 at s1\ndeliver s1 to all\nrepeat all to s1\nlose all to s1\ntimeout s1'
+behind_it 300 'hold R7 at s1\ndeliver s1 to all\ndeliver all to s1\ntimeout s1\nlose s1 to all'
+
+# The cluster is split in two, and the named servers have messages delayed both ways across the gap.
+majority=$(seq -s ' ' -f 's%g' 1 501)
+{ reads 2 1001; echo "settle $majority"; } | delay
+behind_it 100 "hold R7 at s1\nsettle $majority"
+behind_it 100 "hold R7 at s1\nround $majority\nround $majority\nround $majority"
+behind_it 500000 'settle s2 s3\nround s2 s3'
