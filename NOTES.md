@@ -45,6 +45,7 @@ of the other holds that it lists, and of its own reason's record if it's refused
 13. A quick read's answer is the one that a full read would have given from the same replies.
 14. However its names' accents are spelled, a script prints the same transcript.
 15. No command is skipped without warning because of the line break before it.
+16. Messages delayed on other routes don't slow a command down, however many servers there are.
 
 ## Other rules
 - A write *reserves* its version number on a majority before it stores its record, so every hold

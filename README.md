@@ -248,6 +248,7 @@ the next are in src/guarantees.stet, src/steps.stet, src/cluster.stet and src/hi
 - The script language and the options, and that a mistake in either gives exit code 2.
 - That a script prints the same transcript however its names' accents are spelled, `show` included.
 - That no command is skipped without warning because of the line break before it.
-- That messages delayed on one route don't slow down a script's commands about another.
+- That messages delayed on one route don't slow down a script's commands about another. That's timed
+  with 3 servers and with 1,001.
 
 The audit is the only check of a rule at run time.

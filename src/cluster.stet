@@ -31,7 +31,7 @@ pub type Cluster {
   pub readonly is_up: List<Bool>,
   pub readonly quick_reads: Bool,
   pub readonly in_flight: Map<MessageId, Message> = Map(),
-  pub readonly routes: Routes = Routes.new(),  // An index of `in_flight`.
+  pub readonly routes: Routes,  // An index of `in_flight`.
   pub readonly history: History = Map(),
   sent_count: Size = 0,
   clock: Size = 0,  // Only the history uses this. The servers have no clocks.
@@ -62,6 +62,7 @@ pub fn Cluster.new(server_count: ServerCount, quick_reads: Bool = false) -> Clus
     servers: List.filled_by(server_count, id => Server.new(id, server_count)),
     is_up: List.filled(server_count, true),
     quick_reads,
+    routes: Routes.new(server_count),
   }
 }
 
