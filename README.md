@@ -50,6 +50,15 @@ With a `settle` after each call, the answers are:
 - A read or a release carries all of its reel's records, and the history keeps them for the audit. So
   its time and memory grow with the number of reasons that the reel has ever had.
 
+## Taking back an unconfirmed release
+A release that ends `unconfirmed` hasn't been canceled. It may be saved on a server that the next read
+doesn't hear from, and take effect at any later time, even after reads have shown the hold.
+
+**A lab that wants its hold to stay must hold the reel again, until that hold is confirmed, even if
+the reel reads as on hold.** Name the same reason as the release did, or none if it was plain. If the
+new hold ends `unconfirmed` too, repeat it until one says `ok`. The release can't overturn that hold,
+which began after it. examples/taken-back-release.txt shows this.
+
 ## Quick reads
 With `--quick-reads`, on either command, a read skips its second round if the first majority to reply
 all have the same records for the reel. It answers there and then, with the line that it would have

@@ -7,6 +7,7 @@ import ./records { Records }
 const half_written_hold: [u8] = embed "../examples/half-written-hold.txt"
 const abandoned_release: [u8] = embed "../examples/abandoned-release.txt"
 const overlapping_release: [u8] = embed "../examples/overlapping-release.txt"
+const taken_back_release: [u8] = embed "../examples/taken-back-release.txt"
 const two_labs: [u8] = embed "../examples/two-labs.txt"
 const no_majority: [u8] = embed "../examples/no-majority.txt"
 const quick_read: [u8] = embed "../examples/quick-read.txt"
@@ -225,6 +226,32 @@ test "an unconfirmed hold that nobody had seen may come to light after a release
       "s1 has R7 saved as released (v2 by s2#2)",
       "s2 has R7 saved as released (v2 by s2#2)",
       "s3 has R7 saved as released (v2 by s2#2)",
+    ]
+  })
+}
+
+test "a lab takes back an unconfirmed release by holding the reel again" with scenarios {
+  with_tool(() => {
+    expect played(taken_back_release) == [
+      "s1#1 hold R7 for moisture: ok, on hold for moisture (v1 by s1#1)",
+      "s1 crashes",
+      "s1#2 release R7 for moisture: unconfirmed, as its server crashed",
+      "s2#1 read R7: ok, on hold for moisture (v1 by s1#1)",
+      "s2#2 hold R7 for moisture: ok, on hold for moisture (v3 by s2#2)",
+      "s1 restarts",
+      "s1#3 read R7: ok, on hold for moisture (v3 by s2#2)",
+    ]
+  })
+}
+
+test "an unconfirmed release may take effect after a read has shown the hold" with scenarios {
+  (before, _) = taken_back_release.cut_bytes("hold R7 for moisture at s2")
+  with_tool(() => {
+    expect played(concat([before, "restart s1\nread R7 at s1\nsettle s1 s3"]))[2..] == [
+      "s1#2 release R7 for moisture: unconfirmed, as its server crashed",
+      "s2#1 read R7: ok, on hold for moisture (v1 by s1#1)",
+      "s1 restarts",
+      "s1#3 read R7: ok, ungraded; released for moisture (v2 by s1#2)",
     ]
   })
 }
