@@ -1,19 +1,7 @@
 # Notes
 
 ## Open questions
-**Is it all right that a quick read needs the same records, and not just the same status?** The
-ticket for `--quick-reads` lets a read skip its write-back when its majority agrees on the reel's
-status. But if their records differ, the newest may be on one server alone, where a later read can
-miss it. The rules below outrank the ticket, so such a read still writes back. If it didn't:
-
-- With hold v1 on s1, hold v3 on s2 and release v2 on s3, a read of s1 and s2 would show hold v3, and
-  then a read of s1 and s3 would show the earlier release. That breaks rule 1.
-- With two different releases, a read would show the newer and the next could show the older. The
-  audit counts that as a broken rule, as it does any answer that no majority has saved (rule 5).
-- With the same hold, and a half-written release for a second reason, the second reason's hold would
-  vanish from one read and be back in the next. No clerk would ship the reel, so this is the case
-  that could be relaxed, but the audit and the guarantee that answers never go back would have to
-  leave out the records that a read doesn't print.
+None.
 
 ## Rules that must always hold
 A reel has a *plain* record, and one for each reason that's been written. Rules 1 to 9 hold for each
@@ -29,7 +17,8 @@ of the other holds that it lists, and of its own reason's record if it's refused
 5. A server that can't reach a majority never claims success, and a repeated reply never counts
    twice.
 6. While a majority is up and messages get through, every read and write succeeds, unless its own
-   server crashes or gives up first, or it's a release at a server that has fallen behind.
+   server crashes or gives up first, or it's a release whose server has fallen behind, or that
+   another write overtakes.
 7. The same seed and options give the same run.
 8. A refused release never takes effect, and no call that begins after a refusal answers with an
    older record than the refusal showed.
@@ -54,6 +43,9 @@ of the other holds that it lists, and of its own reason's record if it's refused
   majority never heard of, and overturn that hold days later.
 - A reel that nobody has written reads as "ungraded", and never as released. Lifting a hold for a
   reason leaves its plain record ungraded.
+- Between calls that overlap, "earlier" means "began first", and not "ended first". So a slow hold or
+  release can say `ok` though a write that overlapped it has already replaced its record.
+- A reel is expected to have a handful of reasons. Thousands work, but needn't be cheap.
 - A server saves a change before it replies. A crash loses the reads and writes that it was running,
   and nothing that it saved.
 - When a crash or a `timeout` ends several calls, they're listed in the order of their numbers.

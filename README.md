@@ -65,13 +65,21 @@ all have the same records for the reel. It answers there and then, with the line
 printed a round later, and sends nothing more. Over 100 default simulations, that takes an answered
 read from 194 ms to 124 on average, and the reads with no answer from 1,591 to 1,102.
 
-Any other read writes back as usual, without waiting for more replies. That includes one whose
-servers agree on the reel's status but not on its records. In examples/two-different-holds.txt, two
-servers both say "on hold", yet without the write-back, the next read would return a release that's
-earlier than the hold just seen. NOTES.md has the other cases. Holds and releases keep all their rounds.
+Holds and releases keep all their rounds, and any other read writes back as usual, without waiting for
+more replies. That includes one whose servers agree on the reel's status but differ in any record, even
+one that its line doesn't print. The newest may be on one server alone, where a later read can miss it.
+If such a read didn't write back:
 
-The cost is that a read which skips its second round stores nothing, so it doesn't catch up a server
-that has fallen behind, even its own. That server may still refuse a release. In
+- With hold v1 on s1, hold v3 on s2 and release v2 on s3, a read of s1 and s2 would show hold v3, and
+  then a read of s1 and s3 would show the earlier release. examples/two-different-holds.txt sets that up.
+- With two different releases, a read would show the newer and the next could show the older. The
+  audit counts that as a broken rule, as it does any answer that no majority has saved.
+- With the same hold, and a half-written release for a second reason, the second reason's hold would
+  vanish from one read and be back in the next. No clerk would ship the reel, but the audit and the
+  guarantee that answers never go back cover every record, printed or not.
+
+A quick read has a cost: if it skips its second round, it stores nothing, so it doesn't catch up a
+server that has fallen behind, even its own. That server may still refuse a release. In
 examples/quick-read.txt, s3 was down while R7 was put on hold:
 
     read R7 at s3
