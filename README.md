@@ -246,7 +246,8 @@ the next are in src/guarantees.stet, src/steps.stet, src/cluster.stet and src/hi
 - Once the options are accepted, it's 0 only if the history that each run returned passed the audit.
 - `simulate` gives each run the options and the next seed. After a failed audit it starts no other
   run, and doesn't print "No rule was broken".
-- Each call in a script gives the servers its reel's name and its reason in composed form.
+- A script never begins a call with a reel's name or a reason that isn't in composed form. That it's
+  the form of the name that was written is only tested.
 - A simulation can't read the real clock or draw fresh random numbers. The compiler checks that.
 
 ## What's only tested
