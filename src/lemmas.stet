@@ -282,7 +282,6 @@ proof fn history_stays_sound(state: State, message: Message, reaction: Reaction,
       entries(state.servers, call.reel),
       entries(next.servers, call.reel),
     )
-    reaching_adds_up(was.after, entries(state.servers, call.reel), entries(next.servers, call.reel))
   }
 }
 
