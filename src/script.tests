@@ -1,5 +1,4 @@
 import unicode
-import extra/ucd/breaks
 import ./audit
 
 type Name = s1 | s2 | s3
@@ -238,9 +237,15 @@ test "each line is played and counted once, whatever mix of line ends a script h
   }
 }
 
-// Unicode's rules for wrapping text say which characters have to end a line.
-fn is_line_break(char: Char) -> Bool {
-  breaks.line_segments("a{char}b").list().count(segment => segment.break_kind == :mandatory) > 1
+// These are all the characters that have to end a line, by Unicode's rules for wrapping text.
+table Break           | text: Str {
+  lf                  | "\n"
+  cr                  | "\r"
+  vertical_tab        | "\u{b}"
+  form_feed           | "\u{c}"
+  next_line           | "\u{85}"
+  line_separator      | "\u{2028}"
+  paragraph_separator | "\u{2029}"
 }
 
 test "a comment may contain any character but a line break, which ends it or is a mistake" {
@@ -255,22 +260,12 @@ test "a comment may contain any character but a line break, which ends it or is 
 
     if char is '\n' | '\r' {
       expect begun == 2 and problem == ""
-    } else if is_line_break(char) {
+    } else if Break.all.any(line_break => line_break.text == "{char}") {
       expect begun == 0 and problem.contains("U+{code.hex(4).upper_ascii()}")
     } else {
       expect begun == 1 and problem == ""
     }
   }
-}
-
-table Break           | text: Str {
-  lf                  | "\n"
-  cr                  | "\r"
-  vertical_tab        | "\u{b}"
-  form_feed           | "\u{c}"
-  next_line           | "\u{85}"
-  line_separator      | "\u{2028}"
-  paragraph_separator | "\u{2029}"
 }
 
 test "no command is skipped without warning, whatever line break comes before it" (
