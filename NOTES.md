@@ -1,17 +1,15 @@
 # Notes
 
-## Open questions
-None.
-
 ## Rules that must always hold
-A reel has a *plain* record, and one for each reason that's been written. Rules 1 to 9 hold for each
+A reel has a *plain* record, and one for each reason that's been written. Rules 1 to 8 hold for each
 of those separately. Every record that an answer shows counts as seen, so a release counts as a read
 of the other holds that it lists, and of its own reason's record if it's refused.
 
 1. Once anyone has seen a reel's hold, no later read returns an earlier release, even if the writer
    of either one crashed halfway. A release is earlier than a hold if it began first, and it never
    overturns that hold, however late it comes to light.
-2. Once a write is confirmed, every later read returns it or something newer.
+2. Once a write is confirmed, or a refusal has shown a record, no call that begins afterward answers
+   with an older record.
 3. A read never returns a status that nobody wrote for that reel and reason.
 4. Concurrent writes settle in the same order on every server.
 5. A server that can't reach a majority never claims success, and a repeated reply never counts
@@ -20,29 +18,26 @@ of the other holds that it lists, and of its own reason's record if it's refused
    server crashes or gives up first, or it's a release whose server has fallen behind, or that
    another write overtakes.
 7. The same seed and options give the same run.
-8. A refused release never takes effect, and no call that begins after a refusal answers with an
-   older record than the refusal showed.
-9. A release is refused only if it finds a newer record than the one it rests on, which is the one
-   that its own server had saved when it began.
-10. No release ever lifts a hold for another reason, or is refused because of one. A plain release
-    lifts only a plain hold.
-11. A reel that passes from one hold to another never reads as released in between. A read shows a
+8. A release is refused only if it finds a newer record for its own reason than the one it rests on,
+   which is the one that its own server had saved when it began. A refused release never takes
+   effect.
+9. No release ever lifts a hold for another reason. A plain release lifts only a plain hold.
+10. A reel that passes from one hold to another never reads as released in between. A read shows a
     release only if every hold on that reel that had been confirmed or seen before that release
     began has been lifted.
-12. With `--quick-reads`, a read of a reel whose writes have all reached every server answers after
-    one round.
-13. A quick read's answer is the one that a full read would have given from the same replies.
-14. However its names' accents are spelled, a script prints the same transcript.
-15. No command is skipped without warning because of the line break before it.
-16. Messages delayed on other routes don't slow a command down, however many servers there are.
+11. With `--quick-reads`, a read of a reel whose writes have all reached every server answers after
+    one round. A quick read's answer is always the one that a full read would have given from the
+    same replies.
+12. However its names' accents are spelled, a script prints the same transcript.
+13. No command is skipped without warning because of the line break before it.
+14. Messages delayed on other routes don't slow a command down, however many servers there are.
 
 ## Other rules
 - A write *reserves* its version number on a majority before it stores its record, so every hold
   that begins afterward gets a higher one. That's one round more than SPEC.md describes. Without it,
   a release whose writer crashed could sit on one server, with a version that a later hold's
   majority never heard of, and overturn that hold days later.
-- A reel that nobody has written reads as "ungraded", and never as released. Lifting a hold for a
-  reason leaves its plain record ungraded.
+- A reel that nobody has written reads as "ungraded", and never as released.
 - Between calls that overlap, "earlier" means "began first", and not "ended first". So a slow hold or
   release can say `ok` though a write that overlapped it has already replaced its record.
 - A reel is expected to have a handful of reasons. Thousands work, but needn't be cheap.
@@ -52,17 +47,12 @@ of the other holds that it lists, and of its own reason's record if it's refused
 - A write that times out or is cut short by a crash may still take effect, when a read or a release
   finds it, even a release for another reason. A release that's cut short is `unconfirmed`, even if
   it was about to be refused.
-- Without `--quick-reads`, a read of an ungraded reel, or one whose majority already agrees, still
-  writes back.
-- With it, a read whose first majority all reply with the same records answers at once, and sends
-  nothing more. Only each server's first reply counts. Any other read writes back, without waiting
-  for more replies.
 - A server's messages to itself cross the network too, and can be lost. A message is lost if its
   server is down when it arrives.
 - In `simulate`, a server resends its unanswered requests every 150 ms, and gives up after 10
   retries, 1,650 ms after the call began. So late messages alone can time a call out. A crashed
   server returns within a second. Half of the calls are reads, and calls only go to servers that are
-  up. `simulate` stops at the first run that breaks a rule.
+  up.
 - If a line's command and its comment both have a mistake, the message is about the comment.
 - A message about a line or a server's name that can't be understood quotes it as it was spelled.
 - With `--messages`, a message names its call's reason after the reel. It lists the records that it

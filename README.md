@@ -165,18 +165,18 @@ that an answer shows counts as read. A refusal isn't a broken rule.
 
 - No read answered with a record older than one that had been read or confirmed before it began, and
   each release's record is newer than all of those. Each hold's record is newer than that of every
-  call that had ended before it began, and of every release that had begun (1, 2 and 8).
+  call that had ended before it began, and of every release that had begun (1 and 2).
 - Every answer is "ungraded", or comes from a write of that status to that reel and reason, which
-  wasn't refused (3, 8 and 10).
+  wasn't refused (3, 8 and 9).
 - At the moment of each answer, more than half of the servers had acknowledged its records, counting
   each once, and more than half had them or newer ones saved (5). Earlier rounds aren't counted.
   If a read skipped its second round, the replies to its first are its acknowledgments.
 - An answer that shows a release has each hold that had been confirmed or seen before that release
-  began, or a newer record for that hold's reason (11).
+  began, or a newer record for that hold's reason (10).
 
 The audit only knows a write's record if it was confirmed, or found by a call that answered. It
 doesn't check that the servers settle alike (4), that calls succeed (6), that a run repeats (7), that
-a refusal had cause (9 and 10), or the rules for quick reads (12 and 13). So a run in which every
+a refusal had cause (8), or the rule for quick reads (11). So a run in which every
 call times out passes.
 
 ## What's proved
