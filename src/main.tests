@@ -14,6 +14,58 @@ pub fn played(script: [u8], options: Str = "") -> List<Text> {
   result.stdout.lines().filter(line => not line.ends_with(": begins")).map(line => "{line}")
 }
 
+// ## Options and exit codes
+
+test "a missing or unreadable script, or a wrong option, exits with 2" with scenarios {
+  with_tool(() => {
+    expect run_command("play x")
+      == CommandResult { exit_code: 2, stderr: "reels: \"x\": no such file or folder\n" }
+    expect run_command("play", input: [0xff])
+      == CommandResult { exit_code: 2, stderr: "reels: the script isn't UTF-8\n" }
+    expect run_command("play --servers 0").exit_code == 2
+  })
+}
+
+test "simulate refuses numbers that are out of range" with scenarios {
+  with_tool(() => {
+    last_seed = "--seed 18446744073709551615"
+    expect run_command("simulate --calls 0 {last_seed}").exit_code == 0
+    for options in [
+      "--servers 0",
+      "--reels 0",
+      "--reasons -1",
+      "--runs 0",
+      "--loss 101",
+      "{last_seed} --runs 2",
+    ] {
+      result = run_command("simulate {options}")
+      expect result.exit_code == 2 and result.stdout == ""
+    }
+  })
+}
+
+test "each command's --help lists --quick-reads" with scenarios {
+  command = each("play", "simulate")
+  with_tool(() => {
+    expect run_command("{command} --help").stdout.contains("--quick-reads")
+  })
+}
+
+// No input can make the servers break a rule, so main's claims cover the exit code.
+test "a broken rule fails the audit, and is reported" {
+  var history: History = Map()
+  end = End { at: 1, outcome: :succeeded(Records.new()) }
+  history[CallId { server: 0, number: 1 }] = Call { reel: "R1", task: :read, began: 0, end }
+  Stderr.write.answer_next(:done)
+  expect not passes_audit(history, 3)
+  expect Stderr.write.calls.map(call => call.args.bytes.utf8_lossy()) == [
+    "reels: a rule was broken: s1#1 succeeded without a majority: "
+      + "0 of 3 servers had acknowledged its record, and 0 had it saved\n",
+  ]
+}
+
+// ## What --messages and --trace print
+
 test "--messages prints what becomes of each message" with scenarios {
   script = "hold R at s1\nsettle\nread R at s1\nround\nrepeat s1 to s1\nlose all to all"
   with_tool(() => {
@@ -74,15 +126,22 @@ test "--messages names the reasons" with scenarios {
   })
 }
 
-test "a missing or unreadable script, or a wrong option, exits with 2" with scenarios {
+test "--trace prints the calls, and --messages adds the messages" with scenarios {
   with_tool(() => {
-    expect run_command("play x")
-      == CommandResult { exit_code: 2, stderr: "reels: \"x\": no such file or folder\n" }
-    expect run_command("play", input: [0xff])
-      == CommandResult { exit_code: 2, stderr: "reels: the script isn't UTF-8\n" }
-    expect run_command("play --servers 0").exit_code == 2
+    traced = run_command("simulate --calls 8 --trace").stdout
+    expect traced.lines()[..3] == [
+      "      0 ms  s4#1 hold R2: begins",
+      "    118 ms  s5#1 read R2: begins",
+      "    197 ms  s4#1 hold R2: ok, on hold (v1 by s4#1)",
+    ]
+
+    detailed = run_command("simulate --calls 8 --messages").stdout
+    expect detailed.lines().filter(line => not line.contains(" > ")) == traced.lines()
+    expect detailed.count(" > ") == 242 + 36 + 24
   })
 }
+
+// ## A seed repeats its run (rule 7 of NOTES.md)
 
 // The fingerprints pin the runs, so that a seed in a bug report still means the same run later.
 // Only a deliberate change to the rules, the simulation or the transcript should alter them.
@@ -99,7 +158,7 @@ test "simulate sums up each run, and a run doesn't depend on those before it" wi
   })
 }
 
-test "with no reasons, a seed's run is what it was before there were any" with scenarios {
+test "with --reasons 0, a seed gives its pinned run" with scenarios {
   with_tool(() => {
     expect run_command("simulate --seed 7 --runs 2 --reasons 0") == CommandResult {
       stdout: "seed 7: 161 of 200 calls succeeded; refused 4; crashes 44; "
@@ -109,57 +168,4 @@ test "with no reasons, a seed's run is what it was before there were any" with s
         + "No rule was broken in 2 runs.\n",
     }
   })
-}
-
-test "each command's --help lists --quick-reads" with scenarios {
-  command = each("play", "simulate")
-  with_tool(() => {
-    expect run_command("{command} --help").stdout.contains("--quick-reads")
-  })
-}
-
-test "--trace prints the calls, and --messages adds the messages" with scenarios {
-  with_tool(() => {
-    traced = run_command("simulate --calls 8 --trace").stdout
-    expect traced.lines()[..3] == [
-      "      0 ms  s4#1 hold R2: begins",
-      "    118 ms  s5#1 read R2: begins",
-      "    197 ms  s4#1 hold R2: ok, on hold (v1 by s4#1)",
-    ]
-
-    detailed = run_command("simulate --calls 8 --messages").stdout
-    expect detailed.lines().filter(line => not line.contains(" > ")) == traced.lines()
-    expect detailed.count(" > ") == 242 + 36 + 24
-  })
-}
-
-test "simulate refuses numbers that are out of range" with scenarios {
-  with_tool(() => {
-    last_seed = "--seed 18446744073709551615"
-    expect run_command("simulate --calls 0 {last_seed}").exit_code == 0
-    for options in [
-      "--servers 0",
-      "--reels 0",
-      "--reasons -1",
-      "--runs 0",
-      "--loss 101",
-      "{last_seed} --runs 2",
-    ] {
-      result = run_command("simulate {options}")
-      expect result.exit_code == 2 and result.stdout == ""
-    }
-  })
-}
-
-// No input can make the servers break a rule, so main's claims cover the exit code.
-test "a broken rule fails the audit, and is reported" {
-  var history: History = Map()
-  end = End { at: 1, outcome: :succeeded(Records.new()) }
-  history[CallId { server: 0, number: 1 }] = Call { reel: "R1", task: :read, began: 0, end }
-  Stderr.write.answer_next(:done)
-  expect not passes_audit(history, 3)
-  expect Stderr.write.calls.map(call => call.args.bytes.utf8_lossy()) == [
-    "reels: a rule was broken: s1#1 succeeded without a majority: "
-      + "0 of 3 servers had acknowledged its record, and 0 had it saved\n",
-  ]
 }
