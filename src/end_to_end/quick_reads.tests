@@ -149,58 +149,27 @@ test "simulate stores nothing for a quick read" with scenarios {
   })
 }
 
-test "the example of a quick read answers after one round, and its server then refuses"
+test "a quick read doesn't catch up its own server, but a refusal's write-back does"
     with scenarios {
-  with_tool(() => {
-    expect played(quick_read, "--quick-reads") == [
-      "s3 crashes",
-      "s1#1 hold R7 for moisture: ok, on hold for moisture (v1 by s1#1)",
-      "s3 restarts",
-      "s3#1 read R7: ok, on hold for moisture (v1 by s1#1)",
-      "s1 has R7 saved as ungraded; on hold for moisture (v1 by s1#1)",
-      "s2 has R7 saved as ungraded; on hold for moisture (v1 by s1#1)",
-      "s3 has R7 saved as ungraded",
-      "s3#2 release R7 for moisture: "
-        + "refused, as the newest record is on hold for moisture (v1 by s1#1)",
-    ]
-  })
-}
+  hold = "on hold for moisture (v1 by s1#1)"
+  answered: List<Text> = [
+    "s3 crashes",
+    "s1#1 hold R7 for moisture: ok, {hold}",
+    "s3 restarts",
+    "s3#1 read R7: ok, {hold}",
+  ]
 
-test "a quick read doesn't catch up its own server" with scenarios {
-  script = """
-    crash s3
-    hold R7 for moisture at s1
-    settle
-    restart s3
-    read R7 at s3
-    lose s3 to s3
-    settle   # s1 and s2 agree, so s3 stays behind.
-    show R7
-    release R7 for moisture at s3
-    round
-    show R7
-    round
-    show R7
-    """
+  caught_up = List.filled_by(3, i => "s{i + 1} has R7 saved as ungraded; {hold}")
+  behind = caught_up[..2] + ["s3 has R7 saved as ungraded"]
+  refused: List<Text> = ["s3#2 release R7 for moisture: refused, as the newest record is {hold}"]
 
+  // This delivers all that the read left in flight, and then takes the release a round at a time.
+  (until_release, _) = quick_read.cut_bytes("release R7")
+  slowly = "settle\nshow R7\nrelease R7 for moisture at s3\nround\nshow R7\nround\nshow R7"
   with_tool(() => {
-    expect played(script, "--quick-reads") == [
-      "s3 crashes",
-      "s1#1 hold R7 for moisture: ok, on hold for moisture (v1 by s1#1)",
-      "s3 restarts",
-      "s3#1 read R7: ok, on hold for moisture (v1 by s1#1)",
-      "s1 has R7 saved as ungraded; on hold for moisture (v1 by s1#1)",
-      "s2 has R7 saved as ungraded; on hold for moisture (v1 by s1#1)",
-      "s3 has R7 saved as ungraded",
-      "s1 has R7 saved as ungraded; on hold for moisture (v1 by s1#1)",
-      "s2 has R7 saved as ungraded; on hold for moisture (v1 by s1#1)",
-      "s3 has R7 saved as ungraded",
-      "s3#2 release R7 for moisture: "
-        + "refused, as the newest record is on hold for moisture (v1 by s1#1)",
-      "s1 has R7 saved as ungraded; on hold for moisture (v1 by s1#1)",
-      "s2 has R7 saved as ungraded; on hold for moisture (v1 by s1#1)",
-      "s3 has R7 saved as ungraded; on hold for moisture (v1 by s1#1)",
-    ]
+    expect played(quick_read, "--quick-reads") == answered + behind + refused
+    expect played(concat([until_release, slowly]), "--quick-reads")
+      == answered + behind + behind + behind + refused + caught_up
   })
 }
 
