@@ -299,6 +299,14 @@ test "the routes give the same messages as a search of all those in flight" (
   }
 }
 
+// Returns just over half of the servers, in any order.
+fn draw_bare_majority(servers: ServerCount, edit rng: random.Rng) -> List<ServerId> {
+  var majority = List.filled_by(servers, server => ServerId(server))
+  rng.shuffle(edit majority)
+  majority.truncate(servers / 2 + 1)
+  majority
+}
+
 type ManyServers = Int where 1 <= it <= 12
 
 test "after any faults, any bare majority that can talk finishes its calls" (
@@ -310,9 +318,8 @@ test "after any faults, any bare majority that can talk finishes its calls" (
   var cluster = Cluster.new(servers, quick_reads)
   for step in steps { cluster.try_step(step) }
 
-  var majority = List.filled_by(servers, server => ServerId(server)), rng = random.new(seed)
-  rng.shuffle(edit majority)
-  majority.truncate(servers / 2 + 1)
+  var rng = random.new(seed)
+  majority = draw_bare_majority(servers, edit rng)
   for id in cluster.in_flight.keys() { cluster.lose(id) }
   for server in 0..servers {
     if majority.has(server) { cluster.restart(server) } else { cluster.crash(server) }
@@ -360,9 +367,7 @@ test "a release is refused just if its majority has a newer record than its serv
   }
 
   // Then it alone goes on, with a bare majority that needn't include its own server.
-  var majority = List.filled_by(servers, server => ServerId(server))
-  rng.shuffle(edit majority)
-  majority.truncate(servers / 2 + 1)
+  majority = draw_bare_majority(servers, edit rng)
   for server in majority { cluster.restart(server) }
   newest = newest_of(majority.map(server => cluster.saved(server, reason)) + [rests_on])
   newest_other = newest_of(majority.map(server => cluster.saved(server, other)))
@@ -389,9 +394,7 @@ test "a quick read gives a full read's answer, and skips the write-back just if 
   for step in steps { quick.try_step(step) }
   for server in 0..servers { quick.restart(server) }
 
-  var majority = List.filled_by(servers, server => ServerId(server))
-  rng.shuffle(edit majority)
-  majority.truncate(servers / 2 + 1)
+  majority = draw_bare_majority(servers, edit rng)
   saved = majority.map(server => quick.servers[server].disk.entry("R1").records)
   is_agreed = saved.all(records => records == saved[0])
 

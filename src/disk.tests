@@ -1,10 +1,6 @@
-import ./record { CallId, Record, blank }
+import ./record { blank }
 import ./records { plain }
-
-const release = Record { version: 1, status: :released, write: CallId { server: 0, number: 1 } }
-const hold = Record { version: 2, status: :on_hold, write: CallId { server: 1, number: 1 } }
-
-fn only(record: Record) -> Records { Records.of(plain, record) }
+import ./samples { hold, only, release }
 
 test "a late release is acknowledged, and leaves the hold in place" {
   var disk = Disk.new()

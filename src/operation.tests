@@ -1,11 +1,8 @@
 import ./record { blank }
 import ./records { plain }
+import ./samples { hold, only, release }
 
 const call = CallId { server: 0, number: 1 }
-const release = Record { version: 1, status: :released, write: CallId { server: 1, number: 1 } }
-const hold = Record { version: 2, status: :on_hold, write: CallId { server: 2, number: 1 } }
-
-fn only(record: Record) -> Records { Records.of(plain, record) }
 
 test "a hold reserves and then stores a version above all that it heard" {
   var write = Operation.new(call, "R1", plain, :hold, blank, 3)

@@ -1,7 +1,4 @@
-import ./record { CallId }
-
-const release = Record { version: 1, status: :released, write: CallId { server: 0, number: 1 } }
-const hold = Record { version: 2, status: :on_hold, write: CallId { server: 1, number: 1 } }
+import ./samples { hold, release }
 
 fn records_of(pairs: [(Text, Record)]) -> Records {
   var records = Records.new()
@@ -26,5 +23,5 @@ test "records are listed with the plain one first, and then in order of characte
 }
 
 expect Records.of("moisture", blank) == Records.new()
-expect joined(Records.of(plain, hold).list()) == "on hold (v2 by s2#1)"
-expect joined(Records.of("tear", release).list()) == "ungraded; released for tear (v1 by s1#1)"
+expect joined(Records.of(plain, hold).list()) == "on hold (v2 by s3#1)"
+expect joined(Records.of("tear", release).list()) == "ungraded; released for tear (v1 by s2#1)"
