@@ -188,12 +188,13 @@ cover the printed text, promise that a call gets an answer, or rule out a panic.
 
 A record is *seen* once a call has answered with it, whether that's a read, a confirmed write or a
 refusal. One call is *later* than another if it began after the other had ended. So the rules leave
-two gaps, and REVIEWS.md has scripts for both:
+two gaps:
 
 - A call that's already running when a hold is seen may still answer "released". In particular, a
-  release's `ok` doesn't mean that the reel is released now.
+  release's `ok` doesn't mean that the reel is released now. examples/late-ok.txt shows this.
 - A hold is only safe from releases that began before it did. One that began while the hold was
   being written may lift it without ever finding it, even after the hold has been seen.
+  examples/unfound-hold.txt shows this.
 
 ### Of each record
 These hold for the plain record, and for each reason's separately. The claims for this section and

@@ -7,6 +7,8 @@ const abandoned_release: [u8] = embed "../../examples/abandoned-release.txt"
 const overlapping_release: [u8] = embed "../../examples/overlapping-release.txt"
 const taken_back_release: [u8] = embed "../../examples/taken-back-release.txt"
 const no_majority: [u8] = embed "../../examples/no-majority.txt"
+const late_ok: [u8] = embed "../../examples/late-ok.txt"
+const unfound_hold: [u8] = embed "../../examples/unfound-hold.txt"
 
 // ## A hold never reverts to an earlier release (rule 1)
 
@@ -55,6 +57,33 @@ test "a release that began before a hold doesn't overturn it after a crash" with
       "s2#1 read R7: ok, on hold (v1 by s1#1)",
       "s3 restarts",
       "s3#2 read R7: ok, on hold (v1 by s1#1)",
+    ]
+  })
+}
+
+// ## The two gaps that rule 1 leaves
+
+test "a slow release may say ok after a hold was read, and the hold stays" with scenarios {
+  with_tool(() => {
+    expect played(late_ok) == [
+      "s1#1 hold R7: ok, on hold (v2 by s1#1)",
+      "s2#1 read R7: ok, on hold (v2 by s1#1)",
+      "s3#1 release R7: ok, released (v1 by s3#1)",
+      "s2#2 read R7: ok, on hold (v2 by s1#1)",
+    ]
+  })
+}
+
+test "a release that began while a hold was being written may lift it unfound" with scenarios {
+  with_tool(() => {
+    expect played(unfound_hold) == [
+      "s1#1 hold R7: ok, on hold (v1 by s1#1)",
+      "s1 crashes",
+      "s1#2 release R7: unconfirmed, as its server crashed",
+      "s3#1 hold R7: ok, on hold (v1 by s3#1)",
+      "s2#1 read R7: ok, on hold (v1 by s3#1)",
+      "s1 restarts",
+      "s1#3 read R7: ok, released (v2 by s1#2)",
     ]
   })
 }
