@@ -126,6 +126,44 @@ test "--messages names the reasons" with scenarios {
   })
 }
 
+test "--messages shows that each repeat adds one copy" with scenarios {
+  script = """
+    hold R7 for wet at s1
+    settle
+    release R7 at s1
+    round
+    round
+    repeat s1 to s1
+    repeat s1 to s1
+    lose all to all
+    timeout s1
+    show R7
+    """
+
+  with_tool(() => {
+    expect played(script, "--servers 1 --messages") == [
+      "  delivered s1 > s1 for s1#1 R7 for wet: ask for version",
+      "  delivered s1 > s1 for s1#1 R7 for wet: has v0",
+      "  delivered s1 > s1 for s1#1 R7 for wet: reserve v1",
+      "  delivered s1 > s1 for s1#1 R7 for wet: reserved v1",
+      "  delivered s1 > s1 for s1#1 R7 for wet: store on hold for wet (v1 by s1#1)",
+      "  delivered s1 > s1 for s1#1 R7 for wet: stored on hold for wet (v1 by s1#1)",
+      "s1#1 hold R7 for wet: ok, on hold for wet (v1 by s1#1)",
+      "  delivered s1 > s1 for s1#2 R7: ask for record",
+      "  delivered s1 > s1 for s1#2 R7: has on hold for wet (v1 by s1#1)",
+      "  delivered s1 > s1 for s1#2 R7: reserve v1",
+      "  delivered s1 > s1 for s1#2 R7: reserved v1",
+      "  repeated  s1 > s1 for s1#2 R7: store released (v1 by s1#2); on hold for wet (v1 by s1#1)",
+      "  repeated  s1 > s1 for s1#2 R7: store released (v1 by s1#2); on hold for wet (v1 by s1#1)",
+      "  lost      s1 > s1 for s1#2 R7: store released (v1 by s1#2); on hold for wet (v1 by s1#1)",
+      "  lost      s1 > s1 for s1#2 R7: store released (v1 by s1#2); on hold for wet (v1 by s1#1)",
+      "  lost      s1 > s1 for s1#2 R7: store released (v1 by s1#2); on hold for wet (v1 by s1#1)",
+      "s1#2 release R7: unconfirmed, as no majority replied in time",
+      "s1 has R7 saved as ungraded; on hold for wet (v1 by s1#1)",
+    ]
+  })
+}
+
 test "--trace prints the calls, and --messages adds the messages" with scenarios {
   with_tool(() => {
     traced = run_command("simulate --calls 8 --trace").stdout
@@ -165,6 +203,19 @@ test "with --reasons 0, a seed gives its pinned run" with scenarios {
         + "messages delivered 4710, lost 1211, repeated 456; fingerprint 38e37460b2950dd4\n"
         + "seed 8: 158 of 200 calls succeeded; refused 7; crashes 41; "
         + "messages delivered 4920, lost 1236, repeated 514; fingerprint 75bb58a61e1a5e20\n"
+        + "No rule was broken in 2 runs.\n",
+    }
+  })
+}
+
+test "with reasons and quick reads, a seed gives its pinned run" with scenarios {
+  command = "simulate --seed 3 --runs 2 --servers 3 --reels 1 --reasons 2 --quick-reads"
+  with_tool(() => {
+    expect run_command(command) == CommandResult {
+      stdout: "seed 3: 159 of 200 calls succeeded; refused 3; crashes 36; "
+        + "messages delivered 2421, lost 727, repeated 244; fingerprint 105197fab7b08c25\n"
+        + "seed 4: 167 of 200 calls succeeded; refused 2; crashes 30; "
+        + "messages delivered 2538, lost 656, repeated 268; fingerprint 871cb67ce3834d3e\n"
         + "No rule was broken in 2 runs.\n",
     }
   })

@@ -1,5 +1,5 @@
 // The servers' rules for a reel's holds and releases. The numbers are those of NOTES.md.
-import server/scenarios
+import server/scenarios { write_file }
 import /src/main { played, with_tool }
 
 const half_written_hold: [u8] = embed "../../examples/half-written-hold.txt"
@@ -98,6 +98,36 @@ test "concurrent writes settle on the hold everywhere" with scenarios {
   })
 }
 
+test "a tie goes to the hold, and then to the higher server by number" with scenarios {
+  script = """
+    hold R7 at s9
+    hold R7 at s10
+    release R8 at s65
+    release R8 at s64
+    hold R9 at s2
+    release R9 at s66
+    settle
+    read R7 at s65
+    read R8 at s1
+    read R9 at s66
+    settle
+    """
+
+  with_tool(() => {
+    expect played(script, "--servers 66") == [
+      "s9#1 hold R7: ok, on hold (v1 by s9#1)",
+      "s10#1 hold R7: ok, on hold (v1 by s10#1)",
+      "s65#1 release R8: ok, released (v1 by s65#1)",
+      "s64#1 release R8: ok, released (v1 by s64#1)",
+      "s2#1 hold R9: ok, on hold (v1 by s2#1)",
+      "s66#1 release R9: ok, released (v1 by s66#1)",
+      "s65#2 read R7: ok, on hold (v1 by s10#1)",
+      "s1#1 read R8: ok, released (v1 by s65#1)",
+      "s66#2 read R9: ok, on hold (v1 by s2#1)",
+    ]
+  })
+}
+
 test "repeated replies don't make a majority" with scenarios {
   with_tool(() => {
     expect played(no_majority) == [
@@ -106,6 +136,38 @@ test "repeated replies don't make a majority" with scenarios {
       "s1#1 hold R7: unconfirmed, as no majority replied in time",
       "s2 restarts",
       "s1#2 hold R7: ok, on hold (v1 by s1#2)",
+    ]
+  })
+}
+
+test "half of the servers are no majority" with scenarios {
+  lines = [
+    "\u{feff}# Half of four is no majority.",
+    "crash s3",
+    "crash s4",
+    "hold PM#2 at s1",
+    "read PM#2 at s1",
+    "repeat s1 to all",
+    "settle",
+    "timeout s1",
+    "restart s4",
+    "hold PM#2 at s2",
+    "settle s1 s2",
+    "retry s2",
+    "settle",
+    "read PM#2 at s4",
+  ]
+
+  with_tool(() => {
+    write_file("shift.txt", lines.join("\r\n") + "\r\n")
+    expect played("", "--servers 4 shift.txt") == [
+      "s3 crashes",
+      "s4 crashes",
+      "s1#1 hold PM#2: unconfirmed, as no majority replied in time",
+      "s1#2 read PM#2: no answer, as no majority replied in time",
+      "s4 restarts",
+      "s2#1 hold PM#2: ok, on hold (v1 by s2#1)",
+      "s4#1 read PM#2: still waiting for a majority",
     ]
   })
 }

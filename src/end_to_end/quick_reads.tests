@@ -224,6 +224,48 @@ test "a hold that was seen stays, though its quick read's majority agreed on the
   })
 }
 
+test "a read that has stopped being quick waits for a majority's write-back" with scenarios {
+  script = """
+    hold R7 at s1
+    settle
+    release R7 at s2
+    settle s2 s3
+    lose all to all
+    hold R7 at s2
+    round
+    round
+    deliver s2 to s2
+    lose all to all
+    timeout s2
+    read R7 at s1
+    round s1 s2
+    show R7
+    lose all to all
+    retry s1
+    round s2 s3
+    round s1 s2
+    read R7 at s3
+    settle s1 s3
+    show R7
+    """
+
+  with_tool(() => {
+    expect played(script, "--quick-reads") == [
+      "s1#1 hold R7: ok, on hold (v1 by s1#1)",
+      "s2#1 release R7: ok, released (v2 by s2#1)",
+      "s2#2 hold R7: unconfirmed, as no majority replied in time",
+      "s1 has R7 saved as on hold (v1 by s1#1)",
+      "s2 has R7 saved as on hold (v3 by s2#2)",
+      "s3 has R7 saved as released (v2 by s2#1)",
+      "s1#2 read R7: ok, on hold (v3 by s2#2)",
+      "s3#1 read R7: ok, on hold (v3 by s2#2)",
+      "s1 has R7 saved as on hold (v3 by s2#2)",
+      "s2 has R7 saved as on hold (v3 by s2#2)",
+      "s3 has R7 saved as on hold (v3 by s2#2)",
+    ]
+  })
+}
+
 test "a hold that a quick read found lifted isn't back in the next read" with scenarios {
   script = """
     hold R7 for moisture at s1

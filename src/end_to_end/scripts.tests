@@ -57,6 +57,17 @@ test "the command before a comment with an unusual line break doesn't run" with 
   })
 }
 
+test "a mistake in a comment is reported before those in its command" with scenarios {
+  script = "hold R7 at s1\nhold R7\u{2800} at s4   # wet\u{2029}settle\n"
+  with_tool(() => {
+    expect run_command("play", input: script) == CommandResult {
+      exit_code: 2,
+      stdout: "s1#1 hold R7: begins\n",
+      stderr: "reels: line 2: a comment can't contain U+2029, which may look like a line break\n",
+    }
+  })
+}
+
 // ## Hidden characters in names
 
 test "a reel's name can't pass for another's by a hidden character, or erase a line"
