@@ -1,5 +1,6 @@
 import random
 import ./audit
+import ./samples { printed }
 
 fn Cluster.outcome(self, call: CallId) -> Outcome? { @history[call].end?.outcome }
 
@@ -13,7 +14,7 @@ fn Cluster.run(edit self, group: [ServerId], reel: Str, task: Task) -> Text {
   call = @begin(group[0], reel, task)
   @settle(group)
   record = @history[call].answer_for(plain) else return "no answer"
-  "{record}"
+  printed(record)
 }
 
 test "a write to one majority is read from another, after every server has crashed" {

@@ -26,13 +26,6 @@ pub data Record { version: Size, status: Status, write: CallId }
 // The record of a reel that nobody has written. Real versions start at 1.
 pub const blank = Record { version: 0, status: :ungraded, write: CallId { server: 0, number: 0 } }
 
-Record is Shown {
-  fn text(self) -> Text {
-    if self == blank { return @status.label }
-    "{@status.label} (v{@version} by {@write})"
-  }
-}
-
 pub fn Record.is_older_than(self, other: Record) -> Bool {
   if @version != other.version { return @version < other.version }
   if @status != other.status { return @status.rank < other.status.rank }

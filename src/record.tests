@@ -16,6 +16,3 @@ test "records are ordered by version, then status, then server, then call" {
   j = each(0..oldest_first.size)
   expect oldest_first[i].is_older_than(oldest_first[j]) == (i < j)
 }
-
-expect "{blank}" == "ungraded"
-expect "{record(3, :on_hold, 1, 7)}" == "on hold (v3 by s2#7)"

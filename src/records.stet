@@ -12,6 +12,7 @@ pub fn for_reason(reason: Str) -> Text {
 
 pub data ReasonRecord { reason: Reason, record: Record }
 
+// Every record that the program prints is put into words here.
 ReasonRecord is Shown {
   fn text(self) -> Text {
     Record { version, status, write } = @record

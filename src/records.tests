@@ -1,4 +1,5 @@
-import ./samples { hold, release }
+import ./record { CallId }
+import ./samples { hold, printed, release }
 
 fn records_of(pairs: [(Text, Record)]) -> Records {
   var records = Records.new()
@@ -23,5 +24,10 @@ test "records are listed with the plain one first, and then in order of characte
 }
 
 expect Records.of("moisture", blank) == Records.new()
+expect printed(blank) == "ungraded"
+
+expect printed(Record { version: 3, status: :on_hold, write: CallId { server: 1, number: 7 } })
+  == "on hold (v3 by s2#7)"
+
 expect joined(Records.of(plain, hold).list()) == "on hold (v2 by s3#1)"
 expect joined(Records.of("tear", release).list()) == "ungraded; released for tear (v1 by s2#1)"

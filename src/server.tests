@@ -1,5 +1,6 @@
 import ./message { Reply }
 import ./record { Record }
+import ./samples { printed }
 
 fn reply(call: CallId, peer: ServerId, body: Reply) -> Message {
   Message { call, reel: "R1", reason: plain, peer, body: :reply(body) }
@@ -22,10 +23,10 @@ fn run_alone(edit server: Server, task: Task) -> Record {
 test "a crash keeps what was saved" {
   var server = Server.new(0, 1)
   hold = run_alone(edit server, :hold)
-  expect "{hold}" == "on hold (v1 by s1#1)"
+  expect printed(hold) == "on hold (v1 by s1#1)"
   server.crash()
   expect run_alone(edit server, :read) == hold
-  expect "{run_alone(edit server, :release)}" == "released (v2 by s1#3)"
+  expect printed(run_alone(edit server, :release)) == "released (v2 by s1#3)"
 }
 
 test "a retry goes only to the servers that haven't replied" {
