@@ -6,6 +6,7 @@ import ./cluster { ServerCount }
 import ./history { History }
 import ./script
 import ./simulation { Run, Settings }
+import ./transcript { Detail }
 
 // Runs a simulated cluster of mill servers, which store reel quality records on a majority.
 type Command =
@@ -49,7 +50,7 @@ fn play(options: Play) -> u8 {
   played = script.play(
     text,
     options.servers,
-    options.messages,
+    if options.messages { :messages } else { :calls },
     line => Console.print(line),
     options.quick_reads,
   ) catch e {
@@ -82,7 +83,7 @@ fn simulate(options: Simulate, settings: Settings) -> u8 {
   last_seed = options.seed.checked_add(u64(options.runs - 1))
     else return cli.report(cli.invalid("reels", "--runs goes past the last seed"))
 
-  detail: simulation.Detail = if options.messages {
+  detail: Detail = if options.messages {
     :messages
   } else if options.trace {
     :calls

@@ -7,7 +7,7 @@ import ./message { MessageId }
 import ./operation { Task }
 import ./record { CallId, ServerId, server_name }
 import ./records { joined }
-import ./transcript
+import ./transcript { Detail }
 
 pub data Mistake { line_number: Int, problem: Text }
 
@@ -18,7 +18,7 @@ type Problem { text: Text }
 pub fn play(
   script: Str,
   servers: ServerCount,
-  with_messages: Bool,
+  detail: Detail,
   print: fn(Str),
   quick_reads: Bool = false,
 ) -> Cluster {
@@ -32,7 +32,9 @@ pub fn play(
     }
 
     for event in cluster.take_events() {
-      if transcript.describe(cluster, event, with_messages) is some(text) { print(text) }
+      if detail.includes(event) and transcript.describe(cluster, event) is some(text) {
+        print(text)
+      }
     }
   }
 

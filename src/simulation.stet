@@ -9,7 +9,7 @@ import ./message { MessageId }
 import ./operation { Task }
 import ./record { CallId, ServerId }
 import ./records { Reason, plain }
-import ./transcript
+import ./transcript { Detail }
 
 pub type Percent = Int where 0 <= it <= 100
 pub type ReelCount = Int where it >= 1
@@ -36,8 +36,6 @@ const crash_delay = 300  // About as long as a write takes, so a crash can come 
 const downtime = 1000
 const retry_period = 150
 const max_retries = 10
-
-pub type Detail = nothing | calls | messages
 
 pub data Tally { delivered: Size = 0, lost: Size = 0, repeated: Size = 0, crashes: Size = 0 }
 
@@ -154,16 +152,10 @@ fn Simulation.react(edit self, event: Event) {
 }
 
 fn Simulation.report(edit self, event: Event, detail: Detail, print: fn(Str)) {
-  text = transcript.describe(@cluster, event, with_messages: true) else return
+  text = transcript.describe(@cluster, event) else return
   line = "{"{@now}".pad_start(7)} ms  {text}"
   @fingerprint = fnv.hash_64(line, earlier: @fingerprint)
-  is_wanted = match detail {
-    :nothing => false
-    :calls => event is not (:delivered(_) | :lost(_) | :repeated(_))
-    :messages => true
-  }
-
-  if is_wanted { print(line) }
+  if detail.includes(event) { print(line) }
 }
 
 fn Simulation.happens(edit self, chance: Percent) -> Bool { @rng.below(100) < chance }

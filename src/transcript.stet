@@ -5,17 +5,27 @@ import ./message { Message }
 import ./record { CallId, blank, server_name }
 import ./records { Records, for_reason, joined }
 
-// Returns the event's line, or none if it has none. Messages are left out unless they're asked for.
-pub fn describe(cluster: Cluster, event: Event, with_messages: Bool) -> Text? {
+// Which events to print: none, the calls with the crashes and restarts, or the messages too.
+pub type Detail = nothing | calls | messages
+
+pub fn Detail.includes(self, event: Event) -> Bool {
+  match event {
+    :began(_) | :ended(_) | :crashed(_) | :restarted(_) => self != :nothing
+    :sent(_) | :delivered(_) | :lost(_) | :repeated(_) => self == :messages
+  }
+}
+
+// Returns the event's line. A message has none until something becomes of it.
+pub fn describe(cluster: Cluster, event: Event) -> Text? {
   match event {
     :began(id) => "{title(id, cluster.history[id])}: begins"
     :ended(id) => describe_call(id, cluster.history[id])
     :crashed(server) => "{server_name(server)} crashes"
     :restarted(server) => "{server_name(server)} restarts"
-    :delivered(message) if with_messages => "  delivered {describe_message(message)}"
-    :lost(message) if with_messages => "  lost      {describe_message(message)}"
-    :repeated(message) if with_messages => "  repeated  {describe_message(message)}"
-    :sent(_) | :delivered(_) | :lost(_) | :repeated(_) => none
+    :delivered(message) => "  delivered {describe_message(message)}"
+    :lost(message) => "  lost      {describe_message(message)}"
+    :repeated(message) => "  repeated  {describe_message(message)}"
+    :sent(_) => none
   }
 }
 
