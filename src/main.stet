@@ -35,9 +35,9 @@ Play is cli.Cli { file as "SCRIPT" }
 fn play(options: Play) -> u8 {
   // Success means that the script was played, and that its own history passed the audit.
   claim if result == 0 {
-    any script.play(_, servers, _, _, _) returned played {
+    any script.play(_, given, _) returned played {
       any audit.check(history, server_count) returned _ {
-        identical(history, played.history) and server_count == servers
+        identical(history, played.history) and server_count == given.servers
       }
     }
   }
@@ -47,13 +47,13 @@ fn play(options: Play) -> u8 {
   }
 
   text = bytes.utf8() else return io.report(2, "reels: the script isn't UTF-8")
-  played = script.play(
-    text,
-    options.servers,
-    if options.messages { :messages } else { :calls },
-    line => Console.print(line),
-    options.quick_reads,
-  ) catch e {
+  script_options = script.Options {
+    servers: options.servers,
+    quick_reads: options.quick_reads,
+    detail: if options.messages { :messages } else { :calls },
+  }
+
+  played = script.play(text, script_options, line => Console.print(line)) catch e {
     return io.report(2, "reels: line {e.line_number}: {system.unquoted_line(e.problem)}")
   }
 

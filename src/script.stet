@@ -14,15 +14,11 @@ pub data Mistake { line_number: Int, problem: Text }
 // A mistake in a line, before its number is known.
 type Problem { text: Text }
 
+pub data Options { servers: ServerCount, quick_reads: Bool = false, detail: Detail = :calls }
+
 // Passes each line of the transcript to `print`, and returns the cluster as the script left it.
-pub fn play(
-  script: Str,
-  servers: ServerCount,
-  detail: Detail,
-  print: fn(Str),
-  quick_reads: Bool = false,
-) -> Cluster {
-  var cluster = Cluster.new(servers, quick_reads)
+pub fn play(script: Str, options: Options, print: fn(Str)) -> Cluster {
+  var cluster = Cluster.new(options.servers, options.quick_reads)
 
   // `lines` doesn't take a carriage return alone for a line end.
   with_line_feeds = script.replace("\r\n", "\n").replace("\r", "\n")
@@ -32,9 +28,8 @@ pub fn play(
     }
 
     for event in cluster.take_events() {
-      if detail.includes(event) and transcript.describe(cluster, event) is some(text) {
-        print(text)
-      }
+      if not options.detail.includes(event) { continue }
+      if transcript.describe(cluster, event) is some(text) { print(text) }
     }
   }
 

@@ -62,9 +62,13 @@ test "after any script, a majority that can talk finishes its calls and agrees" 
   audit.check(cluster.history, 3)
 }
 
+fn play_quietly(script: Str, servers: ServerCount) -> Cluster {
+  play(script, Options { servers }, _ => {})
+}
+
 test "each repeat adds one copy of a message" {
   script = "hold R1 at s1\nread R1 at s1\n" + "repeat s1 to s1\n".repeat(100)
-  expect play(script, 1, :calls, _ => {}).in_flight.size == 2 * 101
+  expect play_quietly(script, servers: 1).in_flight.size == 2 * 101
 }
 
 test "repeat tells apart two replies that differ only in one reason's record" {
@@ -77,14 +81,14 @@ test "repeat tells apart two replies that differ only in one reason's record" {
     deliver s1 to s2
     """
 
-  in_flight = play(script, 3, :calls, _ => {}).routes.between([1], [0]).size
-  repeated = play(script + "\nrepeat s2 to s1", 3, :calls, _ => {}).routes.between([1], [0]).size
+  in_flight = play_quietly(script, servers: 3).routes.between([1], [0]).size
+  repeated = play_quietly(script + "\nrepeat s2 to s1", servers: 3).routes.between([1], [0]).size
   expect repeated == 2 * in_flight
 }
 
 fn transcript_of(script: Str) -> List<Text> {
   var lines = List<Text>()
-  _ = play(script, 3, :messages, line => lines.push(line.trim()))
+  _ = play(script, Options { servers: 3, detail: :messages }, line => lines.push(line.trim()))
   lines
 }
 
@@ -119,7 +123,7 @@ test "a reel's name is printed in composed form if all of it shows, and is refus
 
     name = "R{char}7"
     var printed = List<Text>()
-    _ = play(before + name + after, 1, :calls, line => printed.push(line)) catch _ {}
+    _ = play(before + name + after, Options { servers: 1 }, line => printed.push(line)) catch _ {}
     expect printed.is_empty() == is_hidden(char)
     expect printed.all(line => line.contains(unicode.nfc(name)))
   }
@@ -230,7 +234,7 @@ test "each line is played and counted once, whatever mix of line ends a script h
     script.add(content.text + end.text)
   }
 
-  expect play(script, 1, :calls, _ => {}).history.size == lines.count(line => line.0.reads)
+  expect play_quietly(script, servers: 1).history.size == lines.count(line => line.0.reads)
   expect transcript_of(script + "ship") fails Mistake {
     line_number: line_count + 1,
     problem: "can't understand 'ship'",
@@ -252,7 +256,7 @@ test "a comment may contain any character but a line break, which ends it or is 
   for code in 0..0x10000 {
     char = Char.of(u32(code)) else continue
     var begun = 0, problem = ""
-    _ = play("read R at s1 # note{char}read R at s1", 1, :calls, line => {
+    _ = play("read R at s1 # note{char}read R at s1", Options { servers: 1 }, line => {
       if line.ends_with(": begins") { begun += 1 }
     }) catch mistake {
       problem = mistake.problem
@@ -272,7 +276,7 @@ test "no command is skipped without warning, whatever line break comes before it
   lines: List<(Content, Break)>,
 ) {
   script = lines.map(line => line.0.text + line.1.text).join("")
-  cluster = play(script, 1, :calls, _ => {}) catch _ {
+  cluster = play_quietly(script, servers: 1) catch _ {
     expect lines.any(line => line.1 is not (:lf | :cr))
     return
   }
