@@ -1,29 +1,22 @@
 // Plays a script, in which a person chooses every call, delivery and fault. README.md lists the
-// commands.
-import unicode
-import unicode/forms
+// commands, and script_text.stet has the rules for lines, comments and names.
 import ./cluster { Cluster, ServerCount }
 import ./message { MessageId }
 import ./operation { Task }
 import ./record { CallId, ServerId, server_name }
 import ./records { joined }
+import ./script_text { Problem, is_composed, parse_name }
 import ./transcript { Detail }
 
 pub data Mistake { line_number: Int, problem: Text }
-
-// A mistake in a line, before its number is known.
-type Problem { text: Text }
 
 pub data Options { servers: ServerCount, quick_reads: Bool = false, detail: Detail = :calls }
 
 // Passes each line of the transcript to `print`, and returns the cluster as the script left it.
 pub fn play(script: Str, options: Options, print: fn(Str)) -> Cluster {
   var cluster = Cluster.new(options.servers, options.quick_reads)
-
-  // `lines` doesn't take a carriage return alone for a line end.
-  with_line_feeds = script.replace("\r\n", "\n").replace("\r", "\n")
-  for index, line in with_line_feeds.lines() {
-    obey(edit cluster, without_comment(line).words().list(), print) catch problem {
+  for index, line in script_text.with_line_feeds(script).lines() {
+    obey(edit cluster, script_text.command_words(line), print) catch problem {
       fail Mistake { line_number: index + 1, problem: problem.text }
     }
 
@@ -38,29 +31,6 @@ pub fn play(script: Str, options: Options, print: fn(Str)) -> Cluster {
   }
 
   cluster
-}
-
-// A comment begins with a word that begins with `#`.
-fn without_comment(line: Str) -> Str {
-  for at, byte in line.bytes {
-    if byte == '#' and (at == 0 or line[at - 1].is_space()) {
-      check_comment(line[at..])
-      return line[..at]
-    }
-  }
-
-  line
-}
-
-// An editor may show what follows one of these as a command on a line of its own.
-fn check_comment(comment: Str) {
-  for char in comment.chars {
-    if char is '\u{b}' | '\u{c}' | '\u{85}' | '\u{2028}' | '\u{2029}' {
-      fail Problem {
-        text: "a comment can't contain {code_point(char)}, which may look like a line break",
-      }
-    }
-  }
 }
 
 fn obey(edit cluster: Cluster, words: [Str], print: fn(Str)) {
@@ -122,39 +92,6 @@ fn repeat_once_each(edit cluster: Cluster, ids: [MessageId]) {
     if repeated.add(transcript.describe_message(cluster.in_flight[id])) { cluster.repeat(id) }
   }
 }
-
-// These show as nothing or as a space, though Unicode counts them as symbols, letters or marks.
-const blanks: List<Char> = [
-  '\u{2800}',   // Braille pattern blank
-  '\u{fffc}',   // Object replacement character
-  '\u{13441}',  // Egyptian hieroglyph full blank
-  '\u{13442}',  // Egyptian hieroglyph half blank
-  '\u{16fe4}',  // Khitan small script filler
-  '\u{1d159}',  // Musical symbol null notehead
-]
-
-// Returns the composed form of a reel's name or a reason, which all of its spellings share.
-fn parse_name(what: Str, word: Str) -> Text {
-  claim if succeeds { is_composed(result) }
-
-  // A hidden character would let one name pass for another in a transcript, or control a terminal.
-  // This looks at the word as it's written, since composing turns some spaces into others.
-  for char in word.chars {
-    if not unicode.is_printable(char) or unicode.is_default_ignorable(char) or blanks.has(char) {
-      fail Problem { text: "{what} can't contain {code_point(char)}, which doesn't show" }
-    }
-  }
-
-  proof forms.form_matches_spec(:nfc, word)
-  proof forms.form_is_idempotent(:nfc, word)
-  unicode.nfc(word)
-}
-
-spec fn is_composed(name: Str) -> Bool {
-  forms.normalize_spec(:nfc, utf8_chars(name)) == utf8_chars(name)
-}
-
-fn code_point(char: Char) -> Text { "U+{Int(char).hex(4).upper_ascii()}" }
 
 fn find_server(cluster: Cluster, name: Str) -> ServerId {
   server = cluster.servers.first_where(server => server_name(server.id) == name)
