@@ -4,7 +4,7 @@ import ./cluster { Cluster, ServerCount }
 import ./message { MessageId }
 import ./operation { Task }
 import ./record { CallId, ServerId, server_name }
-import ./records { joined }
+import ./records { Reason, joined, plain }
 import ./script_text { Problem, is_composed, parse_name }
 import ./transcript { Detail }
 
@@ -39,19 +39,10 @@ fn obey(edit cluster: Cluster, words: [Str], print: fn(Str)) {
 
   match words {
     [] => {}
-    [verb, reel_word, "at", name] if Task.from_name(verb) is some(task) => {
-      reel = parse_name("a reel's name", reel_word)
-      cluster.begin(running_server(cluster, name), reel, task)
-    }
-    [verb, reel_word, "for", reason_word, "at", name] if Task.from_name(verb) is some(task) => {
-      if task == :read {
-        fail Problem { text: "a read covers the whole reel, and takes no reason" }
-      }
-
-      reel = parse_name("a reel's name", reel_word)
-      reason = parse_name("a reason", reason_word)
-      cluster.begin(running_server(cluster, name), reel, task, reason)
-    }
+    [verb, reel, "at", name] if Task.from_name(verb) is some(task) =>
+      begin_call(edit cluster, task, reel, none, name)
+    [verb, reel, "for", reason, "at", name] if Task.from_name(verb) is some(task) =>
+      begin_call(edit cluster, task, reel, reason, name)
     ["settle", ..] => cluster.settle(group(cluster, words[1..]))
     ["round", ..] => deliver_round(edit cluster, group(cluster, words[1..]))
     ["deliver", from, "to", to] => for id in messages(cluster, from, to) { cluster.deliver(id) }
@@ -76,6 +67,16 @@ fn obey(edit cluster: Cluster, words: [Str], print: fn(Str)) {
   }
 }
 
+fn begin_call(edit cluster: Cluster, task: Task, reel_word: Str, reason_word: Str?, name: Str) {
+  if task == :read and reason_word is not none {
+    fail Problem { text: "a read covers the whole reel, and takes no reason" }
+  }
+
+  reel = parse_name("a reel's name", reel_word)
+  reason: Reason = if reason_word is some(word) { parse_name("a reason", word) } else { plain }
+  cluster.begin(running_server(cluster, name), reel, task, reason)
+}
+
 // Delivers the requests between these servers, and then the replies.
 fn deliver_round(edit cluster: Cluster, group: [ServerId]) {
   for wants_requests in [true, false] {
@@ -87,6 +88,8 @@ fn deliver_round(edit cluster: Cluster, group: [ServerId]) {
 
 // Copies that are already in flight aren't copied again, or each `repeat` would double them.
 fn repeat_once_each(edit cluster: Cluster, ids: [MessageId]) {
+  // A Message can't be a Set's key, since its records are in a Map, and comparing every two would
+  // be slow with many in flight. Its text can be, and no two different messages have the same text.
   var repeated = Set<Text>()
   for id in ids {
     if repeated.add(transcript.describe_message(cluster.in_flight[id])) { cluster.repeat(id) }
