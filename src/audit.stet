@@ -38,12 +38,16 @@ Violation is Shown {
 
 fn named(reason: Str, record: Record) -> ReasonRecord { ReasonRecord { reason, record } }
 
+// The beginning or the end of a call.
+data Milestone { at: Size, id: CallId, kind: MilestoneKind }
+type MilestoneKind = beginning | end
+
 // Fails with the first Violation that it finds.
 pub fn check(history: History, server_count: Size) {
   check_majorities(history, server_count)
-  moments = timeline(history)
-  check_answers(history, moments)
-  check_earlier_holds(history, moments)
+  milestones = timeline(history)
+  check_answers(history, milestones)
+  check_earlier_holds(history, milestones)
 }
 
 fn check_majorities(history: History, server_count: Size) {
@@ -61,58 +65,71 @@ fn check_majorities(history: History, server_count: Size) {
   }
 }
 
-fn check_answers(history: History, moments: [(Size, CallId)]) {
+// What's known of one reel so far, with the newest record for each reason.
+data Known {
+  seen: Records,     // What a caller has been shown.
+  earlier: Records,  // What's earlier than a hold that begins now, whether or not it's been seen.
+}
+
+// Checks each call against what was known of its reel when it began.
+fn check_answers(history: History, milestones: [Milestone]) {
   written = records_written(history)
-
-  // For each reel and reason, the newest record that a caller was shown, and the newest that's
-  // known to be earlier than a hold that begins now. That's the record of a call that has ended,
-  // confirmed or not, or of a release that has begun.
-  var seen = Map<Reel, Records>(), earlier = Map<Reel, Records>()
-  for (at, id) in moments {
+  var reels = Map<Reel, Known>()
+  for Milestone { id, kind, .. } in milestones {
     call = history[id]
-    edit newest_seen = seen.get_or_insert(call.reel, Records.new())
-    edit newest_earlier = earlier.get_or_insert(call.reel, Records.new())
-    if at != call.began {
-      if written.get(id) is some(record) { newest_earlier.keep(call.reason, record) }
-      for item in call.shown() {
-        newest_earlier.keep(item.reason, item.record)
-        newest_seen.keep(item.reason, item.record)
+    own_record = written.get(id)
+    edit known = reels.get_or_insert_by(call.reel, () => Known.new())
+    match kind {
+      :beginning => {
+        if own_record is some(record) { check_outranks(id, call, record, known) }
+        check_does_not_go_back(id, call, known.seen)
+        known.note_beginning(call, own_record)
       }
-
-      continue
+      :end => known.note_end(call, own_record)
     }
+  }
+}
 
-    if written.get(id) is some(record) {
-      to_outrank = if call.task == :hold {
-        newest_earlier.get(call.reason)
-      } else {
-        newest_seen.get(call.reason)
-      }
+fn Known.new() -> Known { Known { seen: Records.new(), earlier: Records.new() } }
 
-      if not to_outrank.is_older_than(record) {
-        fail Violation.outranked(id, call.reason, record, to_outrank)
-      }
+// A release is earlier than a hold as soon as it has begun.
+fn Known.note_beginning(edit self, call: Call, own_record: Record?) {
+  if call.task == :release and own_record is some(record) { @earlier.keep(call.reason, record) }
+}
 
-      if call.task == :release { newest_earlier.keep(call.reason, record) }
-    }
+// Any write is earlier once it has ended, confirmed or not, and so is all that a call showed.
+fn Known.note_end(edit self, call: Call, own_record: Record?) {
+  if own_record is some(record) { @earlier.keep(call.reason, record) }
+  for ReasonRecord { reason, record } in call.shown() {
+    @earlier.keep(reason, record)
+    @seen.keep(reason, record)
+  }
+}
 
-    // A release reads all of the reel's records too.
-    if call.task != :hold
-        and call.answer() is some(answer)
-        and answer.reason_behind(newest_seen) is some(reason) {
-      fail Violation.went_back(id, reason, answer.get(reason), newest_seen.get(reason))
-    }
+// A hold's record is newer than every earlier one, and a release's than every one that was seen.
+fn check_outranks(id: CallId, call: Call, record: Record, known: Known) {
+  rivals = if call.task == :hold { known.earlier } else { known.seen }
+  rival = rivals.get(call.reason)
+  if not rival.is_older_than(record) { fail Violation.outranked(id, call.reason, record, rival) }
+}
+
+// No read answers with a record older than one that was seen. A release reads all of them too.
+fn check_does_not_go_back(id: CallId, call: Call, seen: Records) {
+  if call.task == :hold { return }
+  answer = call.answer() else return
+  if answer.reason_behind(seen) is some(reason) {
+    fail Violation.went_back(id, reason, answer.get(reason), seen.get(reason))
   }
 }
 
 // An answer that shows a release has each hold that had been seen before that release began, or a
 // newer record for its reason. This expects `check_answers` to have accounted for every record.
-fn check_earlier_holds(history: History, moments: [(Size, CallId)]) {
+fn check_earlier_holds(history: History, milestones: [Milestone]) {
   var holds_seen = Map<Reel, Records>(), holds_before = Map<CallId, Records>()
-  for (at, id) in moments {
+  for Milestone { id, kind, .. } in milestones {
     call = history[id]
     edit holds = holds_seen.get_or_insert(call.reel, Records.new())
-    if at == call.began {
+    if kind == :beginning {
       if call.task == :release { holds_before[id] = holds }
       continue
     }
@@ -164,13 +181,13 @@ fn could_have_written(write: Call, call: Call, reason: Str, answer: Record) -> B
 }
 
 // Returns each beginning and each end, in order.
-fn timeline(history: History) -> List<(Size, CallId)> {
-  var moments = List<(Size, CallId)>()
+fn timeline(history: History) -> List<Milestone> {
+  var milestones = List<Milestone>()
   for id, call in history {
-    moments.push((call.began, id))
-    if call.end is some(end) { moments.push((end.at, id)) }
+    milestones.push(Milestone { at: call.began, id, kind: :beginning })
+    if call.end is some(end) { milestones.push(Milestone { at: end.at, id, kind: :end }) }
   }
 
-  moments.sort_by_int(moment => moment.0)
-  moments
+  milestones.sort_by_int(milestone => milestone.at)
+  milestones
 }
