@@ -2,6 +2,7 @@
 // chooses each delivery, loss, repeat, timeout and crash, so it can play out any order of them.
 part guarantees, steps, invariants, lemmas
 
+import ./acknowledgments { Acknowledgments }
 import ./disk { Entry }
 import ./history { Call, End, Evidence, History, Outcome, Support }
 import ./message { Message, MessageId, Reply }
@@ -36,7 +37,7 @@ pub type Cluster {
   sent_count: Size = 0,
   clock: Size = 0,  // Only the history uses this. The servers have no clocks.
   events: List<Event> = [],
-  acknowledgers: Map<CallId, Set<ServerId>> = Map(),  // For the Support of each running call.
+  acknowledgments: Acknowledgments,  // For the Support of each running call.
   arrivals: ProofOnly<[Arrival]> = proof_only([]),
 }
   claim servers_are_sound(@servers, @history)
@@ -63,6 +64,7 @@ pub fn Cluster.new(server_count: ServerCount, quick_reads: Bool = false) -> Clus
     is_up: List.filled(server_count, true),
     quick_reads,
     routes: Routes.new(server_count),
+    acknowledgments: Acknowledgments.new(),
   }
 }
 
@@ -70,10 +72,6 @@ pub fn Cluster.new(server_count: ServerCount, quick_reads: Bool = false) -> Clus
 pub fn Cluster.take_events(edit self) -> List<Event> { replace(edit @events, []) }
 
 pub fn Cluster.is_running(self, call: CallId) -> Bool { @servers[call.server].running.has(call) }
-
-fn Cluster.is_quick(self, call: CallId) -> Bool {
-  @servers[call.server].running.get(call) is some(operation) and operation.is_quick
-}
 
 pub fn Cluster.begin(
   edit self,
@@ -144,22 +142,13 @@ pub fn Cluster.deliver(edit self, id: MessageId) {
     return
   }
 
-  // A quick read's replies are its acknowledgments, unless it turns out to need a second round.
-  call = message.call
-  is_quick_reply = message.body is :reply(:has_record(_)) and @is_quick(call)
-  if is_quick_reply or (message.body is :reply(:stored(_)) and @is_running(call)) {
-    @acknowledgers.get_or_insert(call, Set()).add(message.peer)
-  }
-
+  @acknowledgments.note(message, @servers[message.receiver()])
   reaction = @hand_over(message)
   @events.push(:delivered(message))
   match take reaction {
-    :send(messages) => {
-      if is_quick_reply and not @is_quick(call) { _ = @acknowledgers.swap_remove(call) }
-      @send_all(messages)
-    }
-    :confirm(records) => @end(call, :succeeded(records))
-    :refuse(records) => @end(call, :refused(records))
+    :send(messages) => @send_all(messages)
+    :confirm(records) => @end(message.call, :succeeded(records))
+    :refuse(records) => @end(message.call, :refused(records))
   }
 }
 
@@ -285,7 +274,8 @@ fn Cluster.end(edit self, id: CallId, outcome: Outcome) {
   spec before = State { servers: @servers, history: @history, clock: @clock }
   call = @history[id]
   spec evidence = evidence_at_end(@servers, call, outcome)
-  end = End { at: @clock, outcome, support: @support(id, call.reel, outcome) }
+  acknowledged = @acknowledgments.finish(id)
+  end = End { at: @clock, outcome, support: @support(call.reel, outcome, acknowledged) }
   @history[id] = Call { ..call, end, evidence: proof_only(evidence) }
   @clock += 1
   proof after_ending(before, id, outcome, State {
@@ -294,16 +284,15 @@ fn Cluster.end(edit self, id: CallId, outcome: Outcome) {
     clock: @clock,
   })
 
-  _ = @acknowledgers.swap_remove(id)
   @events.push(:ended(id))
 }
 
-fn Cluster.support(self, id: CallId, reel: Str, outcome: Outcome) -> Support {
+fn Cluster.support(self, reel: Str, outcome: Outcome, acknowledged: Size) -> Support {
   claim if outcome.answer() is some(answer) { result.saved == @holder_count(reel, answer) }
 
   records = outcome.answer() else return Support {}
   Support {
-    acknowledged: @acknowledgers.get(id)?.size else 0,
+    acknowledged,
     saved: @servers.count(server => server.disk.entry(reel).records.reason_behind(records) is none),
   }
 }

@@ -110,7 +110,7 @@ test "a success's support counts each acknowledgment once, and the disks at that
 
   cluster.settle([0, 1, 2, 3, 4])
   expect cluster.history[write].end?.support == Support { acknowledged: 3, saved: 4 }
-  expect cluster.acknowledgers.is_empty()
+  expect cluster.acknowledgments == Acknowledgments.new()
 }
 
 test "a read's support counts the acknowledgments of its write-back, and not the first replies" {
@@ -132,7 +132,7 @@ test "a quick read's support counts each server's reply once" {
   expect cluster.is_running(reader)
   cluster.settle([0, 1, 2, 3, 4])
   expect cluster.history[reader].end?.support == Support { acknowledged: 3, saved: 5 }
-  expect cluster.acknowledgers.is_empty()
+  expect cluster.acknowledgments == Acknowledgments.new()
 }
 
 test "the first replies don't count as support for a quick read that has to write back" {
@@ -340,6 +340,21 @@ test "after any faults, any bare majority that can talk finishes its calls" (
   cluster.settle(majority)
   expect cluster.outcome(last) is some(:succeeded(_))
   audit.check(cluster.history, servers)
+}
+
+test "each answer comes on the acknowledgment that makes a bare majority, whatever the faults" (
+  servers: FewServers,
+  quick_reads: Bool,
+  steps: List<Step>,
+) {
+  var cluster = Cluster.new(servers, quick_reads)
+  for step in steps { cluster.try_step(step) }
+  cluster.settle(cluster.servers.map(server => server.id))
+
+  for _, call in cluster.history {
+    end = call.end else continue
+    expect end.support.acknowledged == if call.answer() is none { 0 } else { servers / 2 + 1 }
+  }
 }
 
 fn Cluster.saved(self, server: ServerId, reason: Str) -> Record {
