@@ -96,7 +96,7 @@ pub fn Cluster.begin(
   claim every other: CallId { @began_before(other, result) == (old @history).has(other) }
   claim every other: CallId { @came_before(other, result) == (old self).has_ended(other) }
 
-  spec before = State { servers: @servers, history: @history, clock: @clock }
+  spec before = @state()
   call = @servers[server].begin(reel, task, reason, @quick_reads)
   spec saved = @servers[server].disk.entry(reel).records.get(reason)
   proof written_is_reserved(before, reel, reason, saved)
@@ -104,7 +104,7 @@ pub fn Cluster.begin(
   spec evidence = Evidence { saved, before: now, after: now }
   @history[call] = Call { reel, reason, task, began: @clock, evidence: proof_only(evidence) }
   @clock += 1
-  spec after = State { servers: @servers, history: @history, clock: @clock }
+  spec after = @state()
   prove not before.history.has(call)
   proof other_calls_stay_sound(before, call, after)
   prove operation_is_sound(now, @history, call, @servers[server].running[call])
@@ -170,12 +170,7 @@ pub fn Cluster.time_out(edit self, call: CallId) {
 
   if not @is_running(call) { return }
   @servers[call.server].give_up(call)
-
-  // No disk has changed. Saying so spares the prover a long search.
-  prove every reel: Reel {
-    identical(entries(@servers, reel), entries(old @servers, reel))
-  }
-
+  proof entries_are_unchanged(old @servers, @servers)
   @end(call, :timed_out)
 }
 
@@ -188,12 +183,7 @@ pub fn Cluster.crash(edit self, server: ServerId) {
 
   calls = @servers[server].waiting_calls()
   @servers[server].crash()
-
-  // No disk has changed. Saying so spares the prover a long search.
-  prove every reel: Reel {
-    identical(entries(@servers, reel), entries(old @servers, reel))
-  }
-
+  proof entries_are_unchanged(old @servers, @servers)
   @is_up[server] = false
   @events.push(:crashed(server))
   for at, call in calls {
@@ -223,12 +213,12 @@ fn Cluster.hand_over(edit self, message: Message) -> Reaction {
     }
   }
 
-  spec before = State { servers: @servers, history: @history, clock: @clock }
+  spec before = @state()
   reaction = @servers[message.receiver()].receive(message)
   @arrivals = proof_only(arrivals_after(@arrivals, message))
   spec evidence = evidence_now(@servers, message.call, @history[message.call], reaction)
   @history[message.call].evidence = proof_only(evidence)
-  spec after = State { servers: @servers, history: @history, clock: @clock }
+  spec after = @state()
   proof after_receiving(before, message, reaction, after)
   proof newest_is_kept(before, message, reaction, after, old @arrivals)
   proof settled_reads_stay_quick(before, message, reaction, after, @quick_reads)
@@ -271,19 +261,14 @@ fn Cluster.end(edit self, id: CallId, outcome: Outcome) {
     other == id or identical(@history.get(other), (old @history).get(other))
   }
 
-  spec before = State { servers: @servers, history: @history, clock: @clock }
+  spec before = @state()
   call = @history[id]
   spec evidence = evidence_at_end(@servers, call, outcome)
   acknowledged = @acknowledgments.finish(id)
   end = End { at: @clock, outcome, support: @support(call.reel, outcome, acknowledged) }
   @history[id] = Call { ..call, end, evidence: proof_only(evidence) }
   @clock += 1
-  proof after_ending(before, id, outcome, State {
-    servers: @servers,
-    history: @history,
-    clock: @clock,
-  })
-
+  proof after_ending(before, id, outcome, @state())
   @events.push(:ended(id))
 }
 

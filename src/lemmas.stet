@@ -19,6 +19,11 @@ proof fn majority_was_heard(heard: [Bool], copies: [Entry], fact: Fact) {
 // Everything about a cluster that the invariants read, apart from the messages in flight.
 spec data State { servers: [Server], history: History, clock: Int }
 
+// This is inline so that it can be used in the middle of a step, before the invariants hold again.
+inline spec fn Cluster.state(self) -> State {
+  State { servers: @servers, history: @history, clock: @clock }
+}
+
 spec fn State.is_sound(self) -> Bool {
   servers_are_sound(@servers, @history) and history_is_sound(@servers, @history, @clock)
 }
@@ -426,6 +431,13 @@ proof fn settled_reads_stay_quick(
       }
     }
   }
+}
+
+// A timeout or a crash changes no disk. Saying so spares the prover a long search.
+proof fn entries_are_unchanged(servers: [Server], next: [Server]) {
+  require next.size == servers.size
+  require every i, server in servers { identical(next[i].disk, server.disk) }
+  claim every reel: Reel { identical(entries(next, reel), entries(servers, reel)) }
 }
 
 // The history differs in just this call, and no write is forgotten.
