@@ -1,6 +1,6 @@
 // The servers, and the messages in flight between them. Nothing happens here by itself: a driver
 // chooses each delivery, loss, repeat, timeout and crash, so it can play out any order of them.
-part guarantees, steps, invariants, lemmas
+part guarantees, steps, invariants, guarantee_lemmas, invariant_lemmas, majority_lemmas
 
 import ./acknowledgments { Acknowledgments }
 import ./disk { Entry }

@@ -1,20 +1,7 @@
 // Why each step of a cluster keeps its invariants.
 part of cluster
 
-proof fn heard_count_is_a_lower_bound(heard: [Bool], copies: [Entry], fact: Fact) {
-  require heard_show(heard, copies, fact)
-  claim heard.count(has_replied => has_replied) <= copies.count(entry => shows(entry, fact))
-
-  if heard.size > 0 {
-    heard_count_is_a_lower_bound(heard[..heard.size - 1], copies[..heard.size - 1], fact)
-  }
-}
-
-proof fn majority_was_heard(heard: [Bool], copies: [Entry], fact: Fact) {
-  claim if is_majority(heard) and heard_show(heard, copies, fact) { majority_shows(copies, fact) }
-
-  if heard_show(heard, copies, fact) { heard_count_is_a_lower_bound(heard, copies, fact) }
-}
+// ## For any step
 
 // Everything about a cluster that the invariants read, apart from the messages in flight.
 spec data State { servers: [Server], history: History, clock: Int }
@@ -28,29 +15,8 @@ spec fn State.is_sound(self) -> Bool {
   servers_are_sound(@servers, @history) and history_is_sound(@servers, @history, @clock)
 }
 
-// One server has reacted to a sound message, and the call's evidence has been brought up to date.
-spec fn State.receives(self, message: Message, reaction: Reaction, next: State) -> Bool {
-  receiver = message.receiver()
-  call = @history.get(message.call) else return false
-  next_call = next.history.get(message.call) else return false
-  @is_sound()
-    and message_is_sound(@servers, @history, message)
-    and receiver < @servers.size
-    and next.servers.size == @servers.size
-    and next.clock == @clock
-    and (every i in 0..@servers.size { i == receiver or identical(next.servers[i], @servers[i]) })
-    and @servers[receiver].reacts(message, reaction, next.servers[receiver])
-    and (every id: CallId {
-      id == message.call or identical(next.history.get(id), @history.get(id))
-    })
-    and (next_call.reel, next_call.reason, next_call.task, next_call.began)
-      == (call.reel, call.reason, call.task, call.began)
-    and identical(next_call.end, call.end)
-    and identical(next_call.evidence, evidence_now(next.servers, message.call, call, reaction))
-}
-
 // No disk goes back, and no write is forgotten.
-spec fn State.leads_to(self, next: State) -> Bool {
+spec fn State.grows_into(self, next: State) -> Bool {
   (every reel: Reel {
     all_reached(entries(next.servers, reel), entries(@servers, reel))
   }) and keeps_writes(@history, next.history)
@@ -77,9 +43,50 @@ proof fn reaching_adds_up(first: [Entry], second: [Entry], third: [Entry]) {
   claim all_reached(third, first)
 }
 
+proof fn operation_stays_sound(state: State, next: State, id: CallId, operation: Operation) {
+  require state.grows_into(next), identical(next.history.get(id), state.history.get(id))
+  require operation_is_sound(entries(state.servers, operation.reel), state.history, id, operation)
+  claim operation_is_sound(entries(next.servers, operation.reel), next.history, id, operation)
+}
+
+// A merge takes each release from one side, along with all that it has on that side.
+proof fn a_merge_is_sound(history: History, reel: Reel, a: Records, b: Records, merged: Records) {
+  require records_are_sound(history, reel, a), records_are_sound(history, reel, b)
+  require merged.is_merge_of(a, b)
+  claim records_are_sound(history, reel, merged)
+}
+
+proof fn records_stay_sound(history: History, next: History, reel: Reel, records: Records) {
+  require keeps_writes(history, next), records_are_sound(history, reel, records)
+  claim records_are_sound(next, reel, records)
+}
+
+// ## Receiving a message
+
+// One server has reacted to a sound message, and the call's evidence has been brought up to date.
+spec fn State.receives(self, message: Message, reaction: Reaction, next: State) -> Bool {
+  receiver = message.receiver()
+  call = @history.get(message.call) else return false
+  next_call = next.history.get(message.call) else return false
+  @is_sound()
+    and message_is_sound(@servers, @history, message)
+    and receiver < @servers.size
+    and next.servers.size == @servers.size
+    and next.clock == @clock
+    and (every i in 0..@servers.size { i == receiver or identical(next.servers[i], @servers[i]) })
+    and @servers[receiver].reacts(message, reaction, next.servers[receiver])
+    and (every id: CallId {
+      id == message.call or identical(next.history.get(id), @history.get(id))
+    })
+    and (next_call.reel, next_call.reason, next_call.task, next_call.began)
+      == (call.reel, call.reason, call.task, call.began)
+    and identical(next_call.end, call.end)
+    and identical(next_call.evidence, evidence_now(next.servers, message.call, call, reaction))
+}
+
 proof fn nothing_goes_back(state: State, message: Message, reaction: Reaction, next: State) {
   require state.receives(message, reaction, next)
-  claim state.leads_to(next)
+  claim state.grows_into(next)
 }
 
 // A reply that's counted keeps its operation sound, in the same round or the next.
@@ -187,24 +194,6 @@ proof fn own_call_stays_sound(state: State, message: Message, reaction: Reaction
       and operation.is_quick {
     quick_answer_is_sound(state, message, next, operation, records)
   }
-}
-
-proof fn operation_stays_sound(state: State, next: State, id: CallId, operation: Operation) {
-  require state.leads_to(next), identical(next.history.get(id), state.history.get(id))
-  require operation_is_sound(entries(state.servers, operation.reel), state.history, id, operation)
-  claim operation_is_sound(entries(next.servers, operation.reel), next.history, id, operation)
-}
-
-// A merge takes each release from one side, along with all that it has on that side.
-proof fn a_merge_is_sound(history: History, reel: Reel, a: Records, b: Records, merged: Records) {
-  require records_are_sound(history, reel, a), records_are_sound(history, reel, b)
-  require merged.is_merge_of(a, b)
-  claim records_are_sound(history, reel, merged)
-}
-
-proof fn records_stay_sound(history: History, next: History, reel: Reel, records: Records) {
-  require keeps_writes(history, next), records_are_sound(history, reel, records)
-  claim records_are_sound(next, reel, records)
 }
 
 proof fn disks_stay_sound(
@@ -368,6 +357,8 @@ proof fn newest_is_kept(
   claim disks_hold_the_newest(next.servers, arrivals_after(arrivals, message))
 }
 
+// ## A read of a settled reel stays quick
+
 // Each reply lies between what its server had when the read began, and what it has now.
 proof fn settled_replies_agree(
   servers: [Server],
@@ -430,6 +421,19 @@ proof fn settled_reads_stay_quick(
         settled_replies_agree(state.servers, state.history, message, was, found)
       }
     }
+  }
+}
+
+// ## Beginning and ending a call
+
+// No record is sent out until a majority knows its version number.
+proof fn written_is_reserved(state: State, reel: Reel, reason: Reason, record: Record) {
+  require state.is_sound(), state.servers.size > 0, was_written(state.history, reel, reason, record)
+  claim majority_shows(entries(state.servers, reel), :has_reserved(reason, record))
+
+  if record != blank {
+    reserved = state.history[record.write].evidence.after
+    majority_lasts(reserved, entries(state.servers, reel), :has_reserved(reason, record))
   }
 }
 
@@ -500,120 +504,4 @@ proof fn after_ending(state: State, id: CallId, outcome: Outcome, next: State) {
       majority_lasts(call.evidence.after, entries(state.servers, call.reel), reserved)
     }
   }
-}
-
-proof fn majority_lasts(earlier: [Entry], later: [Entry], fact: Fact) {
-  require fact is :has_reserved(_, _) | :has_stored(_)
-  require majority_shows(earlier, fact), all_reached(later, earlier)
-  claim majority_shows(later, fact)
-}
-
-// No record is sent out until a majority knows its version number.
-proof fn written_is_reserved(state: State, reel: Reel, reason: Reason, record: Record) {
-  require state.is_sound(), state.servers.size > 0, was_written(state.history, reel, reason, record)
-  claim majority_shows(entries(state.servers, reel), :has_reserved(reason, record))
-
-  if record != blank {
-    reserved = state.history[record.write].evidence.after
-    majority_lasts(reserved, entries(state.servers, reel), :has_reserved(reason, record))
-  }
-}
-
-// Two majorities have a server in common.
-proof fn majorities_overlap(copies: [Entry], one: Fact, other: Fact) {
-  claim if majority_shows(copies, one) and majority_shows(copies, other) {
-    any entry in copies { shows(entry, one) and shows(entry, other) }
-  }
-
-  // Two counts that add up to more than the whole share an item.
-  counts_overlap(copies, entry => shows(entry, one), entry => shows(entry, other))
-}
-
-// A write's version is above that of any record which an earlier call answered with. A hold's is
-// also above that of any which an earlier call wrote.
-proof fn a_later_write_is_newer(
-  cluster: Cluster,
-  reel: Reel,
-  reason: Reason,
-  first: CallId,
-  earlier: Record,
-  later: Record,
-) {
-  require cluster.answered(first, reel, reason, earlier)
-    or (later.status == :on_hold
-      and first == earlier.write
-      and earlier != blank
-      and was_written(cluster.history, reel, reason, earlier))
-  require later != blank,
-    was_written(cluster.history, reel, reason, later),
-    cluster.came_before(first, later.write)
-  claim earlier.version < later.version
-
-  a = cluster.history[first]
-  b = cluster.history[later.write]
-  known: Fact = if a.answer() is some(records) {
-    :has_stored(records)
-  } else {
-    :has_reserved(reason, earlier)
-  }
-
-  found: Fact = if b.task == :hold {
-    :had_lower_version(reason, later)
-  } else {
-    :had_nothing_newer_for(reason, b.evidence.saved)
-  }
-
-  prove call_is_sound(cluster.history, first, a)
-  prove call_is_sound(cluster.history, later.write, b)
-  prove majority_shows(b.evidence.before, found)
-  majority_lasts(a.evidence.after, b.evidence.before, known)
-  majorities_overlap(b.evidence.before, known, found)
-}
-
-// A hold's version is above the one that an earlier release rests on, so it at least ties.
-proof fn an_earlier_release_is_older(
-  cluster: Cluster,
-  reel: Reel,
-  reason: Reason,
-  release: Record,
-  hold: Record,
-) {
-  require was_written(cluster.history, reel, reason, release), release.status == :released
-  require was_written(cluster.history, reel, reason, hold), hold.status == :on_hold
-  claim cluster.began_before(hold.write, release.write) or release.is_older_than(hold)
-
-  a = cluster.history[release.write]
-  b = cluster.history[hold.write]
-  if a.began < b.began {
-    majority_lasts(a.evidence.before, b.evidence.before, :has_reserved(reason, a.evidence.saved))
-    majorities_overlap(
-      b.evidence.before,
-      :has_reserved(reason, a.evidence.saved),
-      :had_lower_version(reason, hold),
-    )
-  }
-}
-
-// A release's majority had all that was seen before it began, and it's never stored without that.
-proof fn a_release_carries_what_was_seen(
-  cluster: Cluster,
-  reel: Reel,
-  witness: CallId,
-  reason: Reason,
-  records: Records,
-) {
-  spec release = records.get(reason)
-
-  require record_is_sound(cluster.history, reel, reason, records), release.status == :released
-  require cluster.came_before(witness, release.write), cluster.history[witness].reel == reel
-
-  claim if cluster.history[witness].answer() is some(seen) { records.covers(seen) }
-
-  a = cluster.history[witness]
-  b = cluster.history[release.write]
-  stored = a.answer() else return
-  sent = b.evidence.storing else return
-  prove call_is_sound(cluster.history, release.write, b)
-  majority_lasts(a.evidence.after, b.evidence.before, :has_stored(stored))
-  majorities_overlap(b.evidence.before, :has_stored(stored), :had_nothing_newer(sent))
 }
