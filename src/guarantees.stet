@@ -2,6 +2,8 @@
 // losses, repeats, timeouts and crashes, in any order and with any number of servers.
 part of cluster
 
+// ## Answers (rules 1 to 3 of NOTES.md)
+
 // The call is about this reel, and it succeeded or was refused with this record for this reason. A
 // read or a release has one for every reason, whether or not its answer shows it.
 pub spec fn Cluster.answered(self, id: CallId, reel: Reel, reason: Reason, record: Record) -> Bool {
@@ -159,6 +161,8 @@ pub proof fn answers_were_written(
   }
 }
 
+// ## A whole reel (rule 10)
+
 // The call's answer shows this record, so it counts as seen.
 pub spec fn Cluster.showed(self, id: CallId, reel: Reel, reason: Reason, record: Record) -> Bool {
   @history.get(id) is some(call)
@@ -270,6 +274,8 @@ pub proof fn a_reel_between_holds_stays_on_hold(
   }
 }
 
+// ## Majorities (rule 5)
+
 // How many servers have all of these records saved, or newer ones.
 pub spec fn Cluster.holder_count(self, reel: Reel, records: Records) -> Int {
   @servers.count(server => server.disk.entry(reel).records.covers(records))
@@ -283,6 +289,8 @@ pub proof fn success_means_a_majority(cluster: Cluster, id: CallId, answer: Reco
   call = cluster.history[id]
   majority_lasts(call.evidence.after, entries(cluster.servers, call.reel), :has_stored(answer))
 }
+
+// ## Quick reads (rule 11)
 
 // With quick reads, say that every server had the same records for a reel when a read began, and
 // that none has saved a newer one since. Then the read never leaves its first round. Each reply
@@ -306,11 +314,54 @@ pub proof fn a_settled_reel_is_read_in_one_round(cluster: Cluster, id: CallId) {
   }
 }
 
+// Given the same replies, a quick read answers just as a full one starts to store, and with the
+// records that it stores and will answer with.
+pub proof fn a_quick_answer_is_the_full_one(
+  call: CallId,
+  reel: Str,
+  server_count: Size,
+  replies: [(ServerId, Records)],
+) {
+  claim if quick_read_matches_full(call, reel, server_count, replies) returns matches { matches }
+}
+
+// Gives the replies to both kinds of read, and compares the two once the first round has ended.
+// It's ordinary code because a claim can't make a call that edits, but the program never runs it.
+fn quick_read_matches_full(
+  call: CallId,
+  reel: Str,
+  server_count: Size,
+  replies: [(ServerId, Records)],
+) -> Bool {
+  claim result
+
+  var quick = Operation.new(call, reel, plain, :read, blank, server_count, quick_reads: true)
+  var full = Operation.new(call, reel, plain, :read, blank, server_count)
+  for (peer, records) in replies {
+    invariant quick.round == :ask_record and quick.rests_on is none
+    invariant full.round == :ask_record and full.rests_on is none and not full.is_quick
+    invariant quick.heard == full.heard
+    invariant every reason: Reason { quick.records.get(reason) == full.records.get(reason) }
+
+    _ = full.hear(peer, :has_record(records))
+    match quick.hear(peer, :has_record(records)) {
+      :waiting => {}
+      :succeeded(answer) => return full.round == :store and answer.agrees_with(full.records)
+      :next_round => return full.round == quick.round and quick.records.agrees_with(full.records)
+      :refused(_) => return false
+    }
+  }
+
+  true
+}
+
 // Only a read may skip its store round, and only if the cluster has quick reads.
 pub proof fn other_calls_keep_their_rounds(cluster: Cluster, id: CallId) {
   require cluster.is_waiting(id), cluster.servers[id.server].running[id].is_quick
   claim cluster.quick_reads and cluster.history[id].task == :read
 }
+
+// ## Releases and refusals (rules 1, 8 and 9)
 
 pub spec fn Cluster.has_saved(
   self,
@@ -407,6 +458,8 @@ pub proof fn a_refused_release_never_takes_effect(
 
   claim every id: CallId { not cluster.answered(id, reel, reason, record) }
 }
+
+// ## Concurrent writes (rule 4)
 
 // Concurrent writes settle in the same order on every server. If each of two servers has received
 // the record that the other has saved, in whatever order, and among whatever others, they agree.

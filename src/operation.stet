@@ -20,8 +20,8 @@
 // records. If they only had the same status, the newest might be on one server, and be missed
 // later.
 import ./message { Reply, Request }
-import ./record { CallId, Record, Reel, ServerId, Status, blank, newer_of }
-import ./records { Reason, Records, plain }
+import ./record { CallId, Record, Reel, ServerId, Status, newer_of }
+import ./records { Reason, Records }
 
 pub table Task | writes: Status? {
   read         | none
@@ -265,34 +265,4 @@ pub spec fn Operation.ends_in(
 
 pub spec fn Operation.succeeds_with(self, records: Records, peer: ServerId, reply: Reply) -> Bool {
   @ends_in(if @stays_quick(reply) { :ask_record } else { :store }, records, peer, reply)
-}
-
-// Given the same replies, a quick read answers just as a full one starts to store, and with the
-// records that it stores and will answer with. This is only here for its claim.
-pub fn a_quick_answer_is_the_full_one(
-  call: CallId,
-  reel: Str,
-  server_count: Size,
-  replies: [(ServerId, Records)],
-) -> Bool {
-  claim result
-
-  var quick = Operation.new(call, reel, plain, :read, blank, server_count, quick_reads: true)
-  var full = Operation.new(call, reel, plain, :read, blank, server_count)
-  for (peer, records) in replies {
-    invariant quick.round == :ask_record and quick.rests_on is none
-    invariant full.round == :ask_record and full.rests_on is none and not full.is_quick
-    invariant quick.heard == full.heard
-    invariant every reason: Reason { quick.records.get(reason) == full.records.get(reason) }
-
-    _ = full.hear(peer, :has_record(records))
-    match quick.hear(peer, :has_record(records)) {
-      :waiting => {}
-      :succeeded(answer) => return full.round == :store and answer.agrees_with(full.records)
-      :next_round => return full.round == quick.round and quick.records.agrees_with(full.records)
-      :refused(_) => return false
-    }
-  }
-
-  true
 }
