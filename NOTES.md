@@ -33,20 +33,12 @@ of the other holds that it lists, and of its own reason's record if it's refused
 14. Messages delayed on other routes don't slow a command down, however many servers there are.
 
 ## Other rules
-- A write *reserves* its version number on a majority before it stores its record, so every hold
-  that begins afterward gets a higher one. That's one round more than SPEC.md describes. Without it,
-  a release whose writer crashed could sit on one server, with a version that a later hold's
-  majority never heard of, and overturn that hold days later.
-- A reel that nobody has written reads as "ungraded", and never as released.
-- Between calls that overlap, "earlier" means "began first", and not "ended first". So a slow hold or
-  release can say `ok` though a write that overlapped it has already replaced its record.
 - A reel is expected to have a handful of reasons. Thousands work, but needn't be cheap.
 - A server saves a change before it replies. A crash loses the reads and writes that it was running,
   and nothing that it saved.
 - When a crash or a `timeout` ends several calls, they're listed in the order of their numbers.
-- A write that times out or is cut short by a crash may still take effect, when a read or a release
-  finds it, even a release for another reason. A release that's cut short is `unconfirmed`, even if
-  it was about to be refused.
+- An unconfirmed write can take effect when any read or release finds it, even a release for another
+  reason. A release that's cut short is `unconfirmed`, even if it was about to be refused.
 - A server's messages to itself cross the network too, and can be lost. A message is lost if its
   server is down when it arrives.
 - In `simulate`, a server resends its unanswered requests every 150 ms, and gives up after 10
@@ -59,4 +51,4 @@ of the other holds that it lists, and of its own reason's record if it's refused
   carries, and says "ungraded" only if it has none.
 - In a script, it's a mistake to name a route with no message in flight, to use a server that's
   down, to restart one that's up, or to retry or time out one with no call waiting. `repeat` adds
-  one copy of each different message. Calls that are still waiting at the end are listed.
+  one copy of each different message.
